@@ -1,0 +1,24 @@
+# Notes
+
+## Open questions about the spec
+- Does a dancer who isn't mentioned stand, or has the teacher forgotten them? We take standing to be
+  an instruction that she writes (`stand`, `others stand`). A beat with none is flagged, and the
+  dancer stands through it.
+- Is "each side's own stepping" about a team, or about one side of the set? Both work. A `side` is a
+  team, with its own steps, figures and lead foot, and `partners mirror` puts the two files of the
+  set on opposite feet.
+- How big is "one spot"? We take it as less than half a pace apart, where partners stand two paces
+  apart. It counts at any time in a beat, so dancers can't slip through each other between beats.
+- Which way does a mirror face? We put it down the middle of the set, so it swaps left with right
+  and each dancer with their partner. There's no mirror between the top and the bottom.
+
+## Rules that must always hold
+1. Every dancer has exactly one instruction on each beat, even if it is to stand. If I gave someone
+   none, or two, I'm told the bar and beat.
+2. Mirroring a figure twice gives back the original.
+3. A mirrored figure looks like the original in a mirror: places, facings and feet.
+4. A figure that overruns its phrase is flagged with the bar and beat, and one that fits isn't.
+5. Two dancers never share a spot, or pass through each other, without my being told the bar and
+   beat.
+6. Nobody is told to step onto the foot that they're standing on without my being told.
+7. The crib sheets and the diagrams show the dance that was checked, and leave nobody out.
