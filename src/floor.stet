@@ -1,0 +1,91 @@
+// Places and directions on the floor, as seen from above with the music at the top.
+import math { pi }
+
+// Distances are whole hundredths of a pace. Every division rounds toward zero, which treats left
+// and right alike, so a mirror image is exact.
+pub const pace = 100
+
+pub type Hand = left | right
+
+pub table Hand.other(self) -> Hand {
+  :left  => :right
+  :right => :left
+}
+
+// Turning to the right is clockwise, which counts as positive.
+pub fn Hand.signed(self, amount: Int) -> Int {
+  if self is :right { amount } else { -amount }
+}
+
+// A place measured from the centre of the set, or the way from one place to another. x grows toward
+// the evens' side, and y toward the music.
+pub data Point { x: Int, y: Int }
+
+pub const centre = Point { x: 0, y: 0 }
+
+pub fn Point.plus(self, other: Point) -> Point { Point { x: @x + other.x, y: @y + other.y } }
+pub fn Point.minus(self, other: Point) -> Point { Point { x: @x - other.x, y: @y - other.y } }
+pub fn Point.mirrored(self) -> Point { Point { x: -@x, y: @y } }
+
+pub fn Point.scaled(self, part: Int, whole: Int) -> Point {
+  require whole > 0
+
+  Point { x: @x * part / whole, y: @y * part / whole }
+}
+
+const sine_scale = 100_000_000
+
+// Returns the sine of `part / whole` eighths of a turn, times `sine_scale`.
+fn sine(part: Int, whole: Int) -> Int {
+  angle = pi / 4.0 * F64(part) / F64(whole)
+  (angle.sin() * F64(sine_scale)).round().to_int() else panic("a sine is between -1 and 1")
+}
+
+// Swings the point about the centre, by `part / whole` eighths of a turn.
+pub fn Point.swung(self, hand: Hand, part: Int, whole: Int) -> Point {
+  require whole > 0
+
+  sin = hand.signed(sine(part, whole))
+  cos = sine(part + 2 * whole, whole)
+  Point { x: (@x * cos + @y * sin) / sine_scale, y: (@y * cos - @x * sin) / sine_scale }
+}
+
+// The eight ways to face, clockwise from the music. x and y are one pace in that direction.
+pub table Facing | x: Int | y: Int | arrow: Char {
+  up             | 0      | 100    | '↑'
+  up_right       | 71     | 71     | '↗'
+  right          | 100    | 0      | '→'
+  down_right     | 71     | -71    | '↘'
+  down           | 0      | -100   | '↓'
+  down_left      | -71    | -71    | '↙'
+  left           | -100   | 0      | '←'
+  up_left        | -71    | 71     | '↖'
+}
+
+pub fn Facing.turned(self, eighths: Int) -> Facing {
+  Facing.all[(Int(self) + eighths).floor_mod(8)]
+}
+
+pub fn Facing.mirrored(self) -> Facing { Facing.up.turned(-Int(self)) }
+
+pub fn Facing.ahead(self, distance: Int) -> Point { Point { x: @x, y: @y }.scaled(distance, pace) }
+
+// Returns the nearest of the eight facings to this direction, or none if it has no length.
+pub fn Point.heading(self) -> Facing? {
+  if self == centre { return none }
+
+  // 29 / 70 is the tangent of a sixteenth of a turn, to three places.
+  if 70 * @x.abs() < 29 * @y.abs() {
+    return if @y > 0 { :up } else { :down }
+  }
+
+  if 70 * @y.abs() < 29 * @x.abs() {
+    return if @x > 0 { :right } else { :left }
+  }
+
+  if @y > 0 {
+    return if @x > 0 { :up_right } else { :up_left }
+  }
+
+  if @x > 0 { :down_right } else { :down_left }
+}
