@@ -5,6 +5,11 @@ import math { pi }
 // and right alike, so a mirror image is exact.
 pub const pace = 100
 
+// How far the floor reaches from the set. It has an edge only so that no sum can overflow.
+pub const reach = 10_000 * pace
+
+pub type Distance = Int where -reach <= it <= reach
+
 pub type Hand = left | right
 
 pub table Hand.other(self) -> Hand {

@@ -1,0 +1,132 @@
+// One instruction to one dancer: a step, and where to go with it.
+import ./dancers { Dancer, partner }
+import ./feet { Footfall }
+import ./floor { Distance, Hand }
+
+// `home`, `opposite` and `numbered` are fixed places in the set. `partner` is wherever the partner
+// is as the move begins.
+pub type Place = home | opposite | numbered(Dancer) | partner | centre
+
+pub type Aim = up | down | inward | outward | toward(Place)
+
+// `forward` and `right` go by the way that the dancer faces, and `up` and `inward` by the set.
+pub data Shift {
+  forward: Distance = 0,
+  right: Distance = 0,
+  up: Distance = 0,
+  inward: Distance = 0,
+}
+
+pub table Amount | eighths: Int | word: Str {
+  eighth         | 1            | "eighth"
+  quarter        | 2            | "quarter"
+  three_eighths  | 3            | "three-eighths"
+  half           | 4            | "half"
+  five_eighths   | 5            | "five-eighths"
+  three_quarter  | 6            | "three-quarter"
+  seven_eighths  | 7            | "seven-eighths"
+  whole          | 8            | "whole"
+}
+
+pub data Turn { amount: Amount, hand: Hand }
+
+// What a circle goes round: the centre of the set, or the point halfway to the partner.
+pub type Hub = set | partner
+
+pub type Travel = by(Shift) | to(Place) | round(Hub, Turn)
+
+// The teacher's own words for the crib sheet, and how they read in a mirror.
+pub data Note { text: Text, in_mirror: Text }
+
+// How a step is danced. The dancer faces first, and then travels and turns evenly over its beats.
+pub data Manner {
+  facing: Aim? = none,
+  travel: Travel? = none,
+  passing: Hand? = none,  // the shoulder that's nearer to whoever is passed
+  turn: Turn? = none,
+}
+
+pub data Move {
+  step: Text,
+  count: Int,                 // how many of that step
+  footfalls: List<Footfall>,  // one for each beat of the whole move
+  lead: Hand,
+  manner: Manner = Manner {},
+  notes: List<Note> = [],
+}
+
+pub fn Move.beats(self) -> Size { @footfalls.size }
+
+pub fn stand(beats: Size) -> Move {
+  Move { step: "stand", count: beats, footfalls: List.filled(beats, Footfall.stand), lead: :left }
+}
+
+pub fn Move.mirrored(self) -> Move {
+  Move {
+    ..self,
+    footfalls: @footfalls.map(footfall => footfall.mirrored()),
+    lead: @lead.other(),
+    manner: @manner.mirrored(),
+    notes: @notes.map(note => Note { text: note.in_mirror, in_mirror: note.text }),
+  }
+}
+
+pub proof fn mirroring_twice_restores(move: Move) { claim move.mirrored().mirrored() == move }
+
+pub fn Manner.mirrored(self) -> Manner {
+  Manner {
+    facing: @facing.map(aim => aim.mirrored()),
+    travel: @travel.map(travel => travel.mirrored()),
+    passing: @passing.map(hand => hand.other()),
+    turn: @turn.map(turn => turn.mirrored()),
+  }
+}
+
+pub fn Travel.mirrored(self) -> Travel {
+  match self {
+    :by(shift) => :by(Shift { ..shift, right: -shift.right })
+    :to(place) => :to(place.mirrored())
+    :round(hub, turn) => :round(hub, turn.mirrored())
+  }
+}
+
+pub fn Aim.mirrored(self) -> Aim {
+  if self is :toward(place) { :toward(place.mirrored()) } else { self }
+}
+
+fn Place.mirrored(self) -> Place {
+  if self is :numbered(dancer) { :numbered(partner(dancer)) } else { self }
+}
+
+fn Turn.mirrored(self) -> Turn { Turn { ..self, hand: @hand.other() } }
+
+pub fn Note.new(text: Str) -> Note {
+  var in_mirror = ""
+  for run in text.char_list().chunks_by(c => c is 'a'..='z' | 'A'..='Z') {
+    var word = ""
+    for c in run { word.push_char(c) }
+    in_mirror.add(mirrored_word(word))
+  }
+
+  Note { text, in_mirror }
+}
+
+const handed_words: List<(Text, Text)> = [
+  ("left", "right"),
+  ("Left", "Right"),
+  ("LEFT", "RIGHT"),
+  ("clockwise", "anticlockwise"),
+  ("Clockwise", "Anticlockwise"),
+  ("CLOCKWISE", "ANTICLOCKWISE"),
+]
+
+fn mirrored_word(word: Str) -> Text {
+  for (one, other) in handed_words {
+    if word == one { return other }
+    if word == other { return one }
+  }
+
+  word
+}
+
+expect Note("Right hand up – upright, then left").in_mirror == "Left hand up – upright, then right"
