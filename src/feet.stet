@@ -24,6 +24,12 @@ pub fn Footfall.frees(self, free: Hand?, lead: Hand) -> Hand? {
   }
 }
 
+// A mirrored footfall frees the mirror image of the foot that the original frees.
+pub proof fn feet_mirror(footfall: Footfall, free: Hand?, lead: Hand) {
+  claim footfall.mirrored().frees(free.map(foot => foot.other()), lead.other())
+    == footfall.frees(free, lead).map(foot => foot.other())
+}
+
 // Returns the foot that this footfall steps onto, if the dancer is already standing on it.
 pub fn Footfall.wrong_foot(self, free: Hand?) -> Hand? {
   // Any step that isn't flagged really does change feet.

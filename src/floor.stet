@@ -32,6 +32,8 @@ pub fn Point.plus(self, other: Point) -> Point { Point { x: @x + other.x, y: @y 
 pub fn Point.minus(self, other: Point) -> Point { Point { x: @x - other.x, y: @y - other.y } }
 pub fn Point.mirrored(self) -> Point { Point { x: -@x, y: @y } }
 
+pub fn Point.is_on_floor(self) -> Bool { -reach <= @x <= reach and -reach <= @y <= reach }
+
 pub fn Point.scaled(self, part: Int, whole: Int) -> Point {
   require whole > 0
 

@@ -3,6 +3,10 @@ import ./dancers { Dancer, partner }
 import ./feet { Footfall }
 import ./floor { Distance, Hand }
 
+// No figure or dance is longer than this, which is some seven hours of music. Without a limit, a
+// mistyped count could use up all of the machine's memory.
+pub const max_beats = 100_000
+
 // `home`, `opposite` and `numbered` are fixed places in the set. `partner` is wherever the partner
 // is as the move begins.
 pub type Place = home | opposite | numbered(Dancer) | partner | centre

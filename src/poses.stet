@@ -1,0 +1,117 @@
+// Where a move takes a dancer, and which way it leaves them facing.
+part lemmas/poses
+
+import ./dancers { Dancer, home, opposite, partner }
+import ./floor { Facing, Hand, Point, centre, pace }
+import ./moves { Aim, Hub, Manner, Place, Shift, Travel }
+
+// `free` is none when the weight is on both feet.
+pub data Pose { at: Point, facing: Facing, free: Hand? }
+
+pub fn opening(dancer: Dancer) -> Pose { Pose { at: home(dancer), facing: :up, free: none } }
+
+// How things stand for one dancer as a move begins.
+pub data Outset { dancer: Dancer, at: Point, facing: Facing, partner_at: Point }
+
+// How much of a move has been danced.
+pub data Progress { done: Int, beats: Int }
+  where 0 <= done <= beats and 0 < beats <= moves.max_beats
+
+pub fn Outset.facing_after(self, manner: Manner, progress: Progress) -> Facing {
+  @faced(manner.facing).turned(eighths_turned(manner) * progress.done / progress.beats)
+}
+
+// Someone who goes round a circle turns with it, as well as by any turn of their own.
+fn eighths_turned(manner: Manner) -> Int {
+  var eighths = 0
+  if manner.turn is some(turn) { eighths += turn.hand.signed(turn.amount.eighths) }
+  if manner.travel is some(:round(_, turn)) { eighths += turn.hand.signed(turn.amount.eighths) }
+  eighths
+}
+
+pub fn Outset.place_after(self, manner: Manner, progress: Progress) -> Point {
+  travel = manner.travel else return @at
+  @travelled(travel, manner.passing, @faced(manner.facing), progress)
+}
+
+fn Outset.travelled(
+  self,
+  travel: Travel,
+  passing: Hand?,
+  facing: Facing,
+  progress: Progress,
+) -> Point {
+  match travel {
+    :by(shift) => @at.plus(along(@way_of(shift, facing), passing, facing, progress))
+    :to(place) => @at.plus(along(@locate(place).minus(@at), passing, facing, progress))
+    :round(hub, turn) => {
+      pivot = @pivot(hub)
+      swing = turn.amount.eighths * progress.done
+      pivot.plus(@at.minus(pivot).swung(turn.hand, swing, progress.beats))
+    }
+  }
+}
+
+fn Outset.pivot(self, hub: Hub) -> Point {
+  match hub {
+    :set => centre
+    :partner => @at.plus(@partner_at).scaled(1, 2)
+  }
+}
+
+fn along(way: Point, passing: Hand?, facing: Facing, progress: Progress) -> Point {
+  straight = way.scaled(progress.done, progress.beats)
+  shoulder = passing else return straight
+  heading = way.heading() else return straight
+  straight.plus(swerve_side(heading, facing, shoulder).ahead(swerve_width(progress)))
+}
+
+// To pass right shoulders is to keep to one's own left, which for a dancer who is going backward is
+// to the right of the line of travel.
+fn swerve_side(heading: Facing, facing: Facing, shoulder: Hand) -> Facing {
+  is_backward = (Int(heading) - Int(facing)).floor_mod(8) is 3..=5
+  heading.turned(shoulder.signed(if is_backward { 2 } else { -2 }))
+}
+
+// A swerve is an arc that's half a pace wide at its middle.
+fn swerve_width(progress: Progress) -> Int {
+  claim 0 <= result <= pace / 2
+
+  2 * pace * progress.done * (progress.beats - progress.done) / (progress.beats * progress.beats)
+}
+
+fn Outset.way_of(self, shift: Shift, facing: Facing) -> Point {
+  facing.ahead(shift.forward)
+    .plus(facing.turned(2).ahead(shift.right))
+    .plus(@inward().ahead(shift.inward))
+    .plus(Point { x: 0, y: shift.up })
+}
+
+// A dancer who is told to face the spot that they're on keeps the facing that they had.
+fn Outset.faced(self, aim: Aim?) -> Facing {
+  match aim else return @facing {
+    :up => :up
+    :down => :down
+    :inward => @inward()
+    :outward => @inward().turned(4)
+    :toward(place) => @locate(place).minus(@at).heading() else @facing
+  }
+}
+
+fn Outset.inward(self) -> Facing { inward(@dancer, @at) }
+
+// Returns the way toward the set's centre line. On that line, it's the way that's in from home.
+pub fn inward(dancer: Dancer, at: Point) -> Facing {
+  x = if at.x == 0 { home(dancer).x } else { at.x }
+  if x < 0 { :right } else { :left }
+}
+
+fn Outset.locate(self, place: Place) -> Point {
+  match place {
+    :home => home(@dancer)
+    :opposite => home(opposite(@dancer))
+    :numbered(dancer) => home(dancer)
+    :partner => @partner_at
+    :centre => centre
+  }
+}

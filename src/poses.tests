@@ -1,0 +1,58 @@
+import ./moves { Turn }
+
+fn at_home(dancer: Dancer) -> Outset {
+  Outset { dancer, at: home(dancer), facing: :up, partner_at: home(partner(dancer)) }
+}
+
+// Returns the place and facing after each of four beats.
+fn track(outset: Outset, manner: Manner) -> Text {
+  [1, 2, 3, 4]
+    .map(done => {
+      progress = Progress { done, beats: 4 }
+      at = outset.place_after(manner, progress)
+      "{at.x},{at.y}{outset.facing_after(manner, progress).arrow}"
+    })
+    .join(" ")
+}
+
+test "a dancer faces first, and then travels and turns evenly" {
+  manner = Manner {
+    facing: :toward(:partner),
+    travel: :by(Shift { forward: 200, right: -40 }),
+    turn: Turn { amount: :half, hand: :left },
+  }
+
+  expect track(at_home(3), manner) == "-50,10↗ 0,20↑ 50,30↖ 100,40←"
+  expect track(at_home(4), manner) == "50,-10↙ 0,-20↓ -50,-30↘ -100,-40→"
+}
+
+test "in and out go by the side of the set that a dancer is on now" {
+  manner = Manner { facing: :outward, travel: :by(Shift { inward: 40, up: 4 }) }
+  expect track(at_home(3), manner) == "-90,1← -80,2← -70,3← -60,4←"
+  expect track(Outset { ..at_home(3), at: home(4) }, manner) == "90,1→ 80,2→ 70,3→ 60,4→"
+  expect track(Outset { ..at_home(3), at: centre }, manner) == "10,1← 20,2← 30,3← 40,4←"
+}
+
+test "passing right keeps to the dancer's own left, forward or backward" {
+  forward = Manner { facing: :inward, travel: :to(:partner), passing: :right }
+  expect track(at_home(3), forward) == "-50,37→ 0,50→ 50,37→ 100,0→"
+  expect track(at_home(3), Manner { ..forward, facing: :outward })
+    == "-50,-37← 0,-50← 50,-37← 100,0←"
+}
+
+test "a circle carries the facing round with it" {
+  gip = Manner { travel: :round(:partner, Turn { amount: :whole, hand: :right }) }
+  expect track(at_home(1), gip) == "0,300→ 100,200↓ 0,100← -100,200↑"
+  rounds = Manner { travel: :round(:set, Turn { amount: :half, hand: :left }) }
+  expect track(at_home(1), rounds) == "-212,70↖ -200,-100← -70,-212↙ 100,-200↓"
+}
+
+test "facing one's own spot changes nothing" {
+  expect track(at_home(4), Manner { facing: :toward(:home) }) == "100,0↑ 100,0↑ 100,0↑ 100,0↑"
+}
+
+test "a move to a place ends exactly there" (dancer: Dancer, x: i16, y: i16, passing: Hand?) {
+  outset = Outset { ..at_home(dancer), at: Point { x, y } }
+  manner = Manner { travel: :to(:opposite), passing }
+  expect outset.place_after(manner, Progress { done: 7, beats: 7 }) == home(7 - dancer)
+}
