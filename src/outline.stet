@@ -1,0 +1,104 @@
+// Reads a file's lines into a tree. A colon opens a block, whose contents either follow on the same
+// line or are indented below it.
+import unicode
+
+// Something in the file that can't be understood, or can't be danced at all.
+pub data Mistake { line: Int, message: Text }
+
+pub fn Mistake.new(line: Int, message: Str) -> Mistake { Mistake { line, message } }
+
+pub data Entry {
+  line: Int,
+  text: Text,          // with single spaces between its words
+  note: Text? = none,  // what's in quotes after the text
+  children: List<Entry> = [],
+}
+
+pub fn Entry.mistake(self, message: Str) -> Mistake { Mistake(@line, message) }
+
+// The text in the form in which keywords and names are compared.
+pub fn Entry.key(self) -> Text { unicode.name_key(@text) }
+
+// Keeps recursion off the end of the stack.
+const max_nesting = 100
+
+type Line { number: Int, indent: Text, pieces: List<Text>, note: Text?, opens_block: Bool }
+
+pub fn read(source: Str) -> List<Entry> {
+  var lines = Deque<Line>()
+  for index, text in source.trim_prefix("\u{feff}").lines() {
+    if read_line(index + 1, text) is some(line) { lines.push_back(line) }
+  }
+
+  entries = read_block(edit lines, "", 0)
+  if lines.first() is some(stray) {
+    fail Mistake(stray.number, "this line isn't lined up with those above it, or under a colon")
+  }
+
+  entries
+}
+
+// Returns none for a line that's blank or only a comment.
+fn read_line(number: Int, typed: Str) -> Line? {
+  // Word processors put these in unasked.
+  text = typed.replace("“", "\"").replace("”", "\"").replace("\u{a0}", " ")
+  (code, note) = split_note(number, text)
+  if (code + (note else "")).char_list().any(c => c != '\t' and c.is_unsafe_to_print()) {
+    fail Mistake(number, "this line has a control character in it")
+  }
+
+  if code.is_blank() and note is none { return none }
+
+  var pieces = code.split(':').map(piece => piece.words().list().join(" "))
+  opens_block = code.trim_end().ends_with(":") and note is none
+  if opens_block { _ = pieces.pop() }
+  if pieces.has("") {
+    fail Mistake(number, "a colon or a note needs some words before it")
+  }
+
+  Line { number, indent: code[..code.size - code.trim_start().size], pieces, note, opens_block }
+}
+
+// Separates a line's words from its note, and drops any comment.
+fn split_note(number: Int, text: Str) -> (Text, Text?) {
+  (code, quoted) = text.cut('"')
+  if code.has('#') { return (code.cut('#').0, none) }
+
+  rest = quoted else return (code, none)
+  (note, some(after)) = rest.cut('"') else fail Mistake(number, "this note has no closing quote")
+  if not after.cut('#').0.is_blank() { fail Mistake(number, "a note has to end its line") }
+
+  (code, note)
+}
+
+fn read_block(edit lines: Deque<Line>, indent: Str, depth: Int) -> List<Entry> {
+  var entries = List<Entry>()
+  while lines.first()?.indent == indent and lines.pop_front() is some(line) {
+    entries.push(read_entry(edit lines, line, 0, depth))
+  }
+
+  entries
+}
+
+// Reads the entry that begins at one of a line's pieces, with all that's inside it.
+fn read_entry(edit lines: Deque<Line>, line: Line, piece: Size, depth: Int) -> Entry {
+  if depth == max_nesting {
+    fail Mistake(line.number, "blocks are nested more than {max_nesting} deep")
+  }
+
+  var entry = Entry { line: line.number, text: line.pieces[piece] }
+  if piece + 1 < line.pieces.size {
+    entry.children.push(read_entry(edit lines, line, piece + 1, depth + 1))
+  } else if line.opens_block {
+    indent: Text = lines.first()?.indent else ""
+    if indent == line.indent or not indent.starts_with(line.indent) {
+      fail entry.mistake("nothing follows this colon, or is indented below it")
+    }
+
+    entry.children = read_block(edit lines, indent, depth + 1)
+  } else {
+    entry.note = line.note
+  }
+
+  entry
+}

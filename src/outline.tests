@@ -1,0 +1,31 @@
+fn shape(entries: [Entry]) -> Text {
+  entries.map(entry => "{entry.text}({entry.note else shape(entry.children)})").join(" ")
+}
+
+fn shape_of(source: Str) -> Text {
+  shape(read(source)) catch e { "{e.line}: {e.message}" }
+}
+
+test "a block is the same on one line or indented" {
+  source = each("a: b: c\nd", "a: b:\n  c\nd", "a:\r\n\tb:\r\n\r\n # why\r\n\t\tc\r\nd\r\n")
+  expect shape_of(source) == "a(b(c())) d()"
+}
+
+test "a note may hold anything but a quote" {
+  expect shape_of(`a   b: c "x: #1, y" # "z`) == "a b(c(x: #1, y))"
+  expect shape_of("\u{feff}a\u{a0}b “curly”") == "a b(curly)"
+  expect shape_of(`a # "not a note`) == "a()"
+}
+
+test "mistakes give their line" {
+  unaligned = "this line isn't lined up with those above it, or under a colon"
+  expect shape_of("a\n  b") == "2: {unaligned}"
+  expect shape_of("a:\n    b\n  c") == "3: {unaligned}"
+  expect shape_of("a:\n b\n\tc") == "3: {unaligned}"
+  expect shape_of(each("a:\nb", "a:")) == "1: nothing follows this colon, or is indented below it"
+  expect shape_of(each("a:: b", `a: "b"`, ":")) == "1: a colon or a note needs some words before it"
+  expect shape_of(`a "b`) == "1: this note has no closing quote"
+  expect shape_of(`a "b" c`) == "1: a note has to end its line"
+  expect shape_of("a\u{1b}[2J") == "1: this line has a control character in it"
+  expect shape_of("a:".repeat(100) + "b") == "1: blocks are nested more than 100 deep"
+}
