@@ -1,0 +1,159 @@
+// Steps and figures as they're written, before any name in them is looked up.
+import ./dancers { Dancer, everyone, odds, partner }
+import ./directions
+import ./feet { Footfall }
+import ./moves { Manner, Note, max_beats }
+import ./outline { Entry }
+
+pub type Count = Int where 1 <= it <= max_beats
+
+pub data Step { footfalls: List<Footfall>, notes: List<Note> }
+
+// A line such as `double x2, forward 1`, which names a step or a figure.
+pub data Call { name: Text, count: Count, manner: Manner, notes: List<Note> }
+
+pub data Part { line: Int, form: Form }
+
+pub type Form =
+  | call(Call)
+  | sequence(List<Part>)
+  | together(parts: List<Part>, others_stand_line: Int?)
+  | repeated(Count, Part)
+  | only(List<Dancer>, Part)
+  | mirrored(Part)
+  | partners_mirror(Part)
+
+pub fn read_step(heading: Entry) -> Step {
+  var step = Step { footfalls: [], notes: [] }
+  for entry in heading.children {
+    if not entry.children.is_empty() { fail entry.mistake("a step holds only footfalls") }
+
+    for word in entry.key().words() {
+      footfall = Footfall.from_name(word) else {
+        known = Footfall.all.map(each => each.name).join(", ")
+        fail entry.mistake("'{word}' isn't a footfall; those are {known}")
+      }
+
+      step.footfalls.push(footfall)
+    }
+
+    step.notes.append(notes_of(entry))
+  }
+
+  step
+}
+
+pub fn read_figure(heading: Entry) -> Part { read_sequence(heading, everyone) }
+
+// `cast` is the dancers whom the blocks around this one leave in.
+fn read_sequence(heading: Entry, cast: [Dancer]) -> Part {
+  Part {
+    line: heading.line,
+    form: :sequence(heading.children.map(entry => read_part(entry, cast))),
+  }
+}
+
+fn read_part(entry: Entry, cast: [Dancer]) -> Part {
+  form: Form = if entry.children.is_empty() {
+    :call(read_call(entry))
+  } else {
+    read_block(entry, cast)
+  }
+
+  Part { line: entry.line, form }
+}
+
+fn read_block(heading: Entry, cast: [Dancer]) -> Form {
+  key = heading.key()
+  match key.words().list() {
+    ["in", "sequence"] => read_sequence(heading, cast).form
+    ["together"] => read_together(heading, cast)
+    ["twice"] => :repeated(2, read_sequence(heading, cast))
+    [count, "times"] => :repeated(read_count(heading, count), read_sequence(heading, cast))
+    ["mirrored"] => :mirrored(read_sequence(heading, cast.map(partner)))
+    ["partners", "mirror"] => {
+      leaders = odds.filter(odd => cast.has(odd) or cast.has(partner(odd)))
+      :partners_mirror(read_sequence(heading, leaders))
+    }
+    else => {
+      chosen = read_roles(heading).filter(dancer => cast.has(dancer))
+      if chosen.is_empty() {
+        listed = cast.map(dancer => "{dancer}").join(", ")
+        fail heading.mistake("'{heading.text}' names nobody here, in a block that's for {listed}")
+      }
+
+      :only(chosen, read_sequence(heading, chosen))
+    }
+  }
+}
+
+fn read_together(heading: Entry, cast: [Dancer]) -> Form {
+  var parts = List<Part>(), others_stand_line: Int? = none
+  for entry in heading.children {
+    if entry.key() == "others stand" and entry.children.is_empty() and entry.note is none {
+      others_stand_line = entry.line
+    } else {
+      parts.push(read_part(entry, cast))
+    }
+  }
+
+  if parts.is_empty() {
+    fail heading.mistake("someone has to dance while the others stand")
+  }
+
+  :together(parts, others_stand_line)
+}
+
+// Reads a list such as `tops, 3 and first corners`.
+fn read_roles(heading: Entry) -> List<Dancer> {
+  var named = List<Dancer>()
+  names = heading.key().replace(", and ", ",").replace(" and ", ",")
+  for name in names.split(',') {
+    role = dancers.role(name.trim()) else fail heading.mistake(
+      "'{name.trim()}' isn't a role, such as 'first corners' or '3', or a way to combine figures, such as 'together'"
+    )
+
+    named.append(role)
+  }
+
+  everyone.filter(dancer => named.has(dancer))
+}
+
+fn read_call(entry: Entry) -> Call {
+  if entry.key() == "others stand" {
+    fail entry.mistake("'others stand' goes on a line by itself, directly inside 'together'")
+  }
+
+  clauses = entry.text.split(',').list()
+  (name, count) = split_count(clauses[0].trim())
+  Call {
+    name,
+    count: if count is some(digits) { read_count(entry, digits) } else { 1 },
+    manner: directions.read(clauses[1..], entry.line),
+    notes: notes_of(entry),
+  }
+}
+
+// Whether a line that consists of this name would be read as that name.
+pub fn can_be_called(name: Str) -> Bool {
+  not name.has(',')
+    and split_count(name).1 is none
+    and name.lower_ascii() is not "stand" | "others stand"
+}
+
+// Splits `double x2` into its name and its digits.
+fn split_count(text: Str) -> (Str, Str?) {
+  (name, some(last)) = text.cut_last(' ') else return (text, none)
+  digits = last.strip_prefix("x") else last.strip_prefix("X") else return (text, none)
+  if digits.is_empty() or not digits.bytes.all(c => c.is_digit()) { return (text, none) }
+  (name, digits)
+}
+
+pub fn read_count(entry: Entry, digits: Str) -> Count {
+  if digits.parse_digits(10) is some(number) and Count.of(number) is some(count) { return count }
+  fail entry.mistake("expected a number from 1 to {max_beats}, but found '{digits}'")
+}
+
+fn notes_of(entry: Entry) -> List<Note> {
+  if entry.note is some(text) { [Note(text)] } else { [] }
+}

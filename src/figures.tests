@@ -1,0 +1,39 @@
+fn form_of(body: Str) -> Form { read_part(outline.read(body)[0], everyone).form }
+
+fn mistake_in(body: Str) -> Text {
+  _ = form_of(body) catch e { return "{e.line}: {e.message}" }
+  "none"
+}
+
+test "a step may take several lines, each with its note" {
+  step = read_step(outline.read("step slow:\n  Left hold \"down\"\n  jump \"up\"")[0])
+  expect step == Step { footfalls: [:left, :hold, :jump], notes: [Note("down"), Note("up")] }
+  expect read_step(outline.read("step odd:\n  hop\n  skip")[0]) fails outline.Mistake {
+    line: 3,
+    ..,
+  }
+}
+
+test "a call has a name, a count and directions" {
+  expect form_of("Side Step x3, facing in")
+    == :call(Call { name: "Side Step", count: 3, manner: Manner { facing: :inward }, notes: [] })
+  expect form_of("the xylophone") is :call(call) and call.name == "the xylophone"
+}
+
+test "roles add up in a list, and narrow when they're nested" {
+  expect form_of("tops, 3, and first corners: a") is :only(cast, _) and cast == [1, 2, 3, 6]
+  expect mistake_in("tops:\n  a\n  bottoms: b")
+    == "3: 'bottoms' names nobody here, in a block that's for 1, 2"
+  expect mistake_in("partners mirror: evens: a")
+    == "1: 'evens' names nobody here, in a block that's for 1, 3, 5"
+  expect mistake_in(each("2: mirrored: 1: a", "2: partners mirror: 1: a")) == "none"
+}
+
+test "mistakes in a figure" {
+  expect mistake_in(each("a x0", "0 times: a"))
+    == "1: expected a number from 1 to 100000, but found '0'"
+  expect mistake_in("a x99999999999999999999").starts_with("1: expected a number")
+  expect mistake_in("tops and fool: a").starts_with("1: 'fool' isn't a role")
+  expect mistake_in("together: others stand") == "1: someone has to dance while the others stand"
+  expect mistake_in("twice: others stand").starts_with("1: 'others stand' goes on a line by itself")
+}
