@@ -1,0 +1,47 @@
+const tune = "tune Jig:\n  A: 4 bars\n  Slow: 1 bar of 6 beats\n"
+
+fn mistake_in(source: Str) -> Text {
+  _ = read(source) catch e { return "{e.line}: {e.message}" }
+  "none"
+}
+
+test "a dance finds its tune and phrases, in any order and case" {
+  dance = read("Dance The Rose:\n  tune: JIG\n  slow: a\n  A: b\n" + tune).dances[0]
+  expect dance.name == "The Rose"
+  expect dance.sections.map(section => "{section.phrase.name} {section.phrase.beats()}")
+    == ["Slow 6", "A 16"]
+}
+
+test "a side has its own dancers, lead and steps" {
+  side = read("side Vale:\n  dancers: A, B, Zoë, D, E, F\n  lead: right\n  step a: hop").sides[0]
+  expect side.name == "Vale" and side.lead == :right and side.definitions.keys() == ["a"]
+  expect side.label(3) == "Zoë (3)" and side.find_dancer(each("ZOË", "3")) == 3
+  expect side.find_dancer(each("G", "7")) is none
+  expect read("").sides == [Side {}] and Side {}.label(3) == "No. 3"
+}
+
+test "mistakes in definitions" {
+  expect mistake_in("jig a: b") == "1: expected 'step', 'figure', 'tune', 'dance' or 'side'"
+  expect mistake_in(each("dance: a", "dance a")) == "1: expected a name and a colon after 'dance'"
+  expect mistake_in("step a: hop\nfigure A: b") == "2: 'A' is defined twice"
+  expect mistake_in("step {each("stand", "a, b", "a x2")}: hop").starts_with("1: a name can't")
+  expect mistake_in("tune a: A: 4").starts_with("1: expected a length")
+  expect mistake_in("tune a: A") == "1: expected a colon and one value after 'A'"
+}
+
+test "mistakes in a dance" {
+  expect mistake_in(each("dance a: A: b", "dance a: tune: Jig")).starts_with("1: a dance has 'tune")
+  expect mistake_in("dance a:\n tune: Reel\n A: b") == "2: there's no tune called 'Reel'"
+  expect mistake_in(tune + "dance a:\n tune: Jig\n C: b") == "6: 'Jig' has no phrase called 'C'"
+  expect mistake_in(tune + "dance a:\n tune: Jig\n A").starts_with("6: expected a phrase and")
+  expect mistake_in("tune t: A: 25000 bars\ndance a:\n tune: t\n A: b\n A: b")
+    == "5: a dance can't be longer than 100000 beats"
+}
+
+test "mistakes in a side" {
+  names = each("A, B", "A, B, C, D, E, a", "A, B, C, D, E,")
+  expect mistake_in("side a: dancers: {names}").starts_with("1: expected six different names")
+  expect mistake_in("side a: lead: both") == "1: the lead foot is 'left' or 'right'"
+  expect mistake_in("side a:\n lead: left\n lead: right") == "3: 'lead' is defined twice"
+  expect mistake_in("side a: fool: Tom") == "1: expected 'dancers', 'lead', 'step' or 'figure'"
+}
