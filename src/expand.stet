@@ -1,0 +1,146 @@
+// Writes a figure out as a score, with one side's own stepping.
+import unicode { name_key }
+import ./book { Book, Definition, Side }
+import ./figures { Call, Count, Part, Step }
+import ./moves { Manner, Move, max_beats }
+import ./outline { Mistake }
+import ./score { Score }
+
+// Parts that are danced together add instructions without adding beats, so those need a limit of
+// their own. This is twice what the longest dance needs.
+const max_instructions = 12 * max_beats
+
+pub type Expander {
+  book: read Book,
+  side: read Side,
+  figures: Map<Text, Score?> = Map(),  // none while a figure is being written out
+}
+
+pub fn Expander.new(book: Book, side: Side) -> Expander { Expander { book, side } }
+
+// Finds the mistakes in figures that no dance uses yet.
+pub fn Expander.check_figures(edit self) {
+  for key in @book.definitions.keys() + @side.definitions.keys() {
+    definition = @find(key) else panic("the key came from the definitions")
+    if definition.body is :figure(body) {
+      _ = @figure(definition.name, body, definition.line) catch TooDeep(_) {
+        fail too_deep(definition.line)
+      }
+    }
+  }
+}
+
+pub fn Expander.score(edit self, part: Part) -> Score {
+  @expand(part) catch TooDeep(_) { fail too_deep(part.line) }
+}
+
+fn too_deep(line: Int) -> Mistake {
+  Mistake(line, "the figures in this one are nested too deeply")
+}
+
+fn Expander.find(self, key: Str) -> Definition? {
+  @side.definitions.get(key) else @book.definitions.get(key)
+}
+
+fn Expander.expand(edit self, part: Part) -> Score {
+  max_depth 1000
+
+  match part.form {
+    :call(call) => @call(call, part.line)
+    :sequence(parts) => @combine(parts, :after)
+    :together(parts, others_stand_line) => {
+      var whole = @combine(parts, :alongside)
+      if others_stand_line is some(line) { whole.stand_others(line) }
+      whole
+    }
+    :repeated(times, inner) => repeated(@expand(inner), times, part.line)
+    :only(cast, inner) => @expand(inner).only(cast)
+    :mirrored(inner) => @expand(inner).mirrored()
+    :partners_mirror(inner) => @expand(inner).with_partners_mirroring()
+  }
+}
+
+type Joining = after | alongside
+
+fn Expander.combine(edit self, parts: [Part], joining: Joining) -> Score {
+  var whole = Score {}, instructions = 0
+  for part in parts {
+    next = @expand(part)
+    match joining {
+      :after => whole.add_after(next)
+      :alongside => whole.add_alongside(next)
+    }
+
+    instructions += instructions_in(next)
+    check_size(whole.beats, instructions, part.line)
+  }
+
+  whole
+}
+
+fn Expander.call(edit self, call: Call, line: Int) -> Score {
+  key = name_key(call.name)
+  if key == "stand" {
+    return @step("stand", Step { footfalls: [:stand], notes: [] }, call, line)
+  }
+
+  definition = @find(key) else fail Mistake(line, "there's no step or figure called '{call.name}'")
+  match definition.body {
+    :step(step) => @step(definition.name, step, call, line)
+    :figure(body) => {
+      if call.manner != Manner {} or not call.notes.is_empty() {
+        fail Mistake(line, "'{call.name}' is a figure, and only a step takes directions or a note")
+      }
+
+      repeated(@figure(definition.name, body, line), call.count, line)
+    }
+  }
+}
+
+fn Expander.step(self, name: Str, step: Step, call: Call, line: Int) -> Score {
+  if call.manner.travel is not none and step.footfalls.all(footfall => footfall is :stand) {
+    fail Mistake(line, "a dancer can turn while standing, but needs a step to travel")
+  }
+
+  beats = step.footfalls.size * call.count
+  check_size(beats, 6 * beats, line)
+  move = Move {
+    step: name,
+    count: call.count,
+    footfalls: List.filled_by(beats, beat => step.footfalls[beat % step.footfalls.size]),
+    lead: @side.lead,
+    manner: call.manner,
+    notes: step.notes + call.notes,
+  }
+
+  Score.of(move, line)
+}
+
+fn Expander.figure(edit self, name: Str, body: Part, line: Int) -> Score {
+  if @figures.get(name) is some(known) {
+    return known else fail Mistake(line, "'{name}' is part of itself, so it would never end")
+  }
+
+  @figures[name] = none
+  var whole = @expand(body)
+  whole.name_as(name)
+  @figures[name] = whole
+  whole
+}
+
+fn repeated(once: Score, times: Count, line: Int) -> Score {
+  check_size(once.beats * times, instructions_in(once) * times, line)
+  once.repeated(times)
+}
+
+fn instructions_in(written: Score) -> Int { written.cues.sum(cue => cue.move.beats()) }
+
+fn check_size(beats: Int, instructions: Int, line: Int) {
+  if beats > max_beats {
+    fail Mistake(line, "a figure can't be longer than {max_beats} beats")
+  }
+
+  if instructions > max_instructions {
+    fail Mistake(line, "a figure can't give more than {max_instructions} beats of instructions")
+  }
+}

@@ -1,0 +1,49 @@
+// Writes out the figure called "it", for the first side.
+fn score_of(source: Str) -> Score {
+  written = book.read(source + "\nstep single: step hop \"wave left\"")
+  var expander = Expander(written, written.sides[0])
+  expander.check_figures()
+  call = Call { name: "it", count: 1, manner: Manner {}, notes: [] }
+  expander.score(Part { line: 0, form: :call(call) })
+}
+
+fn mistake_in(source: Str) -> Text {
+  _ = score_of(source) catch e { return "{e.line}: {e.message}" }
+  "none"
+}
+
+test "a count makes one long move of a step, and repeats a figure" {
+  cues = score_of("figure it: inner x2\nfigure inner: 3: Single x3").cues
+  expect cues.map(cue => "{cue.dancer} {cue.figure} {cue.start}..{cue.end()}")
+    == ["3 it 0..6", "3 it 6..12"]
+}
+
+test "a side's own step and lead are used in the book's figures" {
+  move = score_of("figure it: single\nside Vale:\n lead: right\n step single: caper").cues[0].move
+  expect move.footfalls == [:caper] and move.lead == :right
+}
+
+test "a mirror reaches the notes, and two mirrors cancel" {
+  body = "first corners: single, to place 3, passing left, half turn right"
+  expect score_of("figure it: mirrored: {body}").cues[0].move.notes[0].text == "wave right"
+  expect score_of("figure it: mirrored: mirrored: {body}") == score_of("figure it: {body}")
+}
+
+test "figures that can't be danced" {
+  expect mistake_in("figure it: single\nfigure spare: dubble")
+    == "2: there's no step or figure called 'dubble'"
+  expect mistake_in("figure it: a\nfigure a: twice: it")
+    == "2: 'it' is part of itself, so it would never end"
+  expect mistake_in("figure it: a, up 1\nfigure a: single").starts_with("1: 'a' is a figure, and")
+  expect mistake_in("figure it: stand, up 1").starts_with("1: a dancer can turn while standing")
+}
+
+test "figures that are too large are refused before they're written out" {
+  body = each("single x50001", "100000 times: 1000 times: single")
+  expect mistake_in("figure it: {body}") == "1: a figure can't be longer than 100000 beats"
+  expect mistake_in("figure it: together:" + "\n stand x100000".repeat(3))
+    == "4: a figure can't give more than 1200000 beats of instructions"
+
+  chain = List.filled_by(600, n => "figure f{n}: f{n + 1}\n").join("")
+  expect mistake_in(chain) == "1: the figures in this one are nested too deeply"
+}
