@@ -1,0 +1,20 @@
+import ./book
+import ./passages { Passage }
+
+// Dances these lines, the first of which is line 3 of its file.
+pub fn danced(lines: [Str]) -> List<Passage> {
+  written = book.read("""
+    dance Test:
+      tune: Test
+      {lines.join("\n  ")}
+    tune Test:
+      A: 1 bar
+      B: 2 bars
+      Slow: 2 bars of 3 beats
+    step double: step step step hop
+    step single: step hop
+    step stamp: left
+    """)
+
+  passages.set_to_music(written, written.sides[0], written.dances[0])
+}

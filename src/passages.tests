@@ -1,0 +1,19 @@
+import ./helpers { danced }
+
+test "phrases are numbered, and bars count through the dance" {
+  passages = danced(["B: stand", "Slow: stand", "A: stand", "B: stand", "Slow: stand"])
+  expect passages.map(passage => "{passage.label} at {passage.first_bar}")
+    == ["B1 at 1", "Slow 1 at 3", "A at 5", "B2 at 6", "Slow 2 at 8"]
+  expect passages[1].time_of(4) == Time { bar: 4, beat: 2 }
+}
+
+test "place, facing and free foot carry over from where the music cut a figure off" {
+  passages = danced(["A: double x2, up 2, half turn right", "A: stand"])
+  expect passages[1].frames[0].action(3).before
+    == Pose { at: floor.Point { x: -100, y: 100 }, facing: :right, free: :right }
+}
+
+expect danced(["A: double, up 9999"]) fails Mistake {
+  line: 3,
+  message: "this takes No. 1 over 10000 paces from the set",
+}
