@@ -26,6 +26,8 @@ pub fn collide(from: Point, to: Point) -> Bool {
 fn dot(a: Point, b: Point) -> Int { a.x * b.x + a.y * b.y }
 
 pub spec fn ever_share_a_spot(from: Point, to: Point) -> Bool {
+  opaque
+
   any part: Int, whole: Int { share_a_spot(from, to, part, whole) }
 }
 

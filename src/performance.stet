@@ -1,6 +1,7 @@
 // Follows all six dancers through a score, one beat at a time.
 import ./dancers { Dancer, everyone, partner }
 import ./feet { Footfall }
+import ./floor { Hand }
 import ./poses { Outset, Pose, Progress }
 import ./score { Cue }
 
@@ -12,6 +13,8 @@ pub data Action {
   before: Pose,
   after: Pose,
 }
+
+pub fn Action.wrong_foot(self) -> Hand? { @footfall.wrong_foot(@before.free) }
 
 // One beat of the whole set, with exactly one action for each dancer.
 pub data Frame { actions: List<Action> } where actions.size == 6
@@ -120,13 +123,14 @@ fn Past.next_action(self, dancer: Dancer, cues: [Cue], given: [Size]) -> Action 
   outset = Outset { dancer, at: first.at, facing: first.facing, partner_at }
   progress = Progress { done: @frames.size - cue.start + 1, beats: cue.move.beats() }
   footfall = cue.move.footfalls[progress.done - 1]
+  at = outset.place_after(cue.move.manner, progress)
+  if not at.is_on_floor() { fail OffTheFloor { dancer, line: cue.line } }
+
   after = Pose {
-    at: outset.place_after(cue.move.manner, progress),
+    at,
     facing: outset.facing_after(cue.move.manner, progress),
     free: footfall.frees(before.free, cue.move.lead),
   }
-
-  if not after.at.is_on_floor() { fail OffTheFloor { dancer, line: cue.line } }
 
   Action { given, cue: index, footfall, before, after }
 }

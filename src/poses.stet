@@ -6,7 +6,7 @@ import ./floor { Facing, Hand, Point, centre, pace }
 import ./moves { Aim, Hub, Manner, Place, Shift, Travel }
 
 // `free` is none when the weight is on both feet.
-pub data Pose { at: Point, facing: Facing, free: Hand? }
+pub data Pose { at: Point, facing: Facing, free: Hand? } where at.is_on_floor()
 
 pub fn opening(dancer: Dancer) -> Pose { Pose { at: home(dancer), facing: :up, free: none } }
 

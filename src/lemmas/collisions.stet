@@ -23,7 +23,9 @@ spec fn describes(from: Point, to: Point, gap: Int, approach: Int, speed: Int) -
 proof fn closest_moment_decides(from: Point, to: Point, gap: Int, approach: Int, speed: Int) {
   require describes(from, to, gap, approach, speed)
 
-  claim is_close_at_closest(gap, approach, speed) == ever_share_a_spot(from, to)
+  claim is_close_at_closest(gap, approach, speed) == ever_share_a_spot(from, to) by {
+    unfold ever_share_a_spot(from, to)
+  }
 
   if is_close_at_closest(gap, approach, speed) {
     part = if approach <= 0 { 0 } else if approach >= speed { 1 } else { approach }

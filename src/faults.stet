@@ -1,0 +1,81 @@
+// Decides what's wrong on one beat of a passage.
+import ./collisions { collide, ever_share_a_spot }
+import ./dancers { Dancer, everyone }
+import ./passages { Passage }
+import ./performance { Action, instruction_count }
+
+pub type Fault =
+  | no_instruction(Dancer)
+  | several_instructions(Dancer)
+  | wrong_foot(Dancer)
+  | one_spot(Dancer, Dancer)  // the lower number first
+  | overrun
+
+// What each fault means, in terms of the score and of where the dancers go.
+spec fn is_real(passage: Passage, beat: Int, fault: Fault) -> Bool {
+  opaque
+
+  frame = passage.frames.get(beat) else return false
+  music = passage.phrase.bars * passage.phrase.beats_per_bar
+  match fault {
+    :no_instruction(dancer) => instruction_count(passage.score.cues, dancer, beat) == 0
+    :several_instructions(dancer) => instruction_count(passage.score.cues, dancer, beat) > 1
+    :wrong_foot(dancer) => {
+      action = frame.actions[dancer - 1]
+      (action.footfall, action.before.free) is (:left, some(:right)) | (:right, some(:left))
+    }
+    :one_spot(a, b) => a < b and paths_meet(frame.actions[a - 1], frame.actions[b - 1])
+    :overrun => passage.score.beats > music and beat + 1 == music
+  }
+}
+
+spec fn paths_meet(a: Action, b: Action) -> Bool {
+  ever_share_a_spot(b.before.at.minus(a.before.at), b.after.at.minus(a.after.at))
+}
+
+pub fn faults_at(passage: Passage, beat: Size) -> List<Fault> {
+  require beat < passage.frames.size
+
+  // No fault is missed, and there's no false alarm.
+  claim every fault: Fault { result.has(fault) == is_real(passage, beat, fault) }
+
+  candidates = every_fault()
+  var found = List<Fault>()
+  for index, candidate in candidates {
+    invariant every fault: Fault {
+      found.has(fault) == (candidates[..index].has(fault) and is_real(passage, beat, fault))
+    }
+
+    if has_fault(passage, beat, candidate) { found.push(candidate) }
+  }
+
+  found
+}
+
+fn every_fault() -> List<Fault> {
+  claim every fault: Fault { result.has(fault) }
+
+  prove every dancer: Dancer { everyone[dancer - 1] == dancer }
+  everyone.map(dancer => Fault.no_instruction(dancer))
+    + everyone.map(dancer => Fault.several_instructions(dancer))
+    + everyone.map(dancer => Fault.wrong_foot(dancer))
+    + everyone.flat_map(a => everyone.map(b => Fault.one_spot(a, b)))
+    + [Fault.overrun]
+}
+
+fn has_fault(passage: Passage, beat: Size, fault: Fault) -> Bool {
+  claim result == is_real(passage, beat, fault) by { unfold is_real(passage, beat, fault) }
+
+  frame = passage.frames[beat]
+  match fault {
+    :no_instruction(dancer) => frame.action(dancer).given.is_empty()
+    :several_instructions(dancer) => frame.action(dancer).given.size > 1
+    :wrong_foot(dancer) => frame.action(dancer).wrong_foot() is not none
+    :one_spot(a, b) => a < b and meet(frame.action(a), frame.action(b))
+    :overrun => beat == passage.frames.size - 1 and passage.score.beats > passage.frames.size
+  }
+}
+
+fn meet(a: Action, b: Action) -> Bool {
+  collide(b.before.at.minus(a.before.at), b.after.at.minus(a.after.at))
+}
