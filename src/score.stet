@@ -86,3 +86,15 @@ pub fn Score.name_as(edit self, figure: Str) {
     cue.is_mirrored = false
   }
 }
+
+// Names each figure once. Standing is only worth a mention if there's nothing else.
+pub fn figure_names(cues: [Cue]) -> List<Text> {
+  var names = Set<Text>()
+  for cue in cues {
+    if cue.figure != "stand" {
+      names.add(if cue.is_mirrored { "{cue.figure} (mirrored)" } else { cue.figure })
+    }
+  }
+
+  if names.is_empty() and not cues.is_empty() { ["stand"] } else { names.keys() }
+}

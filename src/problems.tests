@@ -1,0 +1,59 @@
+import ./helpers { danced }
+
+fn problems_in(lines: [Str]) -> List<Text> { describe_all(danced(lines), Side {}) }
+
+test "an overrun is flagged where the music runs out, and the next phrase begins on time" {
+  expect problems_in(["A: double", "Slow:", "  single", "  double x2", "A: double"]) == [
+    "bar 3, beat 3 (Slow): the phrase is overrun by 4 beats, cutting off double: 10 are written, and the music has 6 (line 4)",
+  ]
+}
+
+test "a figure that ends early leaves everyone without an instruction" {
+  expect problems_in(["B: single x3"])
+    == ["bar 2, beat 3 (B): all six have no instruction for 2 beats (line 3)"]
+}
+
+test "dancers share a message only if their gaps are the same" {
+  expect problems_in(["B:", "  ends: single", "  ends and 3: single", "  single", "  ends: single"])
+    == [
+      "bar 1, beat 1 (B): No. 3 has no instruction for 2 beats (line 3)",
+      "bar 1, beat 1 (B): No. 4 has no instruction for 4 beats (line 3)",
+      "bar 2, beat 3 (B): No. 3 and No. 4 have no instruction for 2 beats (line 3)",
+    ]
+}
+
+test "roles that overlap give someone two instructions" {
+  expect problems_in([
+    "A: together:",
+    "  tops: double",
+    "  first corners: single",
+    "  others stand",
+  ])
+    == [
+      "bar 1, beat 1 (A): No. 1 has 2 instructions at once for 2 beats (lines 4 and 5)",
+      "bar 1, beat 3 (A): No. 6 has no instruction for 2 beats (line 3)",
+    ]
+}
+
+test "a step onto the standing foot is flagged, even across a phrase's end" {
+  expect problems_in(["A: partners mirror: double", "A:", "  stamp", "  stand x3"]) == [
+    "bar 2, beat 1 (A2): No. 1, No. 3 and No. 5 have the right foot free, and can't step on the left (line 5)",
+  ]
+}
+
+test "dancers can't pass through each other between two beats" {
+  expect problems_in([
+    "A:",
+    "  stand x3",
+    "  together:",
+    "    tops: stamp, to partner",
+    "    others stand",
+  ]) == ["bar 1, beat 4 (A): No. 1 and No. 2 are on one spot (line 6)"]
+}
+
+test "a dancer can't dance through someone who's standing" {
+  expect problems_in(["B: together:", "  1: double x2, down 4", "  others stand"]) == [
+    "bar 1, beat 4 (B): No. 1 and No. 3 are on one spot (lines 4 and 5)",
+    "bar 2, beat 4 (B): No. 1 and No. 5 are on one spot (lines 4 and 5)",
+  ]
+}
