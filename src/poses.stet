@@ -73,11 +73,13 @@ fn swerve_side(heading: Facing, facing: Facing, shoulder: Hand) -> Facing {
   heading.turned(shoulder.signed(if is_backward { 2 } else { -2 }))
 }
 
-// A swerve is an arc that's half a pace wide at its middle.
+// A swerve is an arc that's a third of a pace wide at its middle. If it were much wider, crossing
+// corners would hit the middles.
 fn swerve_width(progress: Progress) -> Int {
-  claim 0 <= result <= pace / 2
+  claim 0 <= result <= pace / 3
 
-  2 * pace * progress.done * (progress.beats - progress.done) / (progress.beats * progress.beats)
+  4 * pace * progress.done * (progress.beats - progress.done)
+    / (3 * progress.beats * progress.beats)
 }
 
 fn Outset.way_of(self, shift: Shift, facing: Facing) -> Point {

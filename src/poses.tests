@@ -35,9 +35,9 @@ test "in and out go by the side of the set that a dancer is on now" {
 
 test "passing right keeps to the dancer's own left, forward or backward" {
   forward = Manner { facing: :inward, travel: :to(:partner), passing: :right }
-  expect track(at_home(3), forward) == "-50,37→ 0,50→ 50,37→ 100,0→"
+  expect track(at_home(3), forward) == "-50,25→ 0,33→ 50,25→ 100,0→"
   expect track(at_home(3), Manner { ..forward, facing: :outward })
-    == "-50,-37← 0,-50← 50,-37← 100,0←"
+    == "-50,-25← 0,-33← 50,-25← 100,0←"
 }
 
 test "a circle carries the facing round with it" {

@@ -57,3 +57,9 @@ test "a dancer can't dance through someone who's standing" {
     "bar 2, beat 4 (B): No. 1 and No. 5 are on one spot (lines 4 and 5)",
   ]
 }
+
+test "crossing corners clear both each other and the middles" {
+  crossing =
+    "  first corners: double x2, facing opposite, to opposite, passing {each("left", "right")}"
+  expect problems_in(["B: together:", crossing, "  others stand"]) == []
+}
