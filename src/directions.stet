@@ -152,14 +152,15 @@ fn write_place(place: Place) -> Text {
   }
 }
 
-pub fn write_shift(shift: Shift) -> List<Text> {
+fn write_shift(shift: Shift) -> List<Text> {
   write_distance(shift.forward, "forward", "back")
     + write_distance(shift.right, "right", "left")
     + write_distance(shift.up, "up", "down")
     + write_distance(shift.inward, "in", "out")
 }
 
-fn write_distance(distance: Distance, positive: Str, negative: Str) -> List<Text> {
+// Returns one clause, or none for no distance.
+pub fn write_distance(distance: Int, positive: Str, negative: Str) -> List<Text> {
   if distance == 0 { return [] }
   ["{if distance > 0 { positive } else { negative }} {write_paces(distance.abs())}"]
 }

@@ -4,7 +4,7 @@ import io
 import system
 import ./book
 import ./outline { Mistake }
-import ./report { NotFound, Report, Request }
+import ./report { NotFound, Report, Request, View }
 
 // Follows six morris dancers through the music, beat by beat.
 data Options {
@@ -14,20 +14,29 @@ data Options {
 }
 
 type Command =
-  | check(file: cli.File)  // list the problems, each with its bar and beat
+  | check(file: cli.File)       // list the problems, each with its bar and beat
+  | crib(file: cli.File, Crib)  // print a crib sheet for each dancer
+
+data Crib {
+  dancer: Text?,  // only this dancer's sheet, by name or number
+}
 
 Options is cli.Cli {
   dance as "--dance NAME", side as "--side NAME", command as "COMMAND"
 }
 
+Crib is cli.Cli { dancer as "--dancer NAME" }
+
 fn run(options: Options) -> Report {
-  source = io.read_text(options.command.file().path())
-  report.write(book.read(source), Request { dance: options.dance, side: options.side })
+  (file, view) = options.command.file_and_view()
+  source = io.read_text(file.path())
+  report.write(book.read(source), Request { view, dance: options.dance, side: options.side })
 }
 
-fn Command.file(self) -> cli.File {
+fn Command.file_and_view(self) -> (cli.File, View) {
   match self {
-    :check(file) => file
+    :check(file) => (file, :problems_only)
+    :crib(file, crib) => (file, :crib(crib.dancer))
   }
 }
 

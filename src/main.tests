@@ -52,6 +52,27 @@ test "problems are listed, and the exit code is 1" with scenarios {
   })
 }
 
+test "crib prints six sheets, or one dancer's" with scenarios {
+  with_tool(() => {
+    expect run_command("crib vale --dance Practice --side 'Nether Vale'").stdout.count("crib sheet")
+      == 6
+
+    sheet = run_command("crib vale --dance Practice --dancer bea").stdout
+    expect sheet.starts_with("Practice (Upper Vale): crib sheet for Bea (2)\n")
+    expect sheet.count("crib sheet") == 1
+    expect run_command("crib vale --dancer 7")
+      == refusal("there's no dancer called '7'; give a name, or 1 to 6")
+  })
+}
+
+test "every command ends with the problems that check finds" with scenarios {
+  command = each("check", "crib")
+  with_tool(() => {
+    shown = run_command("{command} muddle")
+    expect shown.exit_code == 1 and shown.stdout.ends_with(run_command("check muddle").stdout)
+  })
+}
+
 test "what can't be read or found is refused" with scenarios {
   with_tool(() => {
     expect run_command("check x") == refusal("\"x\": no such file or folder")

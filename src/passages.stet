@@ -7,7 +7,7 @@ import ./floor { pace, reach }
 import ./outline { Mistake }
 import ./performance { Frame, has_every_cue, perform }
 import ./poses { Pose }
-import ./score { Score }
+import ./score { Cue, Score, figure_names }
 
 // One playing of a phrase, as it's danced.
 pub type Passage {
@@ -22,8 +22,14 @@ pub type Passage {
   claim @frames.size == @phrase.beats()
   claim every beat, frame in @frames { has_every_cue(frame, @score.cues, beat) }
 
+pub fn Passage.heading(self, cues: [Cue]) -> Text {
+  if cues.is_empty() { @label } else { "{@label}: {figure_names(cues).join(", ")}" }
+}
+
 // Both count from 1, and bars count through the whole dance.
 pub data Time { bar: Int, beat: Int }
+
+pub fn Time.short(self) -> Text { "{@bar}.{@beat}" }
 
 pub fn Passage.time_of(self, beat: Size) -> Time {
   claim 1 <= result.beat <= @phrase.beats_per_bar

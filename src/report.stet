@@ -1,17 +1,21 @@
 // Puts a command's whole output together, for each dance and side that was asked for.
 import unicode { name_key }
 import ./book { Book, Dance, Side }
+import ./crib
+import ./dancers { Dancer, everyone }
 import ./expand { Expander }
 import ./outline { Mistake }
-import ./passages { set_to_music }
+import ./passages { Passage, set_to_music }
 import ./problems
 
-pub data Request { dance: Text?, side: Text? }
+pub type View = problems_only | crib(dancer: Text?)
+
+pub data Request { view: View, dance: Text?, side: Text? }
 pub data Report { text: Text, has_problems: Bool }
 pub data NotFound { message: Text }
 
 pub fn write(book: Book, request: Request) -> Report {
-  sides = choose(book.sides, "side", request.side, side => side.name)
+  sides = choose_sides(book, request)
   for side in sides {
     Expander(book, side).check_figures() catch e { fail blame(side, e) }
   }
@@ -21,12 +25,43 @@ pub fn write(book: Book, request: Request) -> Report {
     for side in sides {
       danced = set_to_music(book, side, dance) catch e { fail blame(side, e) }
       found = problems.describe_all(danced, side)
+      pages.append(show(request.view, title(dance, side), side, danced))
       pages.push(verdict(title(dance, side), found))
       if not found.is_empty() { has_problems = true }
     }
   }
 
-  Report { text: pages.join(""), has_problems }
+  Report { text: pages.join(if request.view is :problems_only { "" } else { "\n" }), has_problems }
+}
+
+fn show(view: View, heading: Str, side: Side, danced: [Passage]) -> List<Text> {
+  match view {
+    :problems_only => []
+    :crib(wanted) => choose_dancers(side, wanted).map(dancer => {
+      page("{heading}: crib sheet for {side.label(dancer)}", crib.write(danced, dancer))
+    })
+  }
+}
+
+fn page(heading: Str, body: Str) -> Text {
+  "{heading}\n{"=".repeat(unicode.display_width(heading))}\n{body}"
+}
+
+// A dancer's name also picks out the sides that they dance with.
+fn choose_sides(book: Book, request: Request) -> List<Side> {
+  named = choose(book.sides, "side", request.side, side => side.name)
+  :crib(some(wanted)) = request.view else return named
+  sides = named.filter(side => side.find_dancer(wanted) is not none)
+  if sides.is_empty() {
+    fail NotFound { message: "there's no dancer called '{wanted}'; give a name, or 1 to 6" }
+  }
+
+  sides
+}
+
+fn choose_dancers(side: Side, wanted: Text?) -> List<Dancer> {
+  name = wanted else return everyone
+  everyone.filter(dancer => side.find_dancer(name) == dancer)
 }
 
 // Returns the item with the wanted name, or all of them if no name is given.

@@ -1,0 +1,40 @@
+import ./helpers { danced }
+
+test "partners who mirror each other get opposite feet, turns and notes" {
+  passages =
+    danced(["B: partners mirror: double x2, up 1, left 0.5, quarter turn left \"left hand\""])
+  expect write(passages, 3) == """
+      bar.beat  dance                                         feet       ending
+
+    B: double
+      1.1       double x2, left 0.5, up 1, quarter turn left  L R L hop
+      2.1         "left hand"                                 R L R hop  up 1 and out 0.5 from home, facing out, left free
+
+    """
+  expect write(passages, 4) == """
+      bar.beat  dance                                           feet       ending
+
+    B: double (mirrored)
+      1.1       double x2, right 0.5, up 1, quarter turn right  R L R hop
+      2.1         "right hand"                                  L R L hop  up 1 and out 0.5 from home, facing out, right free
+
+    """
+}
+
+test "a sheet accounts for every beat, even where there's a problem" {
+  passages =
+    danced(["Slow:", "  tops: single", "  single, facing opposite, to opposite", "  double"])
+  expect write(passages, 5) == """
+      bar.beat  dance                                 feet  ending
+
+    Slow: single, double
+      1.1       stand (see the problems)              . .   home, facing up
+      1.3       single, facing opposite, to opposite  L
+      2.1                                             hop   place 2, facing up and out, right free
+      2.2       double (cut off)                      R L   place 2, facing up and out, right free
+
+    """
+}
+
+expect describe_place(1, Point { x: floor.reach, y: -floor.reach })
+  == "down 10002 and in 10001 from home"
