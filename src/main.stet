@@ -3,7 +3,9 @@ import cli
 import io
 import system
 import ./book
+import ./diagram { Every }
 import ./outline { Mistake }
+import ./passages { Bars }
 import ./report { NotFound, Report, Request, View }
 
 // Follows six morris dancers through the music, beat by beat.
@@ -14,8 +16,17 @@ data Options {
 }
 
 type Command =
-  | check(file: cli.File)       // list the problems, each with its bar and beat
-  | crib(file: cli.File, Crib)  // print a crib sheet for each dancer
+  | check(file: cli.File)             // list the problems, each with its bar and beat
+  | crib(file: cli.File, Crib)        // print a crib sheet for each dancer
+  | diagram(file: cli.File, Diagram)  // draw the set as the dance goes on
+
+type Bar = Int where it >= 1, "counts bars from 1"
+
+data Diagram {
+  every: Every = :bar,  // how often to draw the set
+  from: Bar = 1,        // the first bar to draw
+  to: Bar?,             // the last bar to draw
+} where from <= (to else from), "--from is after --to"
 
 data Crib {
   dancer: Text?,  // only this dancer's sheet, by name or number
@@ -25,6 +36,7 @@ Options is cli.Cli {
   dance as "--dance NAME", side as "--side NAME", command as "COMMAND"
 }
 
+Diagram is cli.Cli { every as "--every", from as "--from BAR", to as "--to BAR" }
 Crib is cli.Cli { dancer as "--dancer NAME" }
 
 fn run(options: Options) -> Report {
@@ -37,6 +49,8 @@ fn Command.file_and_view(self) -> (cli.File, View) {
   match self {
     :check(file) => (file, :problems_only)
     :crib(file, crib) => (file, :crib(crib.dancer))
+    :diagram(file, wanted) =>
+      (file, :diagram(wanted.every, Bars { first: wanted.from, last: wanted.to }))
   }
 }
 

@@ -66,7 +66,7 @@ test "crib prints six sheets, or one dancer's" with scenarios {
 }
 
 test "every command ends with the problems that check finds" with scenarios {
-  command = each("check", "crib")
+  command = each("check", "crib", "diagram")
   with_tool(() => {
     shown = run_command("{command} muddle")
     expect shown.exit_code == 1 and shown.stdout.ends_with(run_command("check muddle").stdout)

@@ -38,6 +38,17 @@ pub fn Passage.time_of(self, beat: Size) -> Time {
   Time { bar: @first_bar + beat / @phrase.beats_per_bar, beat: beat % @phrase.beats_per_bar + 1 }
 }
 
+// The bars from `first` to `last`, or to the end of the dance.
+pub data Bars { first: Int = 1, last: Int? = none }
+
+// Returns the first of this passage's beats that's in those bars, and the one after the last.
+pub fn Passage.beats_in(self, bars: Bars) -> (Size, Size)? {
+  last_bar = @first_bar + @phrase.bars - 1
+  (first, last) = (max(bars.first, @first_bar), min(bars.last else last_bar, last_bar))
+  if first > last { return none }
+  ((first - @first_bar) * @phrase.beats_per_bar, (last + 1 - @first_bar) * @phrase.beats_per_bar)
+}
+
 pub fn set_to_music(book: Book, side: Side, dance: Dance) -> List<Passage> {
   var expander = Expander(book, side), passages = List<Passage>()
   var opening = everyone.map(poses.opening), bar = 1

@@ -3,12 +3,13 @@ import unicode { name_key }
 import ./book { Book, Dance, Side }
 import ./crib
 import ./dancers { Dancer, everyone }
+import ./diagram { Every }
 import ./expand { Expander }
 import ./outline { Mistake }
-import ./passages { Passage, set_to_music }
+import ./passages { Bars, Passage, set_to_music }
 import ./problems
 
-pub type View = problems_only | crib(dancer: Text?)
+pub type View = problems_only | crib(dancer: Text?) | diagram(Every, Bars)
 
 pub data Request { view: View, dance: Text?, side: Text? }
 pub data Report { text: Text, has_problems: Bool }
@@ -40,7 +41,14 @@ fn show(view: View, heading: Str, side: Side, danced: [Passage]) -> List<Text> {
     :crib(wanted) => choose_dancers(side, wanted).map(dancer => {
       page("{heading}: crib sheet for {side.label(dancer)}", crib.write(danced, dancer))
     })
+    :diagram(every, bars) => [
+      page("{heading}: diagrams", diagram.legend + or_no_bars(diagram.write(danced, every, bars))),
+    ]
   }
+}
+
+fn or_no_bars(take shown: Text) -> Text {
+  if shown.is_empty() { "\nThe dance ends before these bars.\n" } else { shown }
 }
 
 fn page(heading: Str, body: Str) -> Text {
