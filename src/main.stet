@@ -19,6 +19,7 @@ type Command =
   | check(file: cli.File)             // list the problems, each with its bar and beat
   | crib(file: cli.File, Crib)        // print a crib sheet for each dancer
   | diagram(file: cli.File, Diagram)  // draw the set as the dance goes on
+  | beats(file: cli.File, Beats)      // list each dancer's place, facing and free foot on each beat
 
 type Bar = Int where it >= 1, "counts bars from 1"
 
@@ -26,6 +27,11 @@ data Diagram {
   every: Every = :bar,  // how often to draw the set
   from: Bar = 1,        // the first bar to draw
   to: Bar?,             // the last bar to draw
+} where from <= (to else from), "--from is after --to"
+
+data Beats {
+  from: Bar = 1,  // the first bar to list
+  to: Bar?,       // the last bar to list
 } where from <= (to else from), "--from is after --to"
 
 data Crib {
@@ -37,6 +43,7 @@ Options is cli.Cli {
 }
 
 Diagram is cli.Cli { every as "--every", from as "--from BAR", to as "--to BAR" }
+Beats is cli.Cli { from as "--from BAR", to as "--to BAR" }
 Crib is cli.Cli { dancer as "--dancer NAME" }
 
 fn run(options: Options) -> Report {
@@ -51,6 +58,7 @@ fn Command.file_and_view(self) -> (cli.File, View) {
     :crib(file, crib) => (file, :crib(crib.dancer))
     :diagram(file, wanted) =>
       (file, :diagram(wanted.every, Bars { first: wanted.from, last: wanted.to }))
+    :beats(file, wanted) => (file, :beats(Bars { first: wanted.from, last: wanted.to }))
   }
 }
 

@@ -66,10 +66,20 @@ test "crib prints six sheets, or one dancer's" with scenarios {
 }
 
 test "every command ends with the problems that check finds" with scenarios {
-  command = each("check", "crib", "diagram")
+  command = each("check", "crib", "diagram", "beats")
   with_tool(() => {
     shown = run_command("{command} muddle")
     expect shown.exit_code == 1 and shown.stdout.ends_with(run_command("check muddle").stdout)
+  })
+}
+
+test "a range of bars is checked" with scenarios {
+  command = each("diagram", "beats")
+  with_tool(() => {
+    expect run_command("{command} vale --from 3 --to 2")
+      == refusal("--from is after --to (see --help)")
+    expect run_command("{command} vale --from 17").stdout.count("The dance ends before these bars.")
+      == 2
   })
 }
 

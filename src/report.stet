@@ -1,5 +1,6 @@
 // Puts a command's whole output together, for each dance and side that was asked for.
 import unicode { name_key }
+import ./beats
 import ./book { Book, Dance, Side }
 import ./crib
 import ./dancers { Dancer, everyone }
@@ -9,7 +10,7 @@ import ./outline { Mistake }
 import ./passages { Bars, Passage, set_to_music }
 import ./problems
 
-pub type View = problems_only | crib(dancer: Text?) | diagram(Every, Bars)
+pub type View = problems_only | crib(dancer: Text?) | diagram(Every, Bars) | beats(Bars)
 
 pub data Request { view: View, dance: Text?, side: Text? }
 pub data Report { text: Text, has_problems: Bool }
@@ -44,6 +45,7 @@ fn show(view: View, heading: Str, side: Side, danced: [Passage]) -> List<Text> {
     :diagram(every, bars) => [
       page("{heading}: diagrams", diagram.legend + or_no_bars(diagram.write(danced, every, bars))),
     ]
+    :beats(bars) => [page("{heading}: beat by beat", or_no_bars(beats.write(danced, side, bars)))]
   }
 }
 

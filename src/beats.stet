@@ -1,0 +1,35 @@
+// A table of every dancer on every beat.
+import unicode
+import ./book { Side }
+import ./crib { describe_facing, describe_place, footwork }
+import ./dancers { everyone }
+import ./passages { Bars, Passage }
+
+pub fn write(passages: [Passage], side: Side, bars: Bars) -> Text {
+  var sheet = ""
+  for passage in passages {
+    (first, end) = passage.beats_in(bars) else continue
+    var rows: List<List<Text>> = [["bar.beat", "dancer", "step", "feet", "free", "facing", "place"]]
+    for beat in first..end { rows.append(beat_rows(passage, side, beat)) }
+    sheet.add("\n{passage.heading(passage.score.cues)}\n{unicode.format_table(rows, [])}")
+  }
+
+  sheet
+}
+
+fn beat_rows(passage: Passage, side: Side, beat: Size) -> List<List<Text>> {
+  everyone.map(dancer => {
+    action = passage.frames[beat].action(dancer)
+    row: List<Text> = [
+      if dancer == 1 { passage.time_of(beat).short() } else { "" },
+      side.label(dancer),
+      if action.cue is some(index) { passage.score.cues[index].move.step } else { "(none)" },
+      footwork(action),
+      if action.after.free is some(foot) { foot.name } else { "either" },
+      describe_facing(dancer, action.after),
+      describe_place(dancer, action.after.at),
+    ]
+
+    row
+  })
+}
