@@ -1,0 +1,33 @@
+#!/bin/sh
+# Runs the longest dance that's allowed through each command, with a move on every beat.
+set -eu
+
+cat > in <<'END'
+step walk: step
+step stamp: left
+tune Endless: A: 25000 bars
+dance Clean:
+  tune: Endless
+  A: 50000 times: partners mirror:
+    walk, up 1, quarter turn left
+    walk, to home
+dance Muddled:
+  tune: Endless
+  A: 50000 times:
+    together:
+      stamp, to centre
+      walk
+    together:
+      walk, to home
+      walk
+END
+
+for command in check crib diagram beats; do
+  "$PROGRAM" "$command" in --dance Clean > out
+  test "$(tail -n 1 out)" = 'Clean: no problems'
+done
+
+code=0
+"$PROGRAM" check in --dance Muddled > out || code=$?
+test "$code" = 1
+tail -n 1 out | grep -qF 'bar 25000, beat 4 (A): all six have 2 instructions at once'
