@@ -42,6 +42,37 @@ figure rounds:
   backstep x2, facing in
   feet together jump
 
+# This is written for the odd side. A number is always the same dancer, wherever she has got to.
+figure hey: partners mirror:
+  together:
+    1:
+      double, facing down, to place 3, passing left
+      double, to place 5, passing right
+      double, half turn right
+    3:
+      double, facing up, to place 1, passing left
+      double, half turn left
+      double, to home, passing left
+    5:
+      double, facing up
+      double, to place 3, passing right
+      double, to place 1, passing left
+  feet together jump, facing in
+  together:
+    1:
+      double, facing up, to place 3, passing right
+      double, to home, passing left
+      double, half turn left
+    3:
+      double, facing down, to place 5, passing right
+      double, half turn right
+      double, to home, passing right
+    5:
+      double, facing down
+      double, to place 3, passing left
+      double, to home, passing right
+  feet together jump, facing in
+
 figure cross over: sidestep x2, facing opposite, to opposite, passing right
 figure cross back: sidestep x2, facing home, to home, passing right
 
@@ -85,6 +116,7 @@ dance Vale Corners:
   B: corners
   A: back to back
   B: corners
+  A: hey
   A: rounds
 
 side Upper Vale:
