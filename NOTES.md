@@ -22,3 +22,21 @@
    beat.
 6. Nobody is told to step onto the foot that they're standing on without my being told.
 7. The crib sheets and the diagrams show the dance that was checked, and leave nobody out.
+
+## Other rules that a user would notice
+- If two moves overlap, the one that begins first (or else is written first) is danced whole, and
+  the other is left out.
+- An overrun is flagged on the phrase's last beat. A meeting on one spot is flagged on the beat where
+  it begins, and again in each new phrase for as long as it lasts.
+- A problem that lasts several beats, or that several dancers share, is one message.
+- There are eight facings, and `facing` a place picks the nearest. Facing the spot that you're on
+  changes nothing.
+- On the centre line, `in` is the way that's in from the dancer's home.
+- `passing` swerves a third of a pace at the middle of the move, so a one-beat move can't swerve.
+- A hop from both feet frees the lead foot.
+- Every figure is checked for unknown names, for each side that's asked for, even if no dance uses
+  it. Only the first mistake in a file is reported.
+- In a diagram, a dancer who would cover another is moved to the right. A phrase that ranges over
+  more than twelve paces is drawn smaller.
+- Blocks nest at most 100 deep, and figures inside figures some 500 deep. A figure can give at most
+  1,200,000 beats of instructions, counting every dancer's.
