@@ -29,7 +29,13 @@ pub data Point { x: Int, y: Int }
 pub const centre = Point { x: 0, y: 0 }
 
 pub fn Point.plus(self, other: Point) -> Point { Point { x: @x + other.x, y: @y + other.y } }
-pub fn Point.minus(self, other: Point) -> Point { Point { x: @x - other.x, y: @y - other.y } }
+
+pub fn Point.minus(self, other: Point) -> Point {
+  claim result.x + other.x == @x and result.y + other.y == @y
+
+  Point { x: @x - other.x, y: @y - other.y }
+}
+
 pub fn Point.mirrored(self) -> Point { Point { x: -@x, y: @y } }
 
 pub fn Point.is_on_floor(self) -> Bool { -reach <= @x <= reach and -reach <= @y <= reach }
@@ -73,7 +79,11 @@ pub fn Facing.turned(self, eighths: Int) -> Facing {
   Facing.all[(Int(self) + eighths).floor_mod(8)]
 }
 
-pub fn Facing.mirrored(self) -> Facing { Facing.up.turned(-Int(self)) }
+pub fn Facing.mirrored(self) -> Facing {
+  claim result.x == -@x and result.y == @y
+
+  Facing.up.turned(-Int(self))
+}
 
 pub fn Facing.ahead(self, distance: Int) -> Point { Point { x: @x, y: @y }.scaled(distance, pace) }
 

@@ -66,6 +66,10 @@ pub fn stand(beats: Size) -> Move {
 }
 
 pub fn Move.mirrored(self) -> Move {
+  // These carry the proofs about mirrored footfalls and manners over to a whole move.
+  claim result.manner == @manner.mirrored() and result.lead != @lead and result.beats() == @beats()
+  claim every beat, footfall in @footfalls { result.footfalls[beat] == footfall.mirrored() }
+
   Move {
     ..self,
     footfalls: @footfalls.map(footfall => footfall.mirrored()),
