@@ -41,11 +41,7 @@ pub fn faults_at(passage: Passage, beat: Size) -> List<Fault> {
 
   candidates = every_fault()
   var found = List<Fault>()
-  for index, candidate in candidates {
-    invariant every fault: Fault {
-      found.has(fault) == (candidates[..index].has(fault) and is_real(passage, beat, fault))
-    }
-
+  for candidate in candidates {
     if has_fault(passage, beat, candidate) { found.push(candidate) }
   }
 
@@ -55,7 +51,6 @@ pub fn faults_at(passage: Passage, beat: Size) -> List<Fault> {
 fn every_fault() -> List<Fault> {
   claim every fault: Fault { result.has(fault) }
 
-  prove every dancer: Dancer { everyone[dancer - 1] == dancer }
   everyone.map(dancer => Fault.no_instruction(dancer))
     + everyone.map(dancer => Fault.several_instructions(dancer))
     + everyone.map(dancer => Fault.wrong_foot(dancer))
@@ -64,7 +59,7 @@ fn every_fault() -> List<Fault> {
 }
 
 fn has_fault(passage: Passage, beat: Size, fault: Fault) -> Bool {
-  claim result == is_real(passage, beat, fault) by { unfold is_real(passage, beat, fault) }
+  claim result == is_real(passage, beat, fault)
 
   frame = passage.frames[beat]
   match fault {

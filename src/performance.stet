@@ -66,11 +66,6 @@ fn cues_by_beat(cues: [Cue], dancer: Dancer, beats: Size) -> List<List<Size>> {
 
   var given = List.filled(beats, List<Size>())
   for index, cue in cues {
-    invariant given.size == beats
-    invariant every beat in 0..beats {
-      given[beat].size == instruction_count(cues[..index], dancer, beat)
-    }
-
     if cue.dancer == dancer { add_cue(edit given, index, cue) }
   }
 

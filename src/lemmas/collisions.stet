@@ -23,18 +23,17 @@ spec fn describes(from: Point, to: Point, gap: Int, approach: Int, speed: Int) -
 proof fn closest_moment_decides(from: Point, to: Point, gap: Int, approach: Int, speed: Int) {
   require describes(from, to, gap, approach, speed)
 
-  claim is_close_at_closest(gap, approach, speed) == ever_share_a_spot(from, to) by {
-    unfold ever_share_a_spot(from, to)
-  }
+  claim is_close_at_closest(gap, approach, speed) == ever_share_a_spot(from, to)
 
   if is_close_at_closest(gap, approach, speed) {
     part = if approach <= 0 { 0 } else if approach >= speed { 1 } else { approach }
     whole = if 0 < approach < speed { speed } else { 1 }
     multiplied_out(from, to, gap, approach, speed, part, whole)
+
+    // The closest moment is the one that the claim says exists.
     prove share_a_spot(from, to, part, whole)
   } else {
     prove every part: Int, whole: Int { not share_a_spot(from, to, part, whole) } by {
-      multiplied_out(from, to, gap, approach, speed, part, whole)
       if 0 <= part <= whole { never_closer(gap, approach, speed, part, whole) }
     }
   }
@@ -63,23 +62,11 @@ proof fn never_closer(gap: Int, approach: Int, speed: Int, part: Int, whole: Int
   claim separation(gap, approach, speed, part, whole) >= spot * spot * whole * whole
 
   excess = separation(gap, approach, speed, part, whole) - spot * spot * whole * whole
-  if approach <= 0 {
-    prove (gap - spot * spot) * whole * whole >= 0
-    prove approach * part * whole <= 0
-    prove speed * part * part >= 0
-  } else if approach >= speed {
-    left = whole - part
-    at_end = gap - 2 * approach + speed - spot * spot
-    prove excess
-      == at_end * whole * whole + 2 * (approach - speed) * left * whole + speed * left * left
-    prove at_end * whole * whole >= 0
-    prove 2 * (approach - speed) * left * whole >= 0
-    prove speed * left * left >= 0
-  } else {
+  if 0 < approach < speed {
+    // Completing the square shows that no moment is closer than `approach / speed`.
     miss = speed * part - approach * whole
     at_closest = gap * speed - approach * approach - speed * spot * spot
     prove speed * excess == miss * miss + at_closest * whole * whole
     prove at_closest * whole * whole >= 0
-    prove speed * excess >= 0
   }
 }

@@ -56,18 +56,10 @@ proof fn turning_mirrors(facing: Facing, eighths: Int) {
 
 spec fn is_short(way: Point) -> Bool { max(way.x.abs(), way.y.abs()) <= 4 * floor.reach }
 
-proof fn heading_mirrors(way: Point) {
-  require is_short(way)
-
-  claim way.mirrored().heading() == way.heading().map(facing => facing.mirrored())
-}
-
 proof fn faced_mirrors(outset: Outset, aim: Aim?) {
   require outset.is_on_floor()
 
   claim outset.mirrored().faced(aim.map(each => each.mirrored())) == outset.faced(aim).mirrored()
-
-  if aim is some(:toward(place)) { heading_mirrors(outset.locate(place).minus(outset.at)) }
 }
 
 proof fn travel_mirrors(
@@ -102,11 +94,9 @@ proof fn travel_mirrors(
 proof fn way_mirrors(outset: Outset, shift: Shift, facing: Facing) {
   require outset.is_on_floor()
 
-  claim is_short(outset.way_of(shift, facing)) by { cases facing }
+  claim is_short(outset.way_of(shift, facing))
   claim outset.mirrored().way_of(Shift { ..shift, right: -shift.right }, facing.mirrored())
-      == outset.way_of(shift, facing).mirrored() by {
-    cases facing
-  }
+    == outset.way_of(shift, facing).mirrored()
 }
 
 proof fn along_mirrors(way: Point, passing: Hand?, facing: Facing, progress: Progress) {
@@ -116,10 +106,8 @@ proof fn along_mirrors(way: Point, passing: Hand?, facing: Facing, progress: Pro
     == along(way, passing, facing, progress).mirrored()
 
   scaling_mirrors(way, progress)
-  heading_mirrors(way)
   if passing is some(shoulder) and way.heading() is some(heading) {
     side_mirrors(heading, facing, shoulder)
-    ahead_mirrors(swerve_side(heading, facing, shoulder), swerve_width(progress))
   }
 }
 
@@ -133,8 +121,4 @@ proof fn scaling_mirrors(way: Point, progress: Progress) {
 proof fn side_mirrors(heading: Facing, facing: Facing, shoulder: Hand) {
   claim swerve_side(heading.mirrored(), facing.mirrored(), shoulder.other())
     == swerve_side(heading, facing, shoulder).mirrored()
-}
-
-proof fn ahead_mirrors(facing: Facing, distance: floor.Distance) {
-  claim facing.mirrored().ahead(distance) == facing.ahead(distance).mirrored() by { cases facing }
 }
