@@ -27,7 +27,8 @@
 - If two moves overlap, the one that begins first (or else is written first) is danced whole, and
   the other is left out.
 - An overrun is flagged on the phrase's last beat. A meeting on one spot is flagged on the beat where
-  it begins, and again in each new phrase for as long as it lasts.
+  it begins, and again in each new phrase for as long as it lasts. It ends as soon as the two are
+  half a pace apart, so there can be a new one on the very next beat.
 - A problem that lasts several beats, or that several dancers share, is one message.
 - There are eight facings, and `facing` a place picks the nearest. Facing the spot that you're on
   changes nothing.

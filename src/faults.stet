@@ -2,7 +2,7 @@
 import ./collisions { collide, ever_share_a_spot }
 import ./dancers { Dancer, everyone }
 import ./passages { Passage }
-import ./performance { Action, instruction_count }
+import ./performance { Action, Frame, instruction_count }
 
 pub type Fault =
   | no_instruction(Dancer)
@@ -73,4 +73,11 @@ fn has_fault(passage: Passage, beat: Size, fault: Fault) -> Bool {
 
 fn meet(a: Action, b: Action) -> Bool {
   collide(b.before.at.minus(a.before.at), b.after.at.minus(a.after.at))
+}
+
+// Dancers who are apart as a beat begins meet anew, even if they also met during the beat before.
+pub fn is_new_meeting(fault: Fault, frame: Frame) -> Bool {
+  :one_spot(a, b) = fault else return false
+  way = frame.action(b).before.at.minus(frame.action(a).before.at)
+  not collide(way, way)
 }

@@ -2,7 +2,7 @@
 // reported once.
 import ./book { Side }
 import ./dancers { Dancer }
-import ./faults { Fault, faults_at }
+import ./faults { Fault, faults_at, is_new_meeting }
 import ./floor { Hand }
 import ./passages { Passage }
 import ./score { figure_names }
@@ -29,7 +29,9 @@ fn join_beats(passage: Passage) -> List<Problem> {
   for beat in 0..passage.frames.size {
     for fault in faults_at(passage, beat) {
       problem = problem_of(fault, passage, beat)
-      if latest.get(fault) is some(index) and problems[index].runs_into(problem) {
+      if latest.get(fault) is some(index)
+          and problems[index].runs_into(problem)
+          and not is_new_meeting(fault, passage.frames[beat]) {
         problems[index].beats += 1
       } else {
         latest[fault] = problems.size

@@ -63,3 +63,26 @@ test "crossing corners clear both each other and the middles" {
     "  first corners: double x2, facing opposite, to opposite, passing {each("left", "right")}"
   expect problems_in(["B: together:", crossing, "  others stand"]) == []
 }
+
+test "dancers who part and meet again on the next beat are told of both meetings" {
+  expect problems_in([
+    "A: together:",
+    "  tops:",
+    "    stamp, to partner",
+    "    mirrored: stamp, to home",
+    "    stand x2",
+    "  others stand",
+  ])
+    == [
+      "bar 1, beat 1 (A): No. 1 and No. 2 are on one spot (line 5)",
+      "bar 1, beat 2 (A): No. 1 and No. 2 are on one spot (line 6)",
+    ]
+}
+
+test "dancers who stay on one spot are told once in each phrase" {
+  expect problems_in(["A: together:", "  1: double, to place 3", "  others stand", "B: double x2"])
+    == [
+      "bar 1, beat 4 (A): No. 1 and No. 3 are on one spot (lines 4 and 5)",
+      "bar 2, beat 1 (B): No. 1 and No. 3 are on one spot (line 6)",
+    ]
+}

@@ -157,12 +157,14 @@ test "each meeting is told on the beat where it begins" (first: Line, changes: C
       told = text.lines()
         .filter(line => line.contains("No. {a} and No. {b} are on one spot"))
         .map(beat_of)
-      gaps = passage.frames.map(frame => closest(frame.action(a), frame.action(b)))
-      for beat, gap in gaps {
+      for beat, frame in passage.frames {
+        way = frame.action(a).before.at.minus(frame.action(b).before.at)
+        is_new = beat == 0 or way.x * way.x + way.y * way.y >= 50 * 50
+
         // Looking can miss the very closest moment, so it doesn't judge a gap between 49 and 51.
-        earlier = if beat == 0 { F64.infinity() } else { gaps[beat - 1] }
-        if gap < 49.0 and earlier > 51.0 { expect told.has(beat) }
-        if gap > 51.0 or earlier < 49.0 { expect not told.has(beat) }
+        gap = closest(frame.action(a), frame.action(b))
+        if gap < 49.0 and is_new { expect told.has(beat) }
+        if gap > 51.0 or not is_new { expect not told.has(beat) }
       }
     }
   }
