@@ -7,7 +7,8 @@ import ./outline { Entry }
 
 pub type Count = Int where 1 <= it <= max_beats
 
-pub data Step { footfalls: List<Footfall>, notes: List<Note> }
+// A step of no beats could be repeated without limit, since the limits on a figure count beats.
+pub data Step { footfalls: List<Footfall>, notes: List<Note> } where not footfalls.is_empty()
 
 // A line such as `double x2, forward 1`, which names a step or a figure.
 pub data Call { name: Text, count: Count, manner: Manner, notes: List<Note> }
@@ -24,7 +25,7 @@ pub type Form =
   | partners_mirror(Part)
 
 pub fn read_step(heading: Entry) -> Step {
-  var step = Step { footfalls: [], notes: [] }
+  var footfalls = List<Footfall>(), notes = List<Note>()
   for entry in heading.children {
     if not entry.children.is_empty() { fail entry.mistake("a step holds only footfalls") }
 
@@ -34,13 +35,15 @@ pub fn read_step(heading: Entry) -> Step {
         fail entry.mistake("'{word}' isn't a footfall; those are {known}")
       }
 
-      step.footfalls.push(footfall)
+      footfalls.push(footfall)
     }
 
-    step.notes.append(notes_of(entry))
+    notes.append(notes_of(entry))
   }
 
-  step
+  if footfalls.is_empty() { fail heading.mistake("a step needs at least one footfall") }
+
+  Step { footfalls, notes }
 }
 
 pub fn read_figure(heading: Entry) -> Part { read_sequence(heading, everyone) }

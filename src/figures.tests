@@ -14,6 +14,14 @@ test "a step may take several lines, each with its note" {
   }
 }
 
+test "a step that holds only a wide space is refused" {
+  space = each("\u{2003}", "\u{3000}")
+  expect read_step(outline.read("step blank: {space}")[0]) fails outline.Mistake {
+    line: 1,
+    message: "a step needs at least one footfall",
+  }
+}
+
 test "a call has a name, a count and directions" {
   expect form_of("Side Step x3, facing in")
     == :call(Call { name: "Side Step", count: 3, manner: Manner { facing: :inward }, notes: [] })
