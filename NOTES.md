@@ -11,6 +11,9 @@
   apart. It counts at any time in a beat, so dancers can't slip through each other between beats.
 - Which way does a mirror face? We put it down the middle of the set, so it swaps left with right
   and each dancer with their partner. There's no mirror between the top and the bottom.
+- Is a figure shorter if only some dancers do their parts of it, as in `tops: hey`? We keep its whole
+  length, so that the parts stay in time. So it can be flagged as an overrun when the only moves past
+  the phrase's end are ones that were left out.
 
 ## Rules that must always hold
 1. Every dancer has exactly one instruction on each beat, even if it is to stand. If I gave someone

@@ -63,7 +63,7 @@ fn Expander.expand(edit self, part: Part) -> Score {
 type Joining = after | alongside
 
 fn Expander.combine(edit self, parts: [Part], joining: Joining) -> Score {
-  var whole = Score {}, instructions = 0
+  var whole = Score.empty(), instructions = 0
   for part in parts {
     next = @expand(part)
     match joining {

@@ -2,7 +2,8 @@
 import ./collisions { collide, ever_share_a_spot }
 import ./dancers { Dancer, everyone }
 import ./passages { Passage }
-import ./performance { Action, Frame, instruction_count }
+import ./performance { Action, Frame }
+import ./score { instruction_count }
 
 pub type Fault =
   | no_instruction(Dancer)

@@ -14,6 +14,9 @@ pub fn danced(lines: [Str]) -> List<Passage> {
     step double: step step step hop
     step single: step hop
     step stamp: left
+    figure uneven: together:
+      tops: double
+      bottoms: double x2
     """)
 
   passages.set_to_music(written, written.sides[0], written.dances[0])

@@ -3,7 +3,7 @@ import ./dancers { Dancer, everyone, partner }
 import ./feet { Footfall }
 import ./floor { Hand }
 import ./poses { Outset, Pose, Progress }
-import ./score { Cue }
+import ./score { Cue, instruction_count }
 
 // One dancer's beat. Cues are named by their positions in the score.
 pub data Action {
@@ -46,12 +46,6 @@ pub fn perform(cues: [Cue], beats: Size, opening: [Pose]) -> List<Frame> {
   }
 
   frames
-}
-
-pub spec fn instruction_count(cues: [Cue], dancer: Int, beat: Int) -> Int {
-  cues.count(
-    cue => cue.dancer == dancer and cue.start <= beat < cue.start + cue.move.footfalls.size
-  )
 }
 
 pub spec fn has_every_cue(frame: Frame, cues: [Cue], beat: Int) -> Bool {

@@ -20,9 +20,39 @@ fn Cue.mirrored(self) -> Cue {
 }
 
 // A score says only what was written, so it may give a dancer no cue on some beat, or several.
-pub data Score { beats: Size = 0, cues: List<Cue> = [] }
+pub type Score { pub readonly beats: Size, pub readonly cues: List<Cue> }
+  // No move goes on past the score's length, so none can be cut off without an overrun.
+  claim every cue in @cues { end_of(cue) <= @beats }
+
+pub spec fn end_of(cue: Cue) -> Int { cue.start + cue.move.footfalls.size }
+
+pub spec fn instructs(cue: Cue, dancer: Int, beat: Int) -> Bool {
+  cue.dancer == dancer and cue.start <= beat < end_of(cue)
+}
+
+pub spec fn instruction_count(cues: [Cue], dancer: Int, beat: Int) -> Int {
+  cues.count(cue => instructs(cue, dancer, beat))
+}
+
+// Whether the score is no longer than its moves need. Every way of combining scores keeps this
+// true, unless it leaves out the dancers who finish last.
+spec fn Score.ends_with_a_move(self) -> Bool {
+  @beats == 0 or any cue in @cues { end_of(cue) == @beats }
+}
+
+pub fn Score.empty() -> Score {
+  claim result.beats == 0 and result.cues.is_empty()
+
+  Score { beats: 0, cues: [] }
+}
 
 pub fn Score.of(move: Move, line: Int) -> Score {
+  claim result.beats == move.footfalls.size and result.ends_with_a_move()
+  claim every cue in result.cues { cue.start == 0 and cue.move == move }
+  claim every dancer: Dancer, beat: Size {
+    instruction_count(result.cues, dancer, beat) == if beat < result.beats { 1 } else { 0 }
+  }
+
   Score {
     beats: move.beats(),
     cues: everyone.map(dancer => Cue { dancer, start: 0, move, line, figure: move.step }),
@@ -31,30 +61,64 @@ pub fn Score.of(move: Move, line: Int) -> Score {
 
 pub fn Score.add_after(edit self, next: Score) {
   claim @beats == old @beats + next.beats
+  claim if (old self).ends_with_a_move() and next.ends_with_a_move() { @ends_with_a_move() }
+
+  // Every move is kept, and the new ones wait for just as long as the score lasted.
+  claim @cues.size == old @cues.size + next.cues.size and (old @cues).is_prefix_of(@cues)
+  claim every index, cue in next.cues { is_delayed(@cues[old @cues.size + index], cue, old @beats) }
 
   for cue in next.cues { @cues.push(Cue { ..cue, start: @beats + cue.start }) }
   @beats += next.beats
 }
 
+spec fn is_delayed(later: Cue, cue: Cue, beats: Int) -> Bool {
+  later.start == cue.start + beats and later == Cue { ..cue, start: later.start }
+}
+
 pub fn Score.add_alongside(edit self, other: Score) {
+  claim @beats == max(old @beats, other.beats) and @cues == old @cues + other.cues
+  claim if (old self).ends_with_a_move() and other.ends_with_a_move() { @ends_with_a_move() }
+
   @cues.extend(other.cues)
   @beats = max(@beats, other.beats)
 }
 
 pub fn Score.repeated(self, times: Int) -> Score {
-  var whole = Score {}
+  require times >= 0
+
+  claim result.beats == times * @beats and result.cues.size == times * @cues.size
+  claim if @ends_with_a_move() { result.ends_with_a_move() }
+  claim every time in 0..times {
+    every index, cue in @cues {
+      is_delayed(result.cues[time * @cues.size + index], cue, time * @beats)
+    }
+  }
+
+  var whole = Score.empty()
   for _ in 0..times { whole.add_after(self) }
   whole
 }
 
-// Keeps just these dancers' parts.
+// Keeps just these dancers' parts. The score stays as long, so that it keeps time with the whole.
 pub fn Score.only(self, cast: [Dancer]) -> Score {
+  claim result.beats == @beats
+  claim every dancer: Dancer, beat: Size {
+    instruction_count(result.cues, dancer, beat)
+      == if cast.has(dancer) { instruction_count(@cues, dancer, beat) } else { 0 }
+  }
+
+  claim if any cue in @cues { cast.has(cue.dancer) and end_of(cue) == @beats } {
+    result.ends_with_a_move()
+  }
+
   Score { beats: @beats, cues: @cues.filter(cue => cast.has(cue.dancer)) }
 }
 
 // Reflects the score in the set's centre line, so that each dancer does the mirror image of what
 // their partner did.
 pub fn Score.mirrored(self) -> Score {
+  claim result.beats == @beats and result.ends_with_a_move() == @ends_with_a_move()
+
   Score { beats: @beats, cues: @cues.map(cue => cue.mirrored()) }
 }
 
@@ -69,6 +133,10 @@ pub proof fn mirroring_twice_restores(score: Score) {
 
 // The odds dance their own parts, and the evens dance the mirror image of those.
 pub fn Score.with_partners_mirroring(self) -> Score {
+  claim result.beats == @beats
+  claim result.cues == @only(odds).cues + @only(odds).mirrored().cues
+  claim if @only(odds).ends_with_a_move() { result.ends_with_a_move() }
+
   var both = @only(odds)
   both.add_alongside(both.mirrored())
   both
@@ -76,6 +144,16 @@ pub fn Score.with_partners_mirroring(self) -> Score {
 
 // Tells everyone who has no part in the score to stand for the whole of it.
 pub fn Score.stand_others(edit self, line: Int) {
+  claim @beats == old @beats
+  claim if (old self).ends_with_a_move() { @ends_with_a_move() }
+
+  // Whoever had no part has one instruction on each beat, and nobody else is given any more.
+  claim every dancer: Dancer, beat: Size {
+    is_idle = not (old @cues).any(cue => cue.dancer == dancer)
+    instruction_count(@cues, dancer, beat)
+      == if is_idle and beat < @beats { 1 } else { instruction_count(old @cues, dancer, beat) }
+  }
+
   others = everyone.filter(dancer => not @cues.any(cue => cue.dancer == dancer))
   @add_alongside(Score.of(moves.stand(@beats), line).only(others))
 }
