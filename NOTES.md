@@ -28,7 +28,8 @@
 
 ## Other rules that a user would notice
 - If two moves overlap, the one that begins first (or else is written first) is danced whole, and
-  the other is left out.
+  the other is left out. The dancer stands through any of it that's left, and only the overlap is
+  flagged.
 - An overrun is flagged on the phrase's last beat. A meeting on one spot is flagged on the beat where
   it begins, and again in each new phrase for as long as it lasts. It ends as soon as the two are
   half a pace apart, so there can be a new one on the very next beat.

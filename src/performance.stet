@@ -1,9 +1,12 @@
 // Follows all six dancers through a score, one beat at a time.
+part lemmas/performance
+
 import ./dancers { Dancer, everyone, partner }
 import ./feet { Footfall }
 import ./floor { Hand }
+import ./moves { Move }
 import ./poses { Outset, Pose, Progress }
-import ./score { Cue, instruction_count }
+import ./score { Cue, instruction_count, instructs }
 
 // One dancer's beat. Cues are named by their positions in the score.
 pub data Action {
@@ -34,11 +37,14 @@ pub fn perform(cues: [Cue], beats: Size, opening: [Pose]) -> List<Frame> {
     every beat in 0..beats { has_every_cue(result[beat], cues, beat) }
   }
 
+  claim if succeeds { is_performance(result, cues, opening) }
+
   given = everyone.map(dancer => cues_by_beat(cues, dancer, beats))
   var frames = List<Frame>()
   for beat in 0..beats {
     invariant frames.size == beat
     invariant every done in 0..beat { has_every_cue(frames[done], cues, done) }
+    invariant is_performance(frames, cues, opening)
 
     past = Past { opening, frames }
     actions = everyone.map(dancer => past.next_action(dancer, cues, given[dancer - 1][beat]))
@@ -54,9 +60,85 @@ pub spec fn has_every_cue(frame: Frame, cues: [Cue], beat: Int) -> Bool {
   }
 }
 
+// Whether these beats are what the cues ask for, from these opening poses.
+pub spec fn is_performance(frames: [Frame], cues: [Cue], opening: [Pose]) -> Bool {
+  opening.size == 6 and every beat, frame in frames {
+    every dancer: Dancer {
+      is_next_action(frame.actions[dancer - 1], dancer, frames[..beat], cues, opening)
+    }
+  }
+}
+
+// A dancer begins where they were left, and does this beat of the chosen move, or else stands.
+spec fn is_next_action(
+  action: Action,
+  dancer: Dancer,
+  past: [Frame],
+  cues: [Cue],
+  opening: [Pose],
+) -> Bool {
+  opaque
+
+  require opening.size == 6
+
+  beat = past.size
+  if action.before != pose_at(past, opening, beat, dancer) { return false }
+
+  index = chosen_cue(cues, dancer, beat) else return action.cue is none and stands_still(action)
+  cue = cues[index]
+  action.cue == index
+    and dances(action, cue.move, beat - cue.start, outset_at(past, opening, cue.start, dancer))
+}
+
+// The move that a dancer is in the middle of, or else the first of those that begin on this beat.
+spec fn chosen_cue(cues: [Cue], dancer: Dancer, beat: Int) -> Int? {
+  // Nobody dances a move that wasn't meant for them on this beat.
+  claim if result is some(index) {
+    0 <= index < cues.size and instructs(cues[index], dancer, beat)
+  }
+
+  if beat > 0
+      and chosen_cue(cues, dancer, beat - 1) is some(begun)
+      and instructs(cues[begun], dancer, beat) {
+    return begun
+  }
+
+  cues.find_where(cue => cue.start == beat and instructs(cue, dancer, beat))
+}
+
+// A dancer's pose once this many beats have been danced.
+pub spec fn pose_at(frames: [Frame], opening: [Pose], beat: Int, dancer: Dancer) -> Pose {
+  require opening.size == 6, 0 <= beat <= frames.size
+
+  if beat == 0 { opening[dancer - 1] } else { frames[beat - 1].actions[dancer - 1].after }
+}
+
+spec fn outset_at(frames: [Frame], opening: [Pose], beat: Int, dancer: Dancer) -> Outset {
+  require opening.size == 6, 0 <= beat <= frames.size
+
+  own = pose_at(frames, opening, beat, dancer)
+  partner_at = pose_at(frames, opening, beat, partner(dancer)).at
+  Outset { dancer, at: own.at, facing: own.facing, partner_at }
+}
+
+spec fn stands_still(action: Action) -> Bool {
+  action.footfall == :stand and action.after == Pose { ..action.before, free: none }
+}
+
+// Whether the action has the footfall, place and facing of this beat of the move, counting from 0.
+spec fn dances(action: Action, move: Move, beat: Int, outset: Outset) -> Bool {
+  if not 0 <= beat < move.footfalls.size <= moves.max_beats { return false }
+
+  progress = Progress { done: beat + 1, beats: move.footfalls.size }
+  action.footfall == move.footfalls[beat]
+    and action.after.free == action.footfall.frees(action.before.free, move.lead)
+    and outset.reaches(action.after, move.manner, progress)
+}
+
 fn cues_by_beat(cues: [Cue], dancer: Dancer, beats: Size) -> List<List<Size>> {
   claim result.size == beats
   claim every beat in 0..beats { result[beat].size == instruction_count(cues, dancer, beat) }
+  claim every beat in 0..beats { lists_cues(result[beat], cues, dancer, beat) }
 
   var given = List.filled(beats, List<Size>())
   for index, cue in cues {
@@ -66,9 +148,22 @@ fn cues_by_beat(cues: [Cue], dancer: Dancer, beats: Size) -> List<List<Size>> {
   given
 }
 
+// Whether `given` has the positions of just those cues that are for this dancer and beat, in order.
+spec fn lists_cues(given: [Size], cues: [Cue], dancer: Dancer, beat: Int) -> Bool {
+  (every index in given { index < cues.size and instructs(cues[index], dancer, beat) })
+    and (every index, cue in cues {
+      if instructs(cue, dancer, beat) {
+        any listed in given { listed == index }
+      }
+    })
+    and every later in 0..given.size {
+      every earlier in 0..later { given[earlier] < given[later] }
+    }
+}
+
 fn add_cue(edit given: [List<Size>], index: Size, cue: Cue) {
   claim every beat in 0..given.size {
-    given[beat].size == (old given)[beat].size + if cue.covers(beat) { 1 } else { 0 }
+    given[beat] == if cue.covers(beat) { (old given)[beat] + [index] } else { (old given)[beat] }
   }
 
   for beat in min(cue.start, given.size)..min(cue.end(), given.size) { given[beat].push(index) }
@@ -83,7 +178,11 @@ fn Past.pose_before(self, beat: Size, dancer: Dancer) -> Pose {
 
 // A dancer finishes the move that they've begun, and never joins one partway through.
 fn Past.next_cue(self, dancer: Dancer, cues: [Cue], given: [Size]) -> Size? {
+  proved require is_performance(@frames, cues, @opening),
+    lists_cues(given, cues, dancer, @frames.size)
+
   claim if result is some(index) { given.has(index) }
+  claim result == chosen_cue(cues, dancer, @frames.size)
 
   if @frames.last() is some(frame)
       and frame.action(dancer).cue is some(begun)
@@ -95,7 +194,11 @@ fn Past.next_cue(self, dancer: Dancer, cues: [Cue], given: [Size]) -> Size? {
 }
 
 fn Past.next_action(self, dancer: Dancer, cues: [Cue], given: [Size]) -> Action {
+  proved require is_performance(@frames, cues, @opening),
+    lists_cues(given, cues, dancer, @frames.size)
+
   claim if succeeds { result.given == given }
+  claim if succeeds { is_next_action(result, dancer, @frames, cues, @opening) }
 
   before = @pose_before(@frames.size, dancer)
   index = @next_cue(dancer, cues, given) else return Action {

@@ -17,6 +17,16 @@ pub data Outset { dancer: Dancer, at: Point, facing: Facing, partner_at: Point }
 pub data Progress { done: Int, beats: Int }
   where 0 <= done <= beats and 0 < beats <= moves.max_beats
 
+// Whether this much of a move leaves the dancer with the pose's place and facing.
+pub spec fn Outset.reaches(self, pose: Pose, manner: Manner, progress: Progress) -> Bool {
+  opaque
+
+  @place_after(manner, progress) returns _
+    and pose.at == @place_after(manner, progress)
+    and @facing_after(manner, progress) returns _
+    and pose.facing == @facing_after(manner, progress)
+}
+
 pub fn Outset.facing_after(self, manner: Manner, progress: Progress) -> Facing {
   @faced(manner.facing).turned(eighths_turned(manner) * progress.done / progress.beats)
 }

@@ -1,0 +1,51 @@
+// Proves what a teacher relies on in any performance.
+part of performance
+
+// Each beat begins with the place, facing and free foot that the one before ended with.
+pub proof fn beats_follow_on(
+  frames: [Frame],
+  cues: [Cue],
+  opening: [Pose],
+  beat: Size,
+  dancer: Dancer,
+) {
+  require is_performance(frames, cues, opening), beat < frames.size
+
+  claim frames[beat].actions[dancer - 1].before == pose_at(frames, opening, beat, dancer)
+}
+
+// A move that's a dancer's only instruction as it begins is danced on each of its beats that the
+// music has room for, with its footfall, place and facing.
+pub proof fn sole_instruction_is_danced(
+  frames: [Frame],
+  cues: [Cue],
+  opening: [Pose],
+  index: Size,
+  beat: Size,
+) {
+  require is_performance(frames, cues, opening), beat < frames.size, index < cues.size
+
+  spec cue = cues[index]
+
+  require instructs(cue, cue.dancer, beat), instruction_count(cues, cue.dancer, cue.start) == 1
+
+  spec action = frames[beat].actions[cue.dancer - 1]
+  claim action.cue == index
+  claim dances(
+    action,
+    cue.move,
+    beat - cue.start,
+    outset_at(frames, opening, cue.start, cue.dancer),
+  )
+
+  sole_instruction_is_chosen(cues, index, cue.dancer, beat)
+}
+
+proof fn sole_instruction_is_chosen(cues: [Cue], index: Size, dancer: Dancer, beat: Int) {
+  require index < cues.size, instructs(cues[index], dancer, beat)
+  require instruction_count(cues, dancer, cues[index].start) == 1
+
+  claim chosen_cue(cues, dancer, beat) == index
+
+  if beat > cues[index].start { sole_instruction_is_chosen(cues, index, dancer, beat - 1) }
+}
