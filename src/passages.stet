@@ -1,11 +1,11 @@
 // Sets a dance to its music. Each phrase begins on time, with the dancers wherever the one before
 // left them.
 import ./book { Book, Dance, Phrase, Section, Side }
-import ./dancers { everyone }
+import ./dancers { Dancer, everyone, home }
 import ./expand { Expander }
 import ./floor { pace, reach }
 import ./outline { Mistake }
-import ./performance { Frame, has_every_cue, perform }
+import ./performance { Frame, has_every_cue, is_performance, perform }
 import ./poses { Pose }
 import ./score { Cue, Score, figure_names }
 
@@ -16,11 +16,14 @@ pub type Passage {
   pub readonly phrase: Phrase,
   pub readonly first_bar: Int,
   pub readonly score: Score,
+  pub readonly opening: ProofOnly<List<Pose>>,
   pub readonly frames: List<Frame>,
 }
   // Every beat of the music has a frame, which knows all that each dancer was told to do.
   claim @frames.size == @phrase.beats()
   claim every beat, frame in @frames { has_every_cue(frame, @score.cues, beat) }
+  // The frames, which are all that's checked or printed, are what the score asks for.
+  claim is_performance(@frames, @score.cues, @opening)
 
 pub fn Passage.heading(self, cues: [Cue]) -> Text {
   if cues.is_empty() { @label } else { "{@label}: {figure_names(cues).join(", ")}" }
@@ -43,6 +46,12 @@ pub data Bars { first: Int = 1, last: Int? = none }
 
 // Returns the first of this passage's beats that's in those bars, and the one after the last.
 pub fn Passage.beats_in(self, bars: Bars) -> (Size, Size)? {
+  claim every beat in 0..@frames.size {
+    bar = @first_bar + beat / @phrase.beats_per_bar
+    (result is some((first, end)) and first <= beat < end)
+      == (bars.first <= bar <= (bars.last else bar))
+  }
+
   last_bar = @first_bar + @phrase.bars - 1
   (first, last) = (max(bars.first, @first_bar), min(bars.last else last_bar, last_bar))
   if first > last { return none }
@@ -50,9 +59,20 @@ pub fn Passage.beats_in(self, bars: Bars) -> (Size, Size)? {
 }
 
 pub fn set_to_music(book: Book, side: Side, dance: Dance) -> List<Passage> {
+  claim if succeeds { keeps_time(result, dance.sections) }
+  claim if succeeds {
+    every index in 0..result.size { follows_on(result[index], result[..index]) }
+  }
+
   var expander = Expander(book, side), passages = List<Passage>()
   var opening = everyone.map(poses.opening), bar = 1
   for index, label in labels(dance.sections) {
+    invariant keeps_time(passages, dance.sections[..index])
+    invariant bar == 1 + bars_in(dance.sections[..index])
+    invariant every done in 0..index { follows_on(passages[done], passages[..done]) }
+    invariant opening.size == 6
+      and every dancer: Dancer { opening[dancer - 1] == pose_after(passages, dancer) }
+
     section = dance.sections[index]
     passage = Passage(
       section,
@@ -75,6 +95,27 @@ pub fn set_to_music(book: Book, side: Side, dance: Dance) -> List<Passage> {
   passages
 }
 
+// Each section is played once, in order, and its first bar follows all the bars before it.
+spec fn keeps_time(passages: [Passage], sections: [Section]) -> Bool {
+  passages.size == sections.size and every index, passage in passages {
+    passage.phrase == sections[index].phrase and passage.first_bar == 1 + bars_in(sections[..index])
+  }
+}
+
+spec fn bars_in(sections: [Section]) -> Int { sections.sum(section => section.phrase.bars) }
+
+spec fn follows_on(passage: Passage, earlier: [Passage]) -> Bool {
+  every dancer: Dancer {
+    passage.frames[0].actions[dancer - 1].before == pose_after(earlier, dancer)
+  }
+}
+
+// Before any music, a dancer is at home, facing up, on both feet.
+spec fn pose_after(passages: [Passage], dancer: Dancer) -> Pose {
+  last = passages.last() else return Pose { at: home(dancer), facing: :up, free: none }
+  last.frames[last.frames.size - 1].actions[dancer - 1].after
+}
+
 fn Passage.new(
   section: Section,
   label: Str,
@@ -83,11 +124,21 @@ fn Passage.new(
   opening: [Pose],
 ) -> Passage {
   frames = perform(score.cues, section.phrase.beats(), opening)
-  Passage { label, line: section.part.line, phrase: section.phrase, first_bar, score, frames }
+  Passage {
+    label,
+    line: section.part.line,
+    phrase: section.phrase,
+    first_bar,
+    score,
+    opening: proof_only(opening),
+    frames,
+  }
 }
 
 // Numbers the playings of each phrase that's played more than once.
 fn labels(sections: [Section]) -> List<Text> {
+  claim result.size == sections.size
+
   var totals = Map<Text, Int>(), so_far = Map<Text, Int>(), numbered = List<Text>()
   for section in sections { totals.increment(section.phrase.name) }
   for section in sections {
