@@ -65,10 +65,16 @@ pub fn stand(beats: Size) -> Move {
   Move { step: "stand", count: beats, footfalls: List.filled(beats, Footfall.stand), lead: :left }
 }
 
+// This carries the proofs about mirrored footfalls and manners over to a whole move.
+pub spec fn Move.mirrors(self, other: Move) -> Bool {
+  @manner == other.manner.mirrored()
+    and @lead != other.lead
+    and @beats() == other.beats()
+    and every beat, footfall in other.footfalls { @footfalls[beat] == footfall.mirrored() }
+}
+
 pub fn Move.mirrored(self) -> Move {
-  // These carry the proofs about mirrored footfalls and manners over to a whole move.
-  claim result.manner == @manner.mirrored() and result.lead != @lead and result.beats() == @beats()
-  claim every beat, footfall in @footfalls { result.footfalls[beat] == footfall.mirrored() }
+  claim result.mirrors(self)
 
   Move {
     ..self,

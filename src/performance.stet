@@ -1,12 +1,12 @@
 // Follows all six dancers through a score, one beat at a time.
-part lemmas/performance
+part lemmas/performance, lemmas/reflection
 
 import ./dancers { Dancer, everyone, partner }
 import ./feet { Footfall }
 import ./floor { Hand }
 import ./moves { Move }
 import ./poses { Outset, Pose, Progress }
-import ./score { Cue, instruction_count, instructs }
+import ./score { Cue, Score, instruction_count, instructs, mirrors }
 
 // One dancer's beat. Cues are named by their positions in the score.
 pub data Action {

@@ -8,6 +8,17 @@ import ./moves { Aim, Hub, Manner, Place, Shift, Travel }
 // `free` is none when the weight is on both feet.
 pub data Pose { at: Point, facing: Facing, free: Hand? } where at.is_on_floor()
 
+// Whether this is the other pose as it looks in a mirror: its place, facing and free foot.
+pub spec fn Pose.reflects(self, other: Pose) -> Bool {
+  @at.x == -other.at.x
+    and @at.y == other.at.y
+    and @facing.x == -other.facing.x
+    and @facing.y == other.facing.y
+    and (@free, other.free) is (none, none)
+      | (some(:left), some(:right))
+      | (some(:right), some(:left))
+}
+
 pub fn opening(dancer: Dancer) -> Pose { Pose { at: home(dancer), facing: :up, free: none } }
 
 // How things stand for one dancer as a move begins.

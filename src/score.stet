@@ -118,8 +118,18 @@ pub fn Score.only(self, cast: [Dancer]) -> Score {
 // their partner did.
 pub fn Score.mirrored(self) -> Score {
   claim result.beats == @beats and result.ends_with_a_move() == @ends_with_a_move()
+  claim mirrors(result.cues, @cues)
 
   Score { beats: @beats, cues: @cues.map(cue => cue.mirrored()) }
+}
+
+pub spec fn mirrors(images: [Cue], cues: [Cue]) -> Bool {
+  images.size == cues.size and every index, cue in cues {
+    image = images[index]
+    image.dancer == partner(cue.dancer)
+      and image.start == cue.start
+      and image.move.mirrors(cue.move)
+  }
 }
 
 // Mirroring a figure twice gives back the original.

@@ -32,7 +32,7 @@ pub proof fn places_mirror(outset: Outset, manner: Manner, progress: Progress) {
 
 spec fn Outset.is_on_floor(self) -> Bool { @at.is_on_floor() and @partner_at.is_on_floor() }
 
-fn Outset.mirrored(self) -> Outset {
+pub fn Outset.mirrored(self) -> Outset {
   Outset {
     dancer: partner(@dancer),
     at: @at.mirrored(),
