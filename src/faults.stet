@@ -13,7 +13,7 @@ pub type Fault =
   | overrun
 
 // What each fault means, in terms of the score and of where the dancers go.
-spec fn is_real(passage: Passage, beat: Int, fault: Fault) -> Bool {
+pub spec fn is_real(passage: Passage, beat: Int, fault: Fault) -> Bool {
   opaque
 
   frame = passage.frames.get(beat) else return false
@@ -27,6 +27,12 @@ spec fn is_real(passage: Passage, beat: Int, fault: Fault) -> Bool {
     }
     :one_spot(a, b) => a < b and paths_meet(frame.actions[a - 1], frame.actions[b - 1])
     :overrun => passage.score.beats > music and beat + 1 == music
+  }
+}
+
+pub spec fn is_faultless(passages: [Passage]) -> Bool {
+  every passage in passages {
+    every beat: Size, fault: Fault { not is_real(passage, beat, fault) }
   }
 }
 
@@ -78,7 +84,20 @@ fn meet(a: Action, b: Action) -> Bool {
 
 // Dancers who are apart as a beat begins meet anew, even if they also met during the beat before.
 pub fn is_new_meeting(fault: Fault, frame: Frame) -> Bool {
+  claim result == (fault is :one_spot(a, b) and begin_apart(frame, a, b))
+
   :one_spot(a, b) = fault else return false
   way = frame.action(b).before.at.minus(frame.action(a).before.at)
   not collide(way, way)
+}
+
+pub spec fn meeting_begins(passage: Passage, beat: Int, fault: Fault) -> Bool {
+  frame = passage.frames.get(beat) else return false
+  is_real(passage, beat, fault) and fault is :one_spot(a, b) and begin_apart(frame, a, b)
+}
+
+spec fn begin_apart(frame: Frame, a: Dancer, b: Dancer) -> Bool {
+  x = frame.actions[b - 1].before.at.x - frame.actions[a - 1].before.at.x
+  y = frame.actions[b - 1].before.at.y - frame.actions[a - 1].before.at.y
+  x * x + y * y >= 50 * 50
 }

@@ -1,8 +1,10 @@
 // Puts faults into words. A fault that lasts for several beats, or that several dancers share, is
 // reported once.
+part lemmas/problems
+
 import ./book { Side }
 import ./dancers { Dancer }
-import ./faults { Fault, faults_at, is_new_meeting }
+import ./faults { Fault, faults_at, is_faultless, is_new_meeting, is_real, meeting_begins }
 import ./floor { Hand }
 import ./passages { Passage }
 import ./score { figure_names }
@@ -19,15 +21,34 @@ type Problem { start: Size, beats: Size, complaint: Complaint, who: List<Dancer>
 
 // Returns a line for each problem, in the order of the music.
 pub fn describe_all(passages: [Passage], side: Side) -> List<Text> {
-  passages.flat_map(passage => {
-    join_dancers(join_beats(passage)).map(problem => describe(problem, passage, side))
-  })
+  claim result.is_empty() == is_faultless(passages)
+  claim every passage in passages {
+    every problem in problems_of(passage) { result.has(describe(problem, passage, side)) }
+  }
+
+  passages.flat_map(
+    passage => problems_of(passage).map(problem => describe(problem, passage, side))
+  )
+}
+
+fn problems_of(passage: Passage) -> List<Problem> {
+  claim tell_every_fault(result, passage)
+
+  join_dancers(join_beats(passage))
 }
 
 fn join_beats(passage: Passage) -> List<Problem> {
+  claim tell_every_fault(result, passage)
+
   var problems = List<Problem>(), latest = Map<Fault, Size>()
   for beat in 0..passage.frames.size {
-    for fault in faults_at(passage, beat) {
+    invariant is_index(latest, problems) and tell_faults_until(problems, passage, beat, [])
+
+    found = faults_at(passage, beat)
+    for position, fault in found {
+      invariant is_index(latest, problems)
+      invariant tell_faults_until(problems, passage, beat, found[..position])
+
       problem = problem_of(fault, passage, beat)
       if latest.get(fault) is some(index)
           and problems[index].runs_into(problem)
@@ -47,17 +68,34 @@ fn Problem.runs_into(self, next: Problem) -> Bool {
   @start + @beats == next.start and @complaint == next.complaint
 }
 
+// Problems that agree in their start, their length and their complaint share a message.
+type Occasion = (Int, Int, Complaint)
+
+fn Problem.occasion(self) -> Occasion { (@start, @beats, @complaint) }
+
 fn join_dancers(problems: [Problem]) -> List<Problem> {
-  var joined = Map<(Int, Int, Complaint), Problem>()
-  for problem in problems {
-    key = (problem.start, problem.beats, problem.complaint)
-    joined.get_or_insert(key, Problem { ..problem, who: [] }).who.extend(problem.who)
+  claim says_all_of(result, problems) and says_all_of(problems, result)
+
+  var joined = Map<Occasion, Problem>()
+  for index, problem in problems {
+    invariant every occasion, each in joined {
+      each.occasion() == occasion and says(problems[..index], each)
+    }
+
+    invariant every done in problems[..index] {
+      joined.get(done.occasion()) is some(each)
+        and every dancer in done.who { each.who.has(dancer) }
+    }
+
+    joined.get_or_insert(problem.occasion(), Problem { ..problem, who: [] }).who.extend(problem.who)
   }
 
   joined.values()
 }
 
 fn problem_of(fault: Fault, passage: Passage, beat: Size) -> Problem {
+  claim result.start == beat and result.beats == 1 and result.is_only_about(fault)
+
   frame = passage.frames[beat]
   cues = passage.score.cues
   found: (Complaint, List<Dancer>) = match fault {
@@ -79,6 +117,8 @@ fn problem_of(fault: Fault, passage: Passage, beat: Size) -> Problem {
 }
 
 fn describe(problem: Problem, passage: Passage, side: Side) -> Text {
+  claim gives_time(result, passage, problem.start)
+
   who = if problem.who.size == 6 {
     "all six"
   } else {
@@ -98,6 +138,11 @@ fn describe(problem: Problem, passage: Passage, side: Side) -> Text {
 
   time = passage.time_of(problem.start)
   "bar {time.bar}, beat {time.beat} ({passage.label}): {what}"
+}
+
+spec fn gives_time(line: Str, passage: Passage, beat: Int) -> Bool {
+  per_bar = passage.phrase.beats_per_bar
+  line.starts_with("bar {passage.first_bar + beat / per_bar}, beat {beat % per_bar + 1} (")
 }
 
 fn describe_overrun(passage: Passage) -> Text {
