@@ -6,6 +6,7 @@ import ./crib
 import ./dancers { Dancer, everyone }
 import ./diagram { Every }
 import ./expand { Expander }
+import ./faults { is_faultless }
 import ./outline { Mistake }
 import ./passages { Bars, Passage, set_to_music }
 import ./problems
@@ -17,14 +18,41 @@ pub data Report { text: Text, has_problems: Bool }
 pub data NotFound { message: Text }
 
 pub fn write(book: Book, request: Request) -> Report {
+  claim if succeeds {
+    result.has_problems == any set_to_music(_, _, _) returned danced { not is_faultless(danced) }
+  }
+
+  // Unless a name narrows it, every dance is tried as every side dances it.
+  claim if succeeds and request.names_nothing() {
+    every dance in book.dances { was_tried(dance, book.sides) }
+  }
+
+  // No message is left out.
+  claim if succeeds {
+    every problems.describe_all(_, _) returned found {
+      every line in found { result.text.contains(line) }
+    }
+  }
+
+  // What's shown is the dance that was checked.
+  claim before show(_, _, _, shown) { last problems.describe_all(shown, _) returned _ }
+
   sides = choose_sides(book, request)
   for side in sides {
     Expander(book, side).check_figures() catch e { fail blame(side, e) }
   }
 
   var pages = List<Text>(), has_problems = false
-  for dance in choose(book.dances, "dance", request.dance, dance => dance.name) {
-    for side in sides {
+  dances = choose(book.dances, "dance", request.dance, dance => dance.name)
+  for dances_done, dance in dances {
+    invariant every done in dances[..dances_done] { was_tried(done, sides) }
+    invariant have_every_message(pages)
+
+    for sides_done, side in sides {
+      invariant every done in dances[..dances_done] { was_tried(done, sides) }
+      invariant was_tried(dance, sides[..sides_done])
+      invariant have_every_message(pages)
+
       danced = set_to_music(book, side, dance) catch e { fail blame(side, e) }
       found = problems.describe_all(danced, side)
       pages.append(show(request.view, title(dance, side), side, danced))
@@ -34,6 +62,24 @@ pub fn write(book: Book, request: Request) -> Report {
   }
 
   Report { text: pages.join(if request.view is :problems_only { "" } else { "\n" }), has_problems }
+}
+
+spec fn Request.names_nothing(self) -> Bool {
+  @dance is none and @side is none and @view is not :crib(some(_))
+}
+
+spec fn was_tried(dance: Dance, sides: [Side]) -> Bool {
+  every side in sides {
+    any set_to_music(_, team, tried) returned _ { identical(team, side) and tried == dance }
+  }
+}
+
+spec fn have_every_message(pages: [Text]) -> Bool {
+  every problems.describe_all(_, _) returned found {
+    every line in found {
+      any text in pages { text.contains(line) }
+    }
+  }
 }
 
 fn show(view: View, heading: Str, side: Side, danced: [Passage]) -> List<Text> {
@@ -99,6 +145,8 @@ fn title(dance: Dance, side: Side) -> Text {
 }
 
 fn verdict(heading: Str, found: [Text]) -> Text {
+  claim every line in found { result.contains(line) }
+
   if found.is_empty() { return "{heading}: no problems\n" }
   "{heading}: {found.size.with_noun("problem", "problems")}\n  {found.join("\n  ")}\n"
 }
