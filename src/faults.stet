@@ -55,6 +55,28 @@ pub fn faults_at(passage: Passage, beat: Size) -> List<Fault> {
   found
 }
 
+// If no timing fault is found, every move that was written is danced, on every one of its beats.
+pub proof fn no_move_is_lost_unnoticed(passage: Passage, index: Size, beat: Size) {
+  require every other: Size, dancer: Dancer {
+    not is_real(passage, other, :overrun)
+      and not is_real(passage, other, :several_instructions(dancer))
+  }
+
+  require index < passage.score.cues.size
+
+  spec cue = passage.score.cues[index]
+
+  require cue.start <= beat < cue.start + cue.move.footfalls.size
+
+  claim beat < passage.frames.size and passage.frames[beat].actions[cue.dancer - 1].cue == index
+
+  prove not is_real(passage, passage.frames.size - 1, :overrun)
+  prove not is_real(passage, cue.start, :several_instructions(cue.dancer))
+  performance.sole_instruction_is_danced(
+    passage.frames, passage.score.cues, passage.opening, index, beat,
+  )
+}
+
 fn every_fault() -> List<Fault> {
   claim every fault: Fault { result.has(fault) }
 
