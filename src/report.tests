@@ -1,94 +1,8 @@
 // Tries the rules on generated dances, from the text of a file to the text of its report.
 import ./floor { Point }
+import ./model { Beat }
 import ./performance
-
-table Role      | text: Str       | members: Str {
-  tops          | "tops"          | "12"
-  first_corners | "first corners" | "16"
-  evens         | "evens"         | "246"
-  ends_and_3    | "ends and 3"    | "12356"
-}
-
-table Line | text: Str                                       | beats: Int {
-  stand    | "stand"                                         | 1
-  cross    | "double, facing partner, to partner, passing right" | 4
-  corner   | "single x3, facing opposite, to opposite"       | 6
-  aside    | "single, forward 1, left 0.7, eighth turn left" | 2
-  gip      | "single x2, half round partner clockwise"       | 4
-  round    | "stamp x3, three-eighths round set anticlockwise" | 3
-  place    | "double, facing in, to place 3, passing left"   | 4
-}
-
-// Each change defines a new figure from the one before.
-type Change =
-  | then(Line)
-  | beside(Role, Line)
-  | only(Role)
-  | others_stand
-  | twice
-  | mirrored
-  | partners_mirror
-
-type Changes = List<Change> where it.size <= 7
-
-// The phrase has 12 beats. `prefix` goes before the last figure's name.
-fn file_of(first: Line, changes: [Change], prefix: Str) -> Text {
-  var file = """
-    step double: step step step hop
-    step single: step hop
-    step stamp: left
-    tune T: A: 4 bars of 3 beats
-    dance D:
-      tune: T
-      A: {prefix} f{changes.size}
-    figure f0: {first.text}
-    """
-
-  for n, change in changes {
-    file.add("\nfigure f{n + 1}: ")
-    file.add(match change {
-      :then(line) => "\n f{n}\n {line.text}"
-      :beside(role, line) => "together:\n f{n}\n {role.text}: {line.text}"
-      :only(role) => "{role.text}: f{n}"
-      :others_stand => "together:\n f{n}\n others stand"
-      :twice => "twice: f{n}"
-      :mirrored => "mirrored: f{n}"
-      :partners_mirror => "partners mirror: f{n}"
-    })
-  }
-
-  file
-}
-
-// For each beat, how many instructions each of the six dancers has.
-type Counts = List<List<Int>>
-
-fn model(first: Line, changes: [Change]) -> Counts {
-  var counts: Counts = List.filled(first.beats, List.filled(6, 1))
-  for change in changes {
-    match change {
-      :then(line) => counts.grow_by(line.beats, List.filled(6, 1))
-      :beside(role, line) => {
-        counts.grow_to(line.beats, List.filled(6, 0))
-        for beat in 0..line.beats {
-          for digit in role.members.bytes { counts[beat][digit - '1'] += 1 }
-        }
-      }
-      :only(role) => counts = counts.map(
-        row => List.filled_by(6, d => if role.members.contains("{d + 1}") { row[d] } else { 0 })
-      )
-      :others_stand => {
-        is_idle = List.filled_by(6, d => counts.all(row => row[d] == 0))
-        counts = counts.map(row => List.filled_by(6, d => if is_idle[d] { 1 } else { row[d] }))
-      }
-      :twice => counts = counts + counts
-      :mirrored => counts = counts.map(row => [1, 0, 3, 2, 5, 4].map(d => row[d]))
-      :partners_mirror => counts = counts.map(row => [0, 0, 2, 2, 4, 4].map(d => row[d]))
-    }
-  }
-
-  counts
-}
+import ./samples { Sample }
 
 fn check(source: Str) -> Report {
   write(book.read(source), Request { view: :problems_only, dance: none, side: none })
@@ -99,41 +13,65 @@ fn number_after(line: Str, marker: Str) -> Int {
   rest[..rest.skip(0, ascii_set("0123456789"))].to_int() else panic("no number in '{line}'")
 }
 
-fn beat_of(line: Str) -> Int {
-  (number_after(line, "bar ") - 1) * 3 + number_after(line, ", beat ") - 1
+// `start` counts beats through the whole dance, from 0.
+data Message { start: Int, who: List<Dancer>, text: Text }
+
+fn messages(sample: Sample, beats: [Beat]) -> List<Message> {
+  times = beats.map(each => "  bar {each.bar}, beat {each.beat} (P{each.phrase})")
+  written = sample.report(:problems_only)
+  written.text.lines()[1..].map(line => {
+    (time, some(text)) = line.cut_text(": ") else panic("no time in '{line}'")
+    Message {
+      start: times.find(time) else panic("the dance has no such beat: {line}"),
+      who: everyone.filter(
+        dancer => text.contains("all six") or text.contains(sample.team.label(dancer))
+      ),
+      text,
+    }
+  })
 }
 
-// Reads the counts back from a report, taking it that whoever isn't mentioned has one instruction.
-fn counts_told(text: Str) -> Counts {
-  var counts: Counts = List.filled(12, List.filled(6, 1))
-  for line in text.lines().filter(line => line.contains("instruction")) {
-    verb = if line.contains(" has ") { " has " } else { " have " }
-    count = if line.contains("no instruction") { 0 } else { number_after(line, verb) }
-    for beat in beat_of(line)..beat_of(line) + number_after(line, " for ") {
-      for d in 0..6 {
-        if line.contains("all six") or line.contains("No. {d + 1}") { counts[beat][d] = count }
-      }
+test "timing problems match a plain count of instructions" (sample: Sample) {
+  beats = model.dance(sample)
+
+  // Whoever isn't mentioned is taken to have one instruction.
+  var counts = List.filled(beats.size, List.filled(6, 1)), overruns = List.filled(beats.size, 0)
+  for message in messages(sample, beats) {
+    text = message.text
+    if text.contains("overrun") { overruns[message.start] += number_after(text, "overrun by ") }
+    if not text.contains("instruction") { continue }
+
+    verb = if message.who.size == 1 { " has " } else { " have " }
+    count = if text.contains("no instruction") { 0 } else { number_after(text, verb) }
+    for beat in message.start..message.start + number_after(text, " for ") {
+      for dancer in message.who { counts[beat][dancer - 1] += count - 1 }
     }
   }
 
-  counts
+  expect overruns == beats.map(beat => beat.overrun)
+  expect counts == beats.map(beat => beat.dancers.map(dancer => dancer.instructions))
 }
 
-test "timing problems match a plain count of instructions" (first: Line, changes: Changes) {
-  var expected = model(first, changes)
-  text = check(file_of(first, changes, "")).text
-  expect text.contains("overrun") == (expected.size > 12)
-  if expected.size > 12 {
-    expect text.contains("bar 4, beat 3 (A): the phrase is overrun by {expected.size - 12} beat")
+test "wrong feet match a plain account of each dancer's weight" (sample: Sample) {
+  beats = model.dance(sample)
+  told = messages(sample, beats).filter(message => message.text.contains("can't step"))
+  for index, beat in beats {
+    for dancer in everyone {
+      own = told.filter(message => message.start == index and message.who.has(dancer))
+      foot = beat.dancers[dancer - 1].wrong_foot else {
+        expect own == []
+        continue
+      }
+
+      // The same slip on the next beat of a phrase may share the first one's message.
+      is_repeat = index > 0
+        and beats[index - 1].phrase == beat.phrase
+        and beats[index - 1].dancers[dancer - 1].wrong_foot == foot
+      expect own.size == 1 or (own.is_empty() and is_repeat)
+      words = "the {model.other(foot).name} foot free, and can't step on the {foot.name}"
+      expect own.all(message => message.text.contains(words))
+    }
   }
-
-  expected.grow_to(12, List.filled(6, 0))
-  expect counts_told(text) == expected[..12]
-}
-
-fn passage_of(source: Str) -> Passage {
-  written = book.read(source)
-  set_to_music(written, written.sides[0], written.dances[0])[0]
 }
 
 // Returns how close two dancers come during a beat, by looking a thousand times.
@@ -149,17 +87,18 @@ fn closest(a: performance.Action, b: performance.Action) -> F64 {
   least.sqrt()
 }
 
-test "each meeting is told on the beat where it begins" (first: Line, changes: Changes) {
-  source = file_of(first, changes, "")
-  (passage, text) = (passage_of(source), check(source).text)
+test "each meeting is told on the beat where it begins" (sample: Sample) {
+  beats = model.dance(sample)
+  meetings = messages(sample, beats).filter(message => message.text.contains("are on one spot"))
+  frames = sample.passages().flat_map(passage => passage.frames)
   for a in 1..=6 {
     for b in a + 1..=6 {
-      told = text.lines()
-        .filter(line => line.contains("No. {a} and No. {b} are on one spot"))
-        .map(beat_of)
-      for beat, frame in passage.frames {
+      told = meetings.filter(message => message.who == [a, b]).map(message => message.start)
+      for beat, frame in frames {
         way = frame.action(a).before.at.minus(frame.action(b).before.at)
-        is_new = beat == 0 or way.x * way.x + way.y * way.y >= 50 * 50
+        is_new = beat == 0
+          or beats[beat - 1].phrase != beats[beat].phrase
+          or way.x * way.x + way.y * way.y >= 50 * 50
 
         // Looking can miss the very closest moment, so it doesn't judge a gap between 49 and 51.
         gap = closest(frame.action(a), frame.action(b))
@@ -170,12 +109,26 @@ test "each meeting is told on the beat where it begins" (first: Line, changes: C
   }
 }
 
-test "a mirrored dance is the original's reflection" (first: Line, changes: Changes) {
-  original = passage_of(file_of(first, changes, ""))
-  reflected = passage_of(file_of(first, changes, "mirrored:"))
-  for beat, frame in original.frames {
+test "the verdict counts the messages, which are in the order of the music" (sample: Sample) {
+  starts = messages(sample, model.dance(sample)).map(message => message.start)
+  written = sample.report(:problems_only)
+  expect starts.is_sorted()
+  expect written.has_problems == (starts.size > 0)
+  expect written.text.starts_with(
+    "D (Vale): {if starts.is_empty() { "no" } else { "{starts.size}" }} problem"
+  )
+
+  // Another side's ways make no difference to this one's problems.
+  expect check(sample.file()).text.ends_with(written.text)
+}
+
+// After the first phrase, each figure begins from wherever the one before was cut off or ended.
+test "a mirrored dance is the original's reflection" (sample: Sample) {
+  original = sample.passages().flat_map(passage => passage.frames)
+  reflected = sample.passages("mirrored:").flat_map(passage => passage.frames)
+  for beat, frame in original {
     for index, partner in [2, 1, 4, 3, 6, 5] {
-      (pose, image) = (frame.actions[index].after, reflected.frames[beat].action(partner).after)
+      (pose, image) = (frame.actions[index].after, reflected[beat].action(partner).after)
       expect image.at == Point { x: -pose.at.x, y: pose.at.y }
       expect (image.facing.x, image.facing.y) == (-pose.facing.x, pose.facing.y)
       expect (pose.free, image.free) is (none, none)
@@ -187,18 +140,16 @@ test "a mirrored dance is the original's reflection" (first: Line, changes: Chan
 
 const views: List<View> = [:problems_only, :crib(none), :diagram(:bar, Bars {}), :beats(Bars {})]
 
-test "a dance that's mirrored twice prints the same" (first: Line, changes: Changes) {
+test "a dance that's mirrored twice prints the same" (sample: Sample) {
   for view in views {
-    request = Request { view, dance: none, side: none }
-    expect write(book.read(file_of(first, changes, "mirrored: mirrored:")), request)
-      == write(book.read(file_of(first, changes, "")), request)
+    expect sample.report(view, "mirrored: mirrored:") == sample.report(view)
   }
 }
 
-const sample: [u8] = embed "../dances/vale.morris"
+const vale: [u8] = embed "../dances/vale.morris"
 
 test "a damaged file is danced or refused, and never crashes" (position: u16, new_byte: u8?) {
-  var damaged = copy sample
+  var damaged = copy vale
   index = Int(position) * 37 % damaged.size
   if new_byte is some(byte) { damaged[index] = byte } else { _ = damaged.remove(index) }
   _ = check(damaged.utf8_lossy()) catch _ { return }

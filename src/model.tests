@@ -1,0 +1,154 @@
+// A plain model of a sample's timing and footwork, from README.md and NOTES.md. It calls none of
+// the program's functions.
+import ./floor { Hand }
+import ./samples { Figure, Line, Sample, Team }
+
+// One dancer's beat.
+pub data Footing {
+  instructions: Int,
+  begins: Text?,  // the words of a move that begins on this beat
+  feet: Text,     // as on a crib sheet
+  free: Hand?,
+  wrong_foot: Hand?,
+}
+
+pub data Beat {
+  phrase: Int,
+  bar: Int,
+  beat: Int,
+  overrun: Int,  // on a phrase's last beat, how many beats of its figure are left
+  dancers: List<Footing>,
+}
+
+data Instruction { dancer: Int, start: Int, words: Text, footfalls: List<Text>, lead: Hand }
+data Written { beats: Int, instructions: List<Instruction> }
+
+const everyone: List<Int> = [1, 2, 3, 4, 5, 6]
+
+pub fn dance(sample: Sample) -> List<Beat> {
+  var beats = List<Beat>(), bar = 0
+  for phrase, section in sample.sections() {
+    written = write_out(section.figure, sample.team)
+    (bars, per_bar) = section.metre(sample.team)
+    music = bars * per_bar
+    parts = everyone.map(dancer => written.instructions.filter(each => each.dancer == dancer))
+    for beat in 0..music {
+      if beat % per_bar == 0 { bar += 1 }
+      dancers = List.filled_by(6, index => {
+        free = if beats.last() is some(last) { last.dancers[index].free } else { none }
+        footing_at(parts[index], beat, music, free)
+      })
+
+      overrun = if beat == music - 1 { max(written.beats - music, 0) } else { 0 }
+      beats.push(Beat { phrase, bar, beat: beat % per_bar + 1, overrun, dancers })
+    }
+  }
+
+  beats
+}
+
+fn Instruction.end(self) -> Int { @start + @footfalls.size }
+
+fn footing_at(part: [Instruction], beat: Int, music: Int, free: Hand?) -> Footing {
+  instructions = part.count(each => each.start <= beat < each.end())
+  var footing = Footing { instructions, begins: none, feet: ".", free: none, wrong_foot: none }
+  kept = without_overlaps(part)
+  move = kept.first_where(each => each.start <= beat < each.end()) else return footing
+  if move.start == beat {
+    footing.begins = if move.end() > music { "{move.words} (cut off)" } else { move.words }
+  }
+
+  footfall = move.footfalls[beat - move.start]
+  match footfall {
+    "stand" => {}
+    "jump" | "together" => footing.feet = footfall
+    "hold" => (footing.feet, footing.free) = ("-", free)
+    "hop" => (footing.feet, footing.free) = ("hop", free else move.lead)
+    else => {
+      foot = Hand.from_name(footfall) else free else move.lead
+      letter = if foot == :left { "L" } else { "R" }
+      footing.feet = if footfall == "caper" { "caper-{letter}" } else { letter }
+      footing.free = other(foot)
+      if footing.free == free { footing.wrong_foot = foot }
+    }
+  }
+
+  footing
+}
+
+fn without_overlaps(part: [Instruction]) -> List<Instruction> {
+  var kept = List<Instruction>(), busy_until = 0
+  for each in part.sorted_by(each => each.start) {
+    if each.start < busy_until { continue }
+    busy_until = each.end()
+    kept.push(each)
+  }
+
+  kept
+}
+
+fn write_out(figure: Figure, team: Team) -> Written {
+  var all = for_everyone(figure.first, team, 0)
+  var beats = all[0].end()
+  for change in figure.changes {
+    match change {
+      :then(line) => {
+        all += for_everyone(line, team, beats)
+        beats += team.footfalls(line).size
+      }
+      :beside(role, line) => {
+        all += only(for_everyone(line, team, 0), role.members)
+        beats = max(beats, team.footfalls(line).size)
+      }
+      :only(role) => all = only(all, role.members)
+      :others_stand => for dancer in everyone {
+        if not all.any(each => each.dancer == dancer) { all.push(stand(dancer, beats)) }
+      }
+      :twice => {
+        all += all.map(each => Instruction { ..each, start: each.start + beats })
+        beats *= 2
+      }
+      :mirrored => all = all.map(mirrored)
+      :partners_mirror => all = only(all, "135") + only(all, "135").map(mirrored)
+    }
+  }
+
+  Written { beats, instructions: all }
+}
+
+fn for_everyone(line: Line, team: Team, start: Int) -> List<Instruction> {
+  (words, footfalls) = (team.version_of(line).text(), team.footfalls(line))
+  everyone.map(dancer => Instruction { dancer, start, words, footfalls, lead: team.lead })
+}
+
+fn stand(dancer: Int, beats: Int) -> Instruction {
+  words: Text = if beats == 1 { "stand" } else { "stand x{beats}" }
+  Instruction { dancer, start: 0, words, footfalls: List.filled(beats, "stand"), lead: :left }
+}
+
+fn only(all: [Instruction], members: Str) -> List<Instruction> {
+  all.filter(each => members.contains("{each.dancer}"))
+}
+
+fn mirrored(each: Instruction) -> Instruction {
+  Instruction {
+    dancer: [2, 1, 4, 3, 6, 5][each.dancer - 1],
+    start: each.start,
+    words: in_mirror(each.words),
+    footfalls: each.footfalls.map(footfall => in_mirror(footfall)),
+    lead: other(each.lead),
+  }
+}
+
+fn in_mirror(words: Str) -> Text {
+  var text: Text = words
+  for (a, b) in [("left", "right"), (" clockwise", " anticlockwise"), ("place 3", "place 4")] {
+    text = text.replace(a, "*").replace(b, a).replace("*", b)
+  }
+
+  text
+}
+
+pub fn other(foot: Hand) -> Hand {
+  if foot == :left { :right } else { :left }
+}
