@@ -1,6 +1,7 @@
 // Reads crib sheets, tables and diagrams back as a dancer would. Their times, moves and feet are
 // compared with the model's, and their places and facings with the dance that was checked.
 import ./dancers { Dancer }
+import ./diagram { Every }
 import ./floor { Hand, Point }
 import ./model { Beat }
 import ./passages { Bars }
@@ -167,4 +168,105 @@ test "the table has every dancer on every beat that's asked for" (
   }
 
   expect done == rows.size
+}
+
+data Panel { caption: Text, rows: List<List<Char>> }
+
+fn read_panels(text: Str) -> List<Panel> {
+  var panels = List<Panel>(), shelf_start = 0
+  for line in text.lines() {
+    if line.starts_with("┌") {
+      shelf_start = panels.size
+      for top in line.split_text("┌ ").list()[1..] {
+        panels.push(Panel { caption: top.cut(' ').0, rows: [] })
+      }
+    } else if line.starts_with("│") {
+      for index, piece in line.split_text("│").list() {
+        if index % 2 == 1 { panels[shelf_start + index / 2].rows.push(piece.char_list()) }
+      }
+    }
+  }
+
+  panels
+}
+
+// A phrase's pictures take in the home places and everywhere that anyone goes, with a column to
+// spare. A column is a quarter of a pace for each twelve paces of that, and a row twice as much.
+data Scale { column: Int, side: Int, top: Int }
+
+fn Scale.of(frames: [Frame]) -> Scale {
+  actions = frames.flat_map(frame => frame.actions)
+  points = homes + actions.map(action => action.before.at) + actions.map(action => action.after.at)
+  (across, along) = (points.map(at => at.x.abs()).sorted(), points.map(at => at.y).sorted())
+  (side, top) = (across[points.size - 1], along[points.size - 1])
+  Scale { column: 25 * max(2 * side, top - along[0]).ceil_div(1200), side, top }
+}
+
+fn Scale.row_and_column(self, at: Point) -> (Int, Int) {
+  (width, height) = (F64(@column), F64(2 * @column))
+  (
+    rounded(F64(@top) / height) - rounded(F64(at.y) / height),
+    1 + rounded(F64(@side) / width) + rounded(F64(at.x) / width),
+  )
+}
+
+const arrows: List<Text> = ["↖↑↗", "← →", "↙↓↘"]
+
+fn is_floor(mark: Char) -> Bool { mark is ' ' | '+' | '·' }
+
+fn expect_dancers(panel: Panel, scale: Scale, poses: [Pose]) {
+  expect panel.rows.sum(row => row.count(mark => not is_floor(mark))) == 12
+  for index, pose in poses {
+    (row, column) = scale.row_and_column(pose.at)
+    marks = panel.rows[row]
+    drawn = marks.find(Char('1' + u8(index))) else panic("No. {index + 1} isn't in row {row}")
+    expect marks[drawn + 1]
+      == arrows[1 - pose.facing.y.sign()].char_list()[1 + pose.facing.x.sign()]
+
+    // A dancer is moved to the right only as far as others are in the way.
+    expect drawn >= column and not marks[column..drawn].any(is_floor)
+  }
+}
+
+fn expect_floor(panel: Panel, scale: Scale, since_last: [Frame]) {
+  for home in homes {
+    (row, column) = scale.row_and_column(home)
+    expect panel.rows[row][column] is not ' ' | '·'
+  }
+
+  moved =
+    since_last.flat_map(frame => frame.actions).filter(each => each.before.at != each.after.at)
+  if moved.is_empty() { expect not panel.rows.any(row => row.has('·')) }
+  for action in moved {
+    (row, column) = scale.row_and_column(action.before.at)
+    expect panel.rows[row][column] != ' '
+  }
+}
+
+test "each picture has all six where they are" (sample: Sample, every: Every, excerpt: Excerpt) {
+  (beats, frames) = (model.dance(sample), frames_of(sample))
+  panels = read_panels(sample.report(:diagram(every, excerpt.bars())).text)
+  wanted = List.filled_by(beats.size, index => index).filter(index => excerpt.has(beats[index]))
+  var done = 0
+  for phrase in wanted.chunks_by(index => beats[index].phrase) {
+    (first, last) = (phrase[0], phrase[phrase.size - 1])
+    scale = Scale.of(frames[first..last + 1])
+    expect panels[done].caption == "start"
+    expect_dancers(panels[done], scale, frames[first].actions.map(action => action.before))
+    expect_floor(panels[done], scale, [])
+    done += 1
+
+    var since = first
+    for index in phrase {
+      is_due = index == last or every == :beat or (every == :bar and beats[index + 1].beat == 1)
+      if not is_due { continue }
+
+      expect panels[done].caption == time_of(beats[index])
+      expect_dancers(panels[done], scale, frames[index].actions.map(action => action.after))
+      expect_floor(panels[done], scale, frames[since..index + 1])
+      (done, since) = (done + 1, index + 1)
+    }
+  }
+
+  expect done == panels.size
 }

@@ -22,6 +22,7 @@ pub table Line | called: Str | count: Int | directions: Str {
   place        | "double"    | 1          | ", facing in, to place 3, passing left"
   dash         | "stamp"     | 1          | ", to partner"
   capers       | "slow"      | 1          | ", facing out, down 1, out 0.25"
+  march        | "double"    | 1          | ", forward 9"
   salute       | "salute"    | 1          | ""
 }
 
