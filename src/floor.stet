@@ -91,12 +91,13 @@ pub fn Facing.ahead(self, distance: Int) -> Point { Point { x: @x, y: @y }.scale
 pub fn Point.heading(self) -> Facing? {
   if self == centre { return none }
 
-  // 29 / 70 is the tangent of a sixteenth of a turn, to three places.
-  if 70 * @x.abs() < 29 * @y.abs() {
+  // The tangent of a sixteenth of a turn is √2 - 1, and squaring compares with that exactly.
+  both = @x.abs() + @y.abs()
+  if both * both < 2 * @y * @y {
     return if @y > 0 { :up } else { :down }
   }
 
-  if 70 * @y.abs() < 29 * @x.abs() {
+  if both * both < 2 * @x * @x {
     return if @x > 0 { :right } else { :left }
   }
 

@@ -7,6 +7,11 @@ test "a pace in any direction heads that way" {
 expect centre.heading() is none
 expect Point { x: 200, y: -400 }.heading() == :down_right
 expect Point { x: 100, y: -400 }.heading() == :down
+
+// These are just either side of the line between two facings.
+expect Point { x: 99, y: 239 }.heading() == :up_right
+expect Point { x: 70, y: 169 }.heading() == :up
+
 expect Facing.up.turned(-2) == :left
 expect Facing.up_right.mirrored() == :up_left
 
