@@ -36,5 +36,15 @@ test "a sheet accounts for every beat, even where there's a problem" {
     """
 }
 
+test "every note has a row, even if the move has too few bars" {
+  passages = danced(["A: wave x4 \"smile\""])
+  expect write(passages, 1).ends_with("""
+      1.1       wave x4      - - - -  home, facing up
+                  "hankies"
+                  "smile"
+
+    """)
+}
+
 expect describe_place(1, Point { x: floor.reach, y: -floor.reach })
   == "down 10002 and in 10001 from home"

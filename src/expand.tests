@@ -18,6 +18,31 @@ test "a count makes one long move of a step, and repeats a figure" {
     == ["3 it 0..6", "3 it 6..12"]
 }
 
+test "each way of asking for three in a row gives three" {
+  body = each("inner x3", "3 times: inner", "together: in sequence:\n inner\n inner\n inner")
+  written = score_of("figure it: {body}\nfigure inner: 3: single")
+  expect written.beats == 6 and written.cues.map(cue => Int(cue.start)) == [0, 2, 4]
+}
+
+test "each role gives its part to the dancers that README.md lists" {
+  (roles, expected) = each(
+    ("all, everyone, partners", "123456"),
+    ("odds", "135"),
+    ("evens", "246"),
+    ("tops, top partners", "12"),
+    ("middles, middle partners, third corners", "34"),
+    ("bottoms, bottom partners", "56"),
+    ("ends", "1256"),
+    ("first corners", "16"),
+    ("second corners", "25"),
+  )
+
+  for role in roles.split(',') {
+    expect score_of("figure it: {role}: single").cues.map(cue => "{cue.dancer}").join("")
+      == expected
+  }
+}
+
 test "a side's own step and lead are used in the book's figures" {
   move = score_of("figure it: single\nside Vale:\n lead: right\n step single: caper").cues[0].move
   expect move.footfalls == [:caper] and move.lead == :right

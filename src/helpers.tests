@@ -14,6 +14,7 @@ pub fn danced(lines: [Str]) -> List<Passage> {
     step double: step step step hop
     step single: step hop
     step stamp: left
+    step wave: hold "hankies"
     figure uneven: together:
       tops: double
       bottoms: double x2

@@ -83,6 +83,15 @@ test "a range of bars is checked" with scenarios {
   })
 }
 
+test "--from, --to and --every choose the beats that are shown" with scenarios {
+  command = each("diagram --every beat", "beats")
+  with_tool(() => {
+    shown = run_command("{command} muddle --from 2 --to 2").stdout
+    expect ["1.4", "2.1", "2.2", "2.3", "2.4", "3.1"].filter(time => shown.contains("{time} "))
+      == ["2.1", "2.2", "2.3", "2.4"]
+  })
+}
+
 test "what can't be read or found is refused" with scenarios {
   with_tool(() => {
     expect run_command("check x") == refusal("\"x\": no such file or folder")

@@ -6,6 +6,7 @@ import ./samples { Figure, Line, Sample, Team }
 // One dancer's beat.
 pub data Footing {
   instructions: Int,
+  step: Text?,
   begins: Text?,  // the words of a move that begins on this beat
   feet: Text,     // as on a crib sheet
   free: Hand?,
@@ -51,9 +52,18 @@ fn Instruction.end(self) -> Int { @start + @footfalls.size }
 
 fn footing_at(part: [Instruction], beat: Int, music: Int, free: Hand?) -> Footing {
   instructions = part.count(each => each.start <= beat < each.end())
-  var footing = Footing { instructions, begins: none, feet: ".", free: none, wrong_foot: none }
+  var footing = Footing {
+    instructions,
+    step: none,
+    begins: none,
+    feet: ".",
+    free: none,
+    wrong_foot: none,
+  }
+
   kept = without_overlaps(part)
   move = kept.first_where(each => each.start <= beat < each.end()) else return footing
+  footing.step = move.words.cut(',').0.cut(' ').0
   if move.start == beat {
     footing.begins = if move.end() > music { "{move.words} (cut off)" } else { move.words }
   }

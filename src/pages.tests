@@ -156,11 +156,11 @@ test "the table has every dancer on every beat that's asked for" (
 
     for dancer in 1..=6 {
       cells = rows[done].split_text("  ").map(cell => "{cell.trim()}")
-      [label, _, feet, free, facing, place] =
+      [label, step, feet, free, facing, place] =
         cells[1..].filter(cell => cell != "") else panic("'{rows[done]}' isn't a row")
       footing = beat.dancers[dancer - 1]
       expect cells[0] == if dancer == 1 { time_of(beat) } else { "" }
-      expect label == sample.team.label(dancer)
+      expect label == sample.team.label(dancer) and step == (footing.step else "(none)")
       expect feet == footing.feet and Hand.from_name(free) == footing.free
       expect_pose(place, facing, dancer, frames[index].action(dancer).after)
       done += 1

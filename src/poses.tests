@@ -40,6 +40,13 @@ test "passing right keeps to the dancer's own left, forward or backward" {
     == "-50,-25← 0,-33← 50,-25← 100,0←"
 }
 
+test "passing right keeps to the dancer's own left on a diagonal too" {
+  shift = Shift { forward: each(200, -200), right: each(200, -200) }
+  (manner, halfway) = (Manner { travel: :by(shift) }, Progress { done: 1, beats: 2 })
+  expect at_home(3).place_after(Manner { ..manner, passing: :right }, halfway).x
+    == at_home(3).place_after(manner, halfway).x - 23
+}
+
 test "a circle carries the facing round with it" {
   gip = Manner { travel: :round(:partner, Turn { amount: :whole, hand: :right }) }
   expect track(at_home(1), gip) == "0,300→ 100,200↓ 0,100← -100,200↑"

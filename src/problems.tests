@@ -42,6 +42,13 @@ test "roles that overlap give someone two instructions" {
     ]
 }
 
+test "wrong feet on two lines in a row are two problems" {
+  expect problems_in(["A:", "  stamp x3", "  stamp"]) == [
+    "bar 1, beat 2 (A): all six have the right foot free, and can't step on the left (line 4)",
+    "bar 1, beat 4 (A): all six have the right foot free, and can't step on the left (line 5)",
+  ]
+}
+
 test "a step onto the standing foot is flagged, even across a phrase's end" {
   expect problems_in(["A: partners mirror: double", "A:", "  stamp", "  stand x3"]) == [
     "bar 2, beat 1 (A2): No. 1, No. 3 and No. 5 have the right foot free, and can't step on the left (line 5)",

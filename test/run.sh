@@ -38,5 +38,10 @@ expect_text out 'bar 2, beat 4 (A): the phrase is overrun by 4 beats'
 expect_exit 2 "$PROGRAM" check missing
 expect_text err 'no such file or folder'
 
+if [ -w /dev/full ]; then
+  expect_exit 3 sh -c '"$PROGRAM" check in --dance Fits > /dev/full'
+  expect_text err 'the output is incomplete'
+fi
+
 expect_exit 0 "$PROGRAM" --help
 expect_text out usage
