@@ -70,8 +70,11 @@ fn report_error(exit_code: u8, message: Str) -> u8 {
 fn main() -> u8 {
   // Unless the output is lost, the whole report is printed, and the exit code gives its verdict.
   claim every report.write(_, _) returned written {
-    result == 3
-      or (io.printed() == written.text.bytes and result == if written.has_problems { 1 } else { 0 })
+    if io.with_stdout failed _ {
+      result == 3
+    } else {
+      io.printed() == written.text.bytes and result == if written.has_problems { 1 } else { 0 }
+    }
   }
 
   // Only a request such as --help can succeed without a report.
