@@ -31,9 +31,13 @@ pub spec fn is_real(passage: Passage, beat: Int, fault: Fault) -> Bool {
 }
 
 pub spec fn is_faultless(passages: [Passage]) -> Bool {
-  every passage in passages {
-    every beat: Size, fault: Fault { not is_real(passage, beat, fault) }
-  }
+  every passage in passages { has_no_fault(passage) }
+}
+
+pub spec fn has_no_fault(passage: Passage) -> Bool {
+  opaque
+
+  every beat: Size, fault: Fault { not is_real(passage, beat, fault) }
 }
 
 spec fn paths_meet(a: Action, b: Action) -> Bool {

@@ -33,6 +33,9 @@ pub fn describe_all(passages: [Passage], side: Side) -> List<Text> {
 
 fn problems_of(passage: Passage) -> List<Problem> {
   claim tell_every_fault(result, passage)
+  claim result.is_empty() == faults.has_no_fault(passage) by {
+    silence_means_no_fault(result, passage)
+  }
 
   join_dancers(join_beats(passage))
 }

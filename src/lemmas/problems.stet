@@ -9,6 +9,19 @@ spec fn tell_every_fault(problems: [Problem], passage: Passage) -> Bool {
   }
 }
 
+proof fn silence_means_no_fault(problems: [Problem], passage: Passage) {
+  require tell_every_fault(problems, passage)
+
+  claim problems.is_empty() == faults.has_no_fault(passage)
+
+  // If there's a problem, its first beat has a fault.
+  if problems.first() is some(first) {
+    prove every fault: Fault {
+      if first.is_about(fault) { is_real(passage, first.start, fault) }
+    }
+  }
+}
+
 spec fn is_told(problems: [Problem], beat: Int, fault: Fault) -> Bool {
   any problem in problems {
     problem.is_about(fault) and problem.start <= beat < problem.start + problem.beats
