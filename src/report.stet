@@ -45,13 +45,11 @@ pub fn write(book: Book, request: Request) -> Report {
   var pages = List<Text>(), has_problems = false
   dances = choose(book.dances, "dance", request.dance, dance => dance.name)
   for dances_done, dance in dances {
-    invariant every done in dances[..dances_done] { was_tried(done, sides) }
     invariant have_every_message(pages)
 
     for sides_done, side in sides {
       invariant every done in dances[..dances_done] { was_tried(done, sides) }
       invariant was_tried(dance, sides[..sides_done])
-      invariant have_every_message(pages)
 
       danced = set_to_music(book, side, dance) catch e { fail blame(side, e) }
       found = problems.describe_all(danced, side)

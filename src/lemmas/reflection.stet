@@ -78,16 +78,15 @@ proof fn next_beat_is_reflected(original: Danced, image: Danced, beat: Int, danc
   reflection = image.frames[beat].actions[partner(dancer) - 1]
   prove is_next_action(action, dancer, original.frames[..beat], original.cues, original.opening)
   prove is_next_action(reflection, partner(dancer), image.frames[..beat], image.cues, image.opening)
-  prove is_reflected_at(original, image, beat, dancer)
   prove reflection.before.reflects(action.before)
   partners_choose_alike(original.cues, image.cues, dancer, beat)
   if chosen_cue(original.cues, dancer, beat) is some(index) {
     cue = original.cues[index]
     outset = outset_at(original.frames[..beat], original.opening, cue.start, dancer)
+
+    // A move depends only on how the dancer and their partner stood as it began.
     prove is_reflected_at(original, image, cue.start, dancer)
     prove is_reflected_at(original, image, cue.start, partner(dancer))
-    prove outset_at(image.frames[..beat], image.opening, cue.start, partner(dancer))
-      == outset.mirrored()
     actions_reflect(action, reflection, cue.move, image.cues[index].move, beat - cue.start, outset)
   }
 }
@@ -115,7 +114,6 @@ proof fn actions_reflect(
   claim reflection.after.reflects(action.after)
 
   progress = Progress { done: beat + 1, beats: move.footfalls.size }
-  feet.feet_mirror(action.footfall, action.before.free, move.lead)
   poses.places_mirror(outset, move.manner, progress)
   poses.facings_mirror(outset, move.manner, progress)
 }
