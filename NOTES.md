@@ -9,6 +9,9 @@
   set on opposite feet.
 - How big is "one spot"? We take it as less than half a pace apart, where partners stand two paces
   apart. It counts at any time in a beat, so dancers can't slip through each other between beats.
+- Does a dancer follow a curve within a beat? We take them straight from one beat's place to the
+  next, as the diagrams show. So a circle of very few beats cuts its corners, and can miss someone
+  who's standing on the true circle, or hit someone inside it.
 - Which way does a mirror face? We put it down the middle of the set, so it swaps left with right
   and each dancer with their partner. There's no mirror between the top and the bottom.
 - Is a figure shorter if only some dancers do their parts of it, as in `tops: hey`? We keep its whole

@@ -119,19 +119,47 @@ A dance can last 100,000 beats, and the floor reaches 10,000 paces from the set.
 
 ## What's proved, and what's tested
 
-These are proved for every figure, once it has been written out as each dancer's moves:
-- Mirroring a figure twice gives back the original.
-- On each beat of a mirrored move, the dancer's place, facing and free foot mirror the original's, if
-  they did as it began. That this holds through a whole dance is only tested.
-- Every beat of a phrase is danced, with one action for each dancer. A dancer is found to have no
-  instruction, or several, on just those beats where the figure gives them none, or several.
-- An overrun is found just when a figure is longer than its phrase.
-- Two dancers are found on one spot just when they come within half a pace at some moment of a beat,
-  going in straight lines from their places before it to their places after it.
-- A wrong foot is found just when a dancer steps onto the foot that they're standing on.
-- A beat gets the right bar and beat within its phrase. Counting bars through the dance is only tested.
+### Proved
+The proofs begin once a figure's names have been looked up, and its steps turned into moves. They're
+about runs that finish, so they don't rule out a crash, or a file being wrongly refused.
 
-The proofs don't rule out a crash. The rest is only tested: reading the file, writing figures out,
-where a move takes a dancer, turning what's found into messages, and the crib sheets, diagrams and
-tables. The tests compare the messages with a plain model on generated dances, and run the longest
-dance through each command.
+- **Length.** No move goes on past its figure's length. Parts in sequence add their lengths, a repeat
+  multiplies, `together` takes the longest, and roles, mirrors and `others stand` change nothing.
+  Each of those gives a figure that ends with its last move if its parts did, unless a role or
+  `partners mirror` leaves out the dancers who finish last.
+- **Overruns.** One is found just when a figure is longer than its phrase.
+- **Instructions.** Every beat of a phrase has one action for each dancer. A dancer is found to have
+  no instruction, or several, on just those beats where the figure gives them none, or several.
+- **Dancing.** A move that's a dancer's only instruction as it begins is danced, with its footfall,
+  place and facing on each beat, until it or the phrase ends. With no overrun and no overlap, every
+  move is danced whole. Which place and facing a direction means is only tested.
+- **Following on.** Each beat begins with the places, facings and free feet that the one before ended
+  with, across phrases too. The first begins at home, facing up, on both feet.
+- **One spot.** Two dancers are found on one spot just when they come within half a pace at some
+  moment of a beat, going in straight lines from their places before it to their places after it.
+- **Feet.** A wrong foot is found just when a dancer steps onto the foot that they're standing on.
+- **Mirrors.** Mirroring a figure twice gives back the original. On every beat of a mirrored figure,
+  each dancer's place, facing and free foot reflect their partner's in the original, if they all did
+  as it began, wherever on the floor that was.
+- **Messages.** Everything that's found is covered by a message, and nothing else is. A message opens
+  with the bar and beat where its problem starts, with bars counted through the whole dance. Two
+  dancers who are apart as a beat begins get a new message if they meet in it. The rest of the
+  wording, with its names, counts and line numbers, is only tested.
+- **The verdict.** Unless you name a dance, a side or a dancer, every dance is checked as every side
+  dances it. If the file is understood and the output isn't lost, every message is printed, and the
+  exit code is 1 if there's any and 0 if there's none.
+
+### Only tested
+- Reading the file, looking up roles, steps and a side's own ways, and choosing by name.
+- Where a direction takes a dancer. Generated moves are compared with plain geometry, and which way
+  `passing` swerves is tried on examples.
+- The crib sheets, diagrams and tables. It's proved that they're handed the dance that was checked,
+  but not what they print of it.
+
+Generated dances have up to four phrases of different metres, and a side with either lead foot and
+its own steps, figure and names. The tests read their messages and pages back. Times, moves and feet
+are compared with a plain model (src/model.tests), and places and facings with the dance that was
+checked. A script runs the longest dance through each command.
+
+### Checked as it runs
+The limits on a dance's length, a figure's size and nesting, and the floor's reach.
