@@ -77,8 +77,8 @@ fn main() -> u8 {
     }
   }
 
-  // Only a request such as --help can succeed without a report.
-  claim if result == 0 { report.write returned _ or cli.report called }
+  // Once the command line is understood, a run that makes no report exits with 2.
+  claim report.write returned _ or cli.report called or result == 2
 
   options = cli.read<Options>("morris") catch e { return cli.report(e) }
   written = run(options) catch failure {
