@@ -31,3 +31,6 @@ code=0
 "$PROGRAM" check in --dance Muddled > out || code=$?
 test "$code" = 1
 tail -n 1 out | grep -qF 'bar 25000, beat 4 (A): all six have 2 instructions at once'
+
+# Each of the 15 pairs meets in the centre 50,000 times, and goes home in between.
+test "$(grep -c 'are on one spot' out)" = 750000
