@@ -17,3 +17,26 @@ expect danced(["A: double, up 9999"]) fails Mistake {
   line: 3,
   message: "this takes No. 1 over 10000 paces from the set",
 }
+
+fn last_pose(lines: [Str], dancer: Dancer) -> Pose {
+  frames = danced(lines).flat_map(passage => passage.frames)
+  frames[frames.size - 1].action(dancer).after
+}
+
+test "eight eighths of a circle end at home, where facing home changes nothing" {
+  round = "B: 8 times: wave, eighth round {each("set", "partner")} clockwise"
+  pose = last_pose([round, "A: double, facing home"], 1)
+  expect pose.at == home(1) and pose.facing == :up
+}
+
+test "a pace out along a diagonal and two half paces back end on the centre line" {
+  lines = [
+    "A:",
+    "  wave, to centre, eighth turn right",
+    "  wave, forward 1",
+    "  twice: wave, back 0.5",
+    "A: double, in 1",
+  ]
+
+  expect last_pose(lines, 3).at == home(4)
+}

@@ -100,3 +100,7 @@ test "dancers who stay on one spot are told once in each phrase" {
       "bar 2, beat 1 (B): No. 1 and No. 3 are on one spot (line 6)",
     ]
 }
+
+test "dancers who keep going round the set don't spiral into each other" {
+  expect problems_in(List.filled(14, "B: 8 times: wave, eighth round the set clockwise"[..])) == []
+}
