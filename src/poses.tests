@@ -1,4 +1,6 @@
 import ./moves { Turn }
+import ./performance { perform }
+import ./score { Cue }
 
 fn at_home(dancer: Dancer) -> Outset {
   Outset { dancer, at: home(dancer), facing: :up, partner_at: home(partner(dancer)) }
@@ -81,29 +83,32 @@ fn Precise.angle_to(self, other: Precise) -> F64 {
 
 fn Precise.distance_to(self, other: Precise) -> F64 { (other.x - @x).hypot(other.y - @y) }
 
-fn model_place(outset: Outset, place: Place) -> Precise {
+// How things look as a move begins, to a hundredth of a pace.
+data Stance { dancer: Dancer, at: Point, facing: Facing, partner_at: Point }
+
+fn model_place(stance: Stance, place: Place) -> Precise {
   precise(match place {
-    :home => home(outset.dancer)
-    :opposite => centre.minus(home(outset.dancer))
+    :home => home(stance.dancer)
+    :opposite => centre.minus(home(stance.dancer))
     :numbered(dancer) => home(dancer)
-    :partner => outset.partner_at
+    :partner => stance.partner_at
     :centre => centre
   })
 }
 
-fn model_inward(outset: Outset) -> F64 {
-  if outset.at.x < 0 or (outset.at.x == 0 and outset.dancer % 2 == 1) { 2.0 } else { -2.0 }
+fn model_inward(stance: Stance) -> F64 {
+  if stance.at.x < 0 or (stance.at.x == 0 and stance.dancer % 2 == 1) { 2.0 } else { -2.0 }
 }
 
-fn model_facing(outset: Outset, aim: Aim?) -> F64 {
+fn model_facing(stance: Stance, aim: Aim?) -> F64 {
   match aim {
     some(:up) => 0.0
     some(:down) => 4.0
-    some(:inward) => model_inward(outset)
-    some(:outward) => -model_inward(outset)
-    some(:toward(place)) if model_place(outset, place) != precise(outset.at) =>
-      precise(outset.at).angle_to(model_place(outset, place)).round()
-    else => F64(Int(outset.facing))
+    some(:inward) => model_inward(stance)
+    some(:outward) => -model_inward(stance)
+    some(:toward(place)) if model_place(stance, place) != precise(stance.at) =>
+      precise(stance.at).angle_to(model_place(stance, place)).round()
+    else => F64(Int(stance.facing))
   }
 }
 
@@ -111,20 +116,26 @@ fn model_turn(turn: Turn) -> Int {
   (Int(turn.amount) + 1) * if turn.hand == :right { 1 } else { -1 }
 }
 
-fn model_travel(outset: Outset, manner: Manner, share: F64) -> Precise {
-  (start, facing) = (precise(outset.at), model_facing(outset, manner.facing))
+// `start` and `other` are the dancer's and the partner's places, without the stance's rounding.
+fn model_travel(
+  stance: Stance,
+  start: Precise,
+  other: Precise,
+  manner: Manner,
+  share: F64,
+) -> Precise {
+  facing = model_facing(stance, manner.facing)
   match manner.travel else return start {
     :by(shift) => start
       .moved(facing, F64(shift.forward) * share)
       .moved(facing + 2.0, F64(shift.right) * share)
       .moved(0.0, F64(shift.up) * share)
-      .moved(model_inward(outset), F64(shift.inward) * share)
+      .moved(model_inward(stance), F64(shift.inward) * share)
     :to(place) => {
-      end = model_place(outset, place)
+      end = if place is :partner { other } else { model_place(stance, place) }
       start.moved(start.angle_to(end), start.distance_to(end) * share)
     }
     :round(hub, turn) => {
-      other = precise(outset.partner_at)
       halfway = Precise { x: (start.x + other.x) / 2.0, y: (start.y + other.y) / 2.0 }
       pivot = if hub == :set { precise(centre) } else { halfway }
       pivot.moved(pivot.angle_to(start) + F64(model_turn(turn)) * share, pivot.distance_to(start))
@@ -135,8 +146,12 @@ fn model_travel(outset: Outset, manner: Manner, share: F64) -> Precise {
 data Spot { x: i16, y: i16 }
 data Start { dancer: Dancer, at: Spot, facing: Facing, partner_at: Spot }
 
-fn Start.outset(self) -> Outset {
-  Outset {
+fn Stance.outset(self) -> Outset {
+  Outset { dancer: @dancer, at: @at, facing: @facing, partner_at: @partner_at }
+}
+
+fn Start.stance(self) -> Stance {
+  Stance {
     dancer: @dancer,
     at: Point { x: @at.x, y: @at.y },
     facing: @facing,
@@ -150,7 +165,8 @@ test "any move goes where plain geometry says" (
   before: u8,
   after: u8,
 ) {
-  outset = start.outset()
+  stance = start.stance()
+  outset = stance.outset()
   progress = Progress { done: Int(before) + 1, beats: Int(before) + 1 + after }
   share = F64(progress.done) / F64(progress.beats)
 
@@ -163,12 +179,58 @@ test "any move goes where plain geometry says" (
   }
 
   direct = precise(outset.place_after(Manner { ..manner, passing: none }, progress))
-  expect direct.distance_to(model_travel(outset, manner, share)) < 4.5 + 0.0041 * F64(paced)
+  expected = model_travel(stance, precise(stance.at), precise(stance.partner_at), manner, share)
+  expect direct.distance_to(expected) < 4.5 + 0.0041 * F64(paced)
   expect direct.distance_to(precise(outset.place_after(manner, progress))) <= 100.0 / 3.0
 
   var eighths = manner.turn.map(model_turn) else 0
   if manner.travel is some(:round(_, turn)) { eighths += model_turn(turn) }
-  faced = model_facing(outset, manner.facing).to_int() else panic("a facing is a small number")
+  faced = model_facing(stance, manner.facing).to_int() else panic("a facing is a small number")
   expect Int(outset.facing_after(manner, progress))
     == (faced + eighths * progress.done / progress.beats).floor_mod(8)
+}
+
+// What No. 1 and No. 2 do on each of several beats.
+type Duet = List<(Manner, Manner)> where it.size <= 30
+
+// Distances are cut to under ten paces, so that nobody leaves the floor.
+fn one_beat(dancer: Dancer, start: Size, take manner: Manner) -> Cue {
+  if manner.travel is some(:by(shift)) {
+    manner.travel = :by(Shift {
+      forward: shift.forward % 1000,
+      right: shift.right % 1000,
+      up: shift.up % 1000,
+      inward: shift.inward % 1000,
+    })
+  }
+
+  move = moves.Move { step: "walk", count: 1, footfalls: [:step], lead: :left, manner }
+  Cue { dancer, start, move, line: 1, figure: "walk" }
+}
+
+test "after any run of moves, a place is plain geometry's to the nearest hundredth" (duet: Duet) {
+  var cues = List<Cue>()
+  for beat, (first, second) in duet {
+    cues += [one_beat(1, beat, first), one_beat(2, beat, second)]
+  }
+
+  var places: List<Precise> = [precise(home(1)), precise(home(2))]
+  for beat, frame in perform(cues, duet.size, dancers.everyone.map(opening)) {
+    before = copy places
+    for dancer in 1..=2 {
+      (own, other) = (frame.action(dancer), frame.action(3 - dancer))
+      stance = Stance {
+        dancer,
+        at: own.before.at,
+        facing: own.before.facing,
+        partner_at: other.before.at,
+      }
+
+      manner = cues[2 * beat + dancer - 1].move.manner
+      expected = model_travel(stance, before[dancer - 1], before[2 - dancer], manner, 1.0)
+      found = precise(own.after.at)
+      expect (found.x - expected.x).abs() < 0.51 and (found.y - expected.y).abs() < 0.51
+      places[dancer - 1] = expected
+    }
+  }
 }
