@@ -37,6 +37,8 @@
   it begins, and again in each new phrase for as long as it lasts. It ends as soon as the two are
   half a pace apart, so there can be a new one on the very next beat.
 - A problem that lasts several beats, or that several dancers share, is one message.
+- Places are checked and printed to the nearest hundredth of a pace. That rounding isn't carried into
+  the next move, so a circle or a diagonal ends in the same place however it's divided up.
 - There are eight facings, and `facing` a place picks the nearest. Facing the spot that you're on
   changes nothing.
 - On the centre line, `in` is the way that's in from the dancer's home.

@@ -1,6 +1,6 @@
 // Draws the set from above, with the music at the top.
 import ./dancers { everyone, home }
-import ./floor { Point, pace }
+import ./floor { Point, nearest, pace }
 import ./passages { Bars, Passage }
 import ./performance { Frame }
 import ./poses { Pose }
@@ -76,9 +76,6 @@ fn Grid.covering(frames: [Frame]) -> Grid {
     bottom_row: nearest(bottom, 2 * column_width),
   }
 }
-
-// Rounds halves away from zero, so that mirrored dancers are drawn alike.
-fn nearest(distance: Int, unit: Int) -> Int { (distance + distance.sign() * unit / 2) / unit }
 
 fn Grid.row(self, at: Point) -> Int { @top_row - nearest(at.y, 2 * @column_width) }
 fn Grid.column(self, at: Point) -> Int { @half_columns + nearest(at.x, @column_width) }

@@ -1,9 +1,13 @@
 // Places and directions on the floor, as seen from above with the music at the top.
 import math { pi }
 
-// Distances are whole hundredths of a pace. Every division rounds toward zero, which treats left
-// and right alike, so a mirror image is exact.
+// Distances are whole hundredths of a pace. All rounding treats left and right alike, so a mirror
+// image is exact.
 pub const pace = 100
+
+// Moves are worked out in grains, of which a hundredth of a pace has this many. They're so fine
+// that rounding can't build up from move to move, and carry a dancer away from their place.
+pub const grains = 1_000_000
 
 // How far the floor reaches from the set. It has an edge only so that no sum can overflow.
 pub const reach = 10_000 * pace
@@ -40,13 +44,21 @@ pub fn Point.mirrored(self) -> Point { Point { x: -@x, y: @y } }
 
 pub fn Point.is_on_floor(self) -> Bool { -reach <= @x <= reach and -reach <= @y <= reach }
 
+pub fn Point.in_grains(self) -> Point { Point { x: @x * grains, y: @y * grains } }
+
+// From grains to the nearest hundredths of a pace.
+pub fn Point.rounded(self) -> Point { Point { x: nearest(@x, grains), y: nearest(@y, grains) } }
+
+// Rounds halves away from zero, which treats mirrored dancers alike.
+pub fn nearest(distance: Int, unit: Int) -> Int { (distance + distance.sign() * unit / 2) / unit }
+
 pub fn Point.scaled(self, part: Int, whole: Int) -> Point {
   require whole > 0
 
   Point { x: @x * part / whole, y: @y * part / whole }
 }
 
-const sine_scale = 100_000_000
+const sine_scale = 100_000_000_000_000
 
 // Returns the sine of `part / whole` eighths of a turn, times `sine_scale`.
 fn sine(part: Int, whole: Int) -> Int {
@@ -58,21 +70,22 @@ fn sine(part: Int, whole: Int) -> Int {
 pub fn Point.swung(self, hand: Hand, part: Int, whole: Int) -> Point {
   require whole > 0
 
-  sin = hand.signed(sine(part, whole))
-  cos = sine(part + 2 * whole, whole)
-  Point { x: (@x * cos + @y * sin) / sine_scale, y: (@y * cos - @x * sin) / sine_scale }
+  sin = i128(hand.signed(sine(part, whole)))
+  cos = i128(sine(part + 2 * whole, whole))
+  Point { x: Int((@x * cos + @y * sin) / sine_scale), y: Int((@y * cos - @x * sin) / sine_scale) }
 }
 
-// The eight ways to face, clockwise from the music. x and y are one pace in that direction.
-pub table Facing | x: Int | y: Int | arrow: Char {
-  up             | 0      | 100    | '↑'
-  up_right       | 71     | 71     | '↗'
-  right          | 100    | 0      | '→'
-  down_right     | 71     | -71    | '↘'
-  down           | 0      | -100   | '↓'
-  down_left      | -71    | -71    | '↙'
-  left           | -100   | 0      | '←'
-  up_left        | -71    | 71     | '↖'
+// The eight ways to face, clockwise from the music. x and y are a hundredth of a pace in that
+// direction, in grains.
+pub table Facing | x: Int     | y: Int     | arrow: Char {
+  up             | 0          | 1_000_000  | '↑'
+  up_right       | 707_107    | 707_107    | '↗'
+  right          | 1_000_000  | 0          | '→'
+  down_right     | 707_107    | -707_107   | '↘'
+  down           | 0          | -1_000_000 | '↓'
+  down_left      | -707_107   | -707_107   | '↙'
+  left           | -1_000_000 | 0          | '←'
+  up_left        | -707_107   | 707_107    | '↖'
 }
 
 pub fn Facing.turned(self, eighths: Int) -> Facing {
@@ -85,7 +98,8 @@ pub fn Facing.mirrored(self) -> Facing {
   Facing.up.turned(-Int(self))
 }
 
-pub fn Facing.ahead(self, distance: Int) -> Point { Point { x: @x, y: @y }.scaled(distance, pace) }
+// The distance is in hundredths of a pace, and the result in grains.
+pub fn Facing.ahead(self, distance: Int) -> Point { Point { x: @x * distance, y: @y * distance } }
 
 // Returns the nearest of the eight facings to this direction, or none if it has no length.
 pub fn Point.heading(self) -> Facing? {

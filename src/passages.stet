@@ -112,7 +112,8 @@ spec fn follows_on(passage: Passage, earlier: [Passage]) -> Bool {
 
 // Before any music, a dancer is at home, facing up, on both feet.
 spec fn pose_after(passages: [Passage], dancer: Dancer) -> Pose {
-  last = passages.last() else return Pose { at: home(dancer), facing: :up, free: none }
+  last = passages.last()
+    else return Pose { at: home(dancer), exact: home(dancer).in_grains(), facing: :up, free: none }
   last.frames[last.frames.size - 1].actions[dancer - 1].after
 }
 

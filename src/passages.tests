@@ -9,8 +9,9 @@ test "phrases are numbered, and bars count through the dance" {
 
 test "place, facing and free foot carry over from where the music cut a figure off" {
   passages = danced(["A: double x2, up 2, half turn right", "A: stand"])
+  at = floor.Point { x: -100, y: 100 }
   expect passages[1].frames[0].action(3).before
-    == Pose { at: floor.Point { x: -100, y: 100 }, facing: :right, free: :right }
+    == Pose { at, exact: at.in_grains(), facing: :right, free: :right }
 }
 
 expect danced(["A: double, up 9999"]) fails Mistake {

@@ -117,8 +117,8 @@ spec fn outset_at(frames: [Frame], opening: [Pose], beat: Int, dancer: Dancer) -
   require opening.size == 6, 0 <= beat <= frames.size
 
   own = pose_at(frames, opening, beat, dancer)
-  partner_at = pose_at(frames, opening, beat, partner(dancer)).at
-  Outset { dancer, at: own.at, facing: own.facing, partner_at }
+  partner_at = pose_at(frames, opening, beat, partner(dancer)).exact
+  Outset { dancer, at: own.exact, facing: own.facing, partner_at }
 }
 
 spec fn stands_still(action: Action) -> Bool {
@@ -211,15 +211,17 @@ fn Past.next_action(self, dancer: Dancer, cues: [Cue], given: [Size]) -> Action 
 
   cue = cues[index]
   first = @pose_before(cue.start, dancer)
-  partner_at = @pose_before(cue.start, partner(dancer)).at
-  outset = Outset { dancer, at: first.at, facing: first.facing, partner_at }
+  partner_at = @pose_before(cue.start, partner(dancer)).exact
+  outset = Outset { dancer, at: first.exact, facing: first.facing, partner_at }
   progress = Progress { done: @frames.size - cue.start + 1, beats: cue.move.beats() }
   footfall = cue.move.footfalls[progress.done - 1]
-  at = outset.place_after(cue.move.manner, progress)
+  exact = outset.place_after(cue.move.manner, progress)
+  at = exact.rounded()
   if not at.is_on_floor() { fail OffTheFloor { dancer, line: cue.line } }
 
   after = Pose {
     at,
+    exact,
     facing: outset.facing_after(cue.move.manner, progress),
     free: footfall.frees(before.free, cue.move.lead),
   }

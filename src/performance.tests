@@ -34,8 +34,8 @@ test "a dancer heads for where their partner was as the move began" {
     walk(3, 0, 4, up(400)),
     walk(4, 2, 2, Manner { facing: :toward(:partner), travel: :to(:partner) }),
   ]
-  expect track(4, 4, cues)[3]
-    == Pose { at: Point { x: -100, y: 200 }, facing: :up_left, free: :left }
+  at = Point { x: -100, y: 200 }
+  expect track(4, 4, cues)[3] == Pose { at, exact: at.in_grains(), facing: :up_left, free: :left }
 }
 
 expect track(1, 1, [walk(1, 0, 1, up(floor.reach))]) fails OffTheFloor { dancer: 1, line: 7 }

@@ -5,13 +5,19 @@ import ./dancers { Dancer, home, opposite, partner }
 import ./floor { Facing, Hand, Point, centre, pace }
 import ./moves { Aim, Hub, Manner, Place, Shift, Travel }
 
-// `free` is none when the weight is on both feet.
-pub data Pose { at: Point, facing: Facing, free: Hand? } where at.is_on_floor()
+pub data Pose {
+  at: Point,     // the place that's checked and printed
+  exact: Point,  // the same in grains, which the next move starts from
+  facing: Facing,
+  free: Hand?,  // none when the weight is on both feet
+} where at.is_on_floor() and at == exact.rounded()
 
 // Whether this is the other pose as it looks in a mirror: its place, facing and free foot.
 pub spec fn Pose.reflects(self, other: Pose) -> Bool {
   @at.x == -other.at.x
     and @at.y == other.at.y
+    and @exact.x == -other.exact.x
+    and @exact.y == other.exact.y
     and @facing.x == -other.facing.x
     and @facing.y == other.facing.y
     and (@free, other.free) is (none, none)
@@ -19,9 +25,12 @@ pub spec fn Pose.reflects(self, other: Pose) -> Bool {
       | (some(:right), some(:left))
 }
 
-pub fn opening(dancer: Dancer) -> Pose { Pose { at: home(dancer), facing: :up, free: none } }
+pub fn opening(dancer: Dancer) -> Pose {
+  Pose { at: home(dancer), exact: home(dancer).in_grains(), facing: :up, free: none }
+}
 
-// How things stand for one dancer as a move begins.
+// How things stand for one dancer as a move begins. Places here, and those worked out from them,
+// are in grains. Which way to face is decided by rounded places, where a stray grain can't tip it.
 pub data Outset { dancer: Dancer, at: Point, facing: Facing, partner_at: Point }
 
 // How much of a move has been danced.
@@ -33,7 +42,7 @@ pub spec fn Outset.reaches(self, pose: Pose, manner: Manner, progress: Progress)
   opaque
 
   @place_after(manner, progress) returns _
-    and pose.at == @place_after(manner, progress)
+    and pose.exact == @place_after(manner, progress)
     and @facing_after(manner, progress) returns _
     and pose.facing == @facing_after(manner, progress)
 }
@@ -83,7 +92,7 @@ fn Outset.pivot(self, hub: Hub) -> Point {
 fn along(way: Point, passing: Hand?, facing: Facing, progress: Progress) -> Point {
   straight = way.scaled(progress.done, progress.beats)
   shoulder = passing else return straight
-  heading = way.heading() else return straight
+  heading = way.rounded().heading() else return straight
   straight.plus(swerve_side(heading, facing, shoulder).ahead(swerve_width(progress)))
 }
 
@@ -107,7 +116,7 @@ fn Outset.way_of(self, shift: Shift, facing: Facing) -> Point {
   facing.ahead(shift.forward)
     .plus(facing.turned(2).ahead(shift.right))
     .plus(@inward().ahead(shift.inward))
-    .plus(Point { x: 0, y: shift.up })
+    .plus(Facing.up.ahead(shift.up))
 }
 
 // A dancer who is told to face the spot that they're on keeps the facing that they had.
@@ -117,11 +126,11 @@ fn Outset.faced(self, aim: Aim?) -> Facing {
     :down => :down
     :inward => @inward()
     :outward => @inward().turned(4)
-    :toward(place) => @locate(place).minus(@at).heading() else @facing
+    :toward(place) => @locate(place).rounded().minus(@at.rounded()).heading() else @facing
   }
 }
 
-fn Outset.inward(self) -> Facing { inward(@dancer, @at) }
+fn Outset.inward(self) -> Facing { inward(@dancer, @at.rounded()) }
 
 // Returns the way toward the set's centre line. On that line, it's the way that's in from home.
 pub fn inward(dancer: Dancer, at: Point) -> Facing {
@@ -131,9 +140,9 @@ pub fn inward(dancer: Dancer, at: Point) -> Facing {
 
 fn Outset.locate(self, place: Place) -> Point {
   match place {
-    :home => home(@dancer)
-    :opposite => home(opposite(@dancer))
-    :numbered(dancer) => home(dancer)
+    :home => home(@dancer).in_grains()
+    :opposite => home(opposite(@dancer)).in_grains()
+    :numbered(dancer) => home(dancer).in_grains()
     :partner => @partner_at
     :centre => centre
   }

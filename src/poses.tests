@@ -3,7 +3,7 @@ import ./performance { perform }
 import ./score { Cue }
 
 fn at_home(dancer: Dancer) -> Outset {
-  Outset { dancer, at: home(dancer), facing: :up, partner_at: home(partner(dancer)) }
+  Stance { dancer, at: home(dancer), facing: :up, partner_at: home(partner(dancer)) }.outset()
 }
 
 // Returns the place and facing after each of four beats.
@@ -11,7 +11,7 @@ fn track(outset: Outset, manner: Manner) -> Text {
   [1, 2, 3, 4]
     .map(done => {
       progress = Progress { done, beats: 4 }
-      at = outset.place_after(manner, progress)
+      at = outset.place_after(manner, progress).rounded()
       "{at.x},{at.y}{outset.facing_after(manner, progress).arrow}"
     })
     .join(" ")
@@ -31,7 +31,8 @@ test "a dancer faces first, and then travels and turns evenly" {
 test "in and out go by the side of the set that a dancer is on now" {
   manner = Manner { facing: :outward, travel: :by(Shift { inward: 40, up: 4 }) }
   expect track(at_home(3), manner) == "-90,1← -80,2← -70,3← -60,4←"
-  expect track(Outset { ..at_home(3), at: home(4) }, manner) == "90,1→ 80,2→ 70,3→ 60,4→"
+  expect track(Outset { ..at_home(3), at: home(4).in_grains() }, manner)
+    == "90,1→ 80,2→ 70,3→ 60,4→"
   expect track(Outset { ..at_home(3), at: centre }, manner) == "10,1← 20,2← 30,3← 40,4←"
 }
 
@@ -45,15 +46,15 @@ test "passing right keeps to the dancer's own left, forward or backward" {
 test "passing right keeps to the dancer's own left on a diagonal too" {
   shift = Shift { forward: each(200, -200), right: each(200, -200) }
   (manner, halfway) = (Manner { travel: :by(shift) }, Progress { done: 1, beats: 2 })
-  expect at_home(3).place_after(Manner { ..manner, passing: :right }, halfway).x
-    == at_home(3).place_after(manner, halfway).x - 23
+  expect at_home(3).place_after(Manner { ..manner, passing: :right }, halfway).rounded().x
+    == at_home(3).place_after(manner, halfway).rounded().x - 23
 }
 
 test "a circle carries the facing round with it" {
   gip = Manner { travel: :round(:partner, Turn { amount: :whole, hand: :right }) }
   expect track(at_home(1), gip) == "0,300→ 100,200↓ 0,100← -100,200↑"
   rounds = Manner { travel: :round(:set, Turn { amount: :half, hand: :left }) }
-  expect track(at_home(1), rounds) == "-212,70↖ -200,-100← -70,-212↙ 100,-200↓"
+  expect track(at_home(1), rounds) == "-212,71↖ -200,-100← -71,-212↙ 100,-200↓"
 }
 
 test "facing one's own spot changes nothing" {
@@ -61,9 +62,9 @@ test "facing one's own spot changes nothing" {
 }
 
 test "a move to a place ends exactly there" (dancer: Dancer, x: i16, y: i16, passing: Hand?) {
-  outset = Outset { ..at_home(dancer), at: Point { x, y } }
+  outset = Outset { ..at_home(dancer), at: Point { x, y }.in_grains() }
   manner = Manner { travel: :to(:opposite), passing }
-  expect outset.place_after(manner, Progress { done: 7, beats: 7 }) == home(7 - dancer)
+  expect outset.place_after(manner, Progress { done: 7, beats: 7 }).rounded() == home(7 - dancer)
 }
 
 // The rest is a plain model of where a move goes, with no rounding. Angles are in eighths of a
@@ -71,6 +72,8 @@ test "a move to a place ends exactly there" (dancer: Dancer, x: i16, y: i16, pas
 data Precise { x: F64, y: F64 }
 
 fn precise(point: Point) -> Precise { Precise { x: F64(point.x), y: F64(point.y) } }
+
+fn from_grains(exact: Point) -> Precise { Precise { x: F64(exact.x) / 1e6, y: F64(exact.y) / 1e6 } }
 
 fn Precise.moved(self, angle: F64, distance: F64) -> Precise {
   radians = (angle * 45.0).to_radians()
@@ -147,7 +150,12 @@ data Spot { x: i16, y: i16 }
 data Start { dancer: Dancer, at: Spot, facing: Facing, partner_at: Spot }
 
 fn Stance.outset(self) -> Outset {
-  Outset { dancer: @dancer, at: @at, facing: @facing, partner_at: @partner_at }
+  Outset {
+    dancer: @dancer,
+    at: @at.in_grains(),
+    facing: @facing,
+    partner_at: @partner_at.in_grains(),
+  }
 }
 
 fn Start.stance(self) -> Stance {
@@ -170,18 +178,17 @@ test "any move goes where plain geometry says" (
   progress = Progress { done: Int(before) + 1, beats: Int(before) + 1 + after }
   share = F64(progress.done) / F64(progress.beats)
 
-  // Places are cut to hundredths of a pace, and a diagonal pace is 0.71 each way, or 0.41% too
-  // long.
+  // Places are cut to grains, and a diagonal is 0.31 parts in a million too long.
   paced = if manner.travel is some(:by(shift)) {
     shift.forward.abs() + shift.right.abs()
   } else {
     0
   }
 
-  direct = precise(outset.place_after(Manner { ..manner, passing: none }, progress))
+  direct = from_grains(outset.place_after(Manner { ..manner, passing: none }, progress))
   expected = model_travel(stance, precise(stance.at), precise(stance.partner_at), manner, share)
-  expect direct.distance_to(expected) < 4.5 + 0.0041 * F64(paced)
-  expect direct.distance_to(precise(outset.place_after(manner, progress))) <= 100.0 / 3.0
+  expect direct.distance_to(expected) < (4.5 + 0.31 * F64(paced)) / 1e6
+  expect direct.distance_to(from_grains(outset.place_after(manner, progress))) <= 100.0 / 3.0
 
   var eighths = manner.turn.map(model_turn) else 0
   if manner.travel is some(:round(_, turn)) { eighths += model_turn(turn) }

@@ -30,7 +30,14 @@ pub proof fn places_mirror(outset: Outset, manner: Manner, progress: Progress) {
   }
 }
 
-spec fn Outset.is_on_floor(self) -> Bool { @at.is_on_floor() and @partner_at.is_on_floor() }
+pub spec fn Outset.is_on_floor(self) -> Bool {
+  is_within(@at, floor.reach + 1) and is_within(@partner_at, floor.reach + 1)
+}
+
+spec fn is_within(exact: Point, distance: Int) -> Bool {
+  limit = distance * floor.grains
+  -limit <= exact.x <= limit and -limit <= exact.y <= limit
+}
 
 pub fn Outset.mirrored(self) -> Outset {
   Outset {
@@ -54,7 +61,7 @@ proof fn turning_mirrors(facing: Facing, eighths: Int) {
   claim facing.mirrored().turned(-eighths) == facing.turned(eighths).mirrored()
 }
 
-spec fn is_short(way: Point) -> Bool { max(way.x.abs(), way.y.abs()) <= 4 * floor.reach }
+spec fn is_short(way: Point) -> Bool { is_within(way, 4 * floor.reach) }
 
 proof fn faced_mirrors(outset: Outset, aim: Aim?) {
   require outset.is_on_floor()
@@ -106,7 +113,7 @@ proof fn along_mirrors(way: Point, passing: Hand?, facing: Facing, progress: Pro
     == along(way, passing, facing, progress).mirrored()
 
   scaling_mirrors(way, progress)
-  if passing is some(shoulder) and way.heading() is some(heading) {
+  if passing is some(shoulder) and way.rounded().heading() is some(heading) {
     side_mirrors(heading, facing, shoulder)
   }
 }

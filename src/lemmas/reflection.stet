@@ -107,7 +107,7 @@ proof fn actions_reflect(
   beat: Int,
   outset: Outset,
 ) {
-  require outset.at.is_on_floor(), outset.partner_at.is_on_floor()
+  require outset.is_on_floor()
   require image.mirrors(move), reflection.before.reflects(action.before)
   require dances(action, move, beat, outset), dances(reflection, image, beat, outset.mirrored())
 
