@@ -48,3 +48,14 @@ test "every note has a row, even if the move has too few bars" {
 
 expect describe_place(1, Point { x: floor.reach, y: -floor.reach })
   == "down 10002 and in 10001 from home"
+
+test "a mirrored note sends the dancer the other way, however that's spelled" {
+  (note, expected) = each(
+    ("circle anti-clockwise", "circle clockwise"),
+    ("circle counterclockwise", "circle clockwise"),
+    ("lean leftwards", "lean rightwards"),
+  )
+
+  expect write(danced(["A: mirrored: double \"{note}\""]), 1).lines().last()?.trim()
+    == "\"{expected}\""
+}
