@@ -1,0 +1,49 @@
+// A word in a note, by what it means and how it's spelled.
+type Word = sided(Hand, Ending) | clockwise | anticlockwise(Prefix, Joint) | unsided(Unsided)
+type Ending = bare | ward | wards | hand | handed | foot | footed | most
+type Prefix = anti | counter
+type Unsided = upright | bright | leftover | counterpoint | clock | wave
+type Case = lower | title | upper
+
+table Joint       | mark: Str {
+  closed          | ""
+  space           | " "
+  hyphen          | "-"
+  typeset_hyphen  | "\u{2010}"
+  unbroken_hyphen | "\u{2011}"
+  dash            | "–"
+}
+
+fn Word.spelled(self, case: Case) -> Text {
+  parts: List<Text> = match self {
+    :sided(hand, :bare) => [hand.name]
+    :sided(hand, ending) => [hand.name + ending.name]
+    :clockwise => ["clockwise"]
+    :anticlockwise(prefix, :closed) => ["{prefix.name}clockwise"]
+    :anticlockwise(prefix, joint) => [prefix.name + joint.mark, "clockwise"]
+    :unsided(word) => [word.name]
+  }
+
+  match case {
+    :lower => parts.join("")
+    :title => parts.map(each => each[..1].upper_ascii() + each[1..]).join("")
+    :upper => parts.join("").upper_ascii()
+  }
+}
+
+fn Word.opposite(self) -> Word {
+  match self {
+    :sided(hand, ending) => :sided(hand.other(), ending)
+    :clockwise => :anticlockwise(:anti, :closed)
+    :anticlockwise(_, _) => :clockwise
+    :unsided(_) => self
+  }
+}
+
+test "a mirror reverses each direction in a note, and leaves the rest" (words: List<(Word, Case)>) {
+  for gap in [" ", ", ", "-", " – ", "/"] {
+    text = words.map(((word, case)) => word.spelled(case)).join(gap)
+    in_mirror = words.map(((word, case)) => word.opposite().spelled(case)).join(gap)
+    expect Note(text) == Note { text, in_mirror }
+  }
+}
