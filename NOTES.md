@@ -43,6 +43,9 @@
   changes nothing.
 - On the centre line, `in` is the way that's in from the dancer's home.
 - `passing` swerves a third of a pace at the middle of the move, so a one-beat move can't swerve.
+- In a note, a mirror swaps the words `left` and `right`, also with the ending `ward`, `wards`,
+  `hand`, `handed`, `foot`, `footed` or `most`. It swaps `clockwise` with `anticlockwise`, which may
+  be spelled with `counter`, a hyphen or a space.
 - A hop from both feet frees the lead foot.
 - Every figure is checked for unknown names, for each side that's asked for, even if no dance uses
   it. Only the first mistake in a file is reported.

@@ -115,32 +115,53 @@ fn Place.mirrored(self) -> Place {
 fn Turn.mirrored(self) -> Turn { Turn { ..self, hand: @hand.other() } }
 
 pub fn Note.new(text: Str) -> Note {
-  var in_mirror = ""
-  for run in text.char_list().chunks_by(c => c is 'a'..='z' | 'A'..='Z') {
-    var word = ""
-    for c in run { word.push_char(c) }
-    in_mirror.add(mirrored_word(word))
+  pieces = words_and_gaps(text)
+  var in_mirror = "", at = 0
+  while at < pieces.size {
+    // A word such as "anti-clockwise" has three pieces.
+    if mirrored_word(pieces[at..].first_items(3).join("")) is some(image) {
+      in_mirror.add(image)
+      at += 3
+    } else {
+      in_mirror.add(mirrored_word(pieces[at]) else pieces[at])
+      at += 1
+    }
   }
 
   Note { text, in_mirror }
 }
 
-const handed_words: List<(Text, Text)> = [
-  ("left", "right"),
-  ("Left", "Right"),
-  ("LEFT", "RIGHT"),
-  ("clockwise", "anticlockwise"),
-  ("Clockwise", "Anticlockwise"),
-  ("CLOCKWISE", "ANTICLOCKWISE"),
-]
-
-fn mirrored_word(word: Str) -> Text {
-  for (one, other) in handed_words {
-    if word == one { return other }
-    if word == other { return one }
+fn words_and_gaps(text: Str) -> List<Text> {
+  var pieces = List<Text>()
+  for run in text.char_list().chunks_by(c => c is 'a'..='z' | 'A'..='Z') {
+    var piece = ""
+    for c in run { piece.push_char(c) }
+    pieces.push(piece)
   }
 
-  word
+  pieces
+}
+
+// Returns none for a word that a mirror leaves alone.
+fn mirrored_word(word: Str) -> Text? {
+  image = try opposite_word(word.lower_ascii())
+  if word == word.upper_ascii() { return image.upper_ascii() }
+  if word[0] is 'A'..='Z' { image[..1].upper_ascii() + image[1..] } else { image }
+}
+
+fn opposite_word(word: Str) -> Text? {
+  for hand in Hand.all {
+    ending = word.strip_prefix(hand.name) else continue
+    if ending is "" | "ward" | "wards" | "hand" | "handed" | "foot" | "footed" | "most" {
+      return hand.other().name + ending
+    }
+  }
+
+  prefix = try word.strip_suffix("clockwise")
+  if prefix == "" { return "anticlockwise" }
+
+  joint = prefix.strip_prefix("anti") else prefix.strip_prefix("counter") else return none
+  if joint is "" | " " | "-" | "\u{2010}" | "\u{2011}" | "–" { "clockwise" } else { none }
 }
 
 expect Note("Right hand up – upright, then left").in_mirror == "Left hand up – upright, then right"
