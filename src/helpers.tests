@@ -9,6 +9,7 @@ pub fn danced(lines: [Str]) -> List<Passage> {
       {lines.join("\n  ")}
     tune Test:
       A: 1 bar
+      A2: 1 bar
       B: 2 bars
       Slow: 2 bars of 3 beats
     step double: step step step hop

@@ -41,3 +41,8 @@ test "a pace out along a diagonal and two half paces back end on the centre line
 
   expect last_pose(lines, 3).at == home(4)
 }
+
+test "the second A isn't labelled like a phrase that's called A2" {
+  expect danced(["A: stand", "A: stand", "A2: stand"]).map(passage => passage.label)
+    == ["A #1", "A #2", "A2"]
+}
