@@ -1,3 +1,4 @@
+import ./figures
 import ./helpers { danced }
 
 test "phrases are numbered, and bars count through the dance" {
@@ -45,4 +46,21 @@ test "a pace out along a diagonal and two half paces back end on the centre line
 test "the second A isn't labelled like a phrase that's called A2" {
   expect danced(["A: stand", "A: stand", "A2: stand"]).map(passage => passage.label)
     == ["A #1", "A #2", "A2"]
+}
+
+const phrase_names: List<Text> = ["A", "A1", "a2", "A 2", "A1 2", "B", "Slow", "SLOW 1", "Slow 2"]
+
+test "a label picks out one playing, and is no other phrase's name" (choices: List<u8>) {
+  names = choices.map(choice => phrase_names[Int(choice) % phrase_names.size])
+  sections = names.map(name => Section {
+    phrase: Phrase { name, bars: 1, beats_per_bar: 4 },
+    part: figures.Part { line: 1, form: :sequence([]) },
+  })
+
+  found = labels(sections).map(label => label.lower_ascii())
+  expect Set.of(found).size == names.size
+  for index, label in found {
+    expect label.starts_with(names[index].lower_ascii())
+    expect names.all(name => name == names[index] or name.lower_ascii() != label)
+  }
 }
