@@ -36,6 +36,8 @@
 - An overrun is flagged on the phrase's last beat. A meeting on one spot is flagged on the beat where
   it begins, and again in each new phrase for as long as it lasts. It ends as soon as the two are
   half a pace apart, so there can be a new one on the very next beat.
+- The playings of a repeated phrase are labelled `A1`, `A2` and so on. If one of those is the name of
+  another phrase in the dance, all its repeated phrases are labelled like `A #1` instead.
 - A problem that lasts several beats, or that several dancers share, is one message.
 - Places are checked and printed to the nearest hundredth of a pace. That rounding isn't carried into
   the next move, so a circle or a diagonal ends in the same place however it's divided up.

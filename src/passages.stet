@@ -1,5 +1,6 @@
 // Sets a dance to its music. Each phrase begins on time, with the dancers wherever the one before
 // left them.
+import unicode { name_key }
 import ./book { Book, Dance, Phrase, Section, Side }
 import ./dancers { Dancer, everyone, home }
 import ./expand { Expander }
@@ -136,8 +137,23 @@ fn Passage.new(
   }
 }
 
-// Numbers the playings of each phrase that's played more than once.
+// The second playing of A is "A2". If a label would be another phrase's name, it's "A #2" instead,
+// which no name can be, since # begins a comment.
 fn labels(sections: [Section]) -> List<Text> {
+  names = Set.of(sections.map(section => name_key(section.phrase.name)))
+  plain =
+    number_playings(sections, name => if name.size == 1 and name[0].is_letter() { "" } else { " " })
+  for index, label in plain {
+    if label != sections[index].phrase.name and names.has(name_key(label)) {
+      return number_playings(sections, _ => " #")
+    }
+  }
+
+  plain
+}
+
+// Numbers the playings of each phrase that's played more than once.
+fn number_playings(sections: [Section], gap_after: fn(Str) -> Text) -> List<Text> {
   claim result.size == sections.size
 
   var totals = Map<Text, Int>(), so_far = Map<Text, Int>(), numbered = List<Text>()
@@ -146,8 +162,7 @@ fn labels(sections: [Section]) -> List<Text> {
     name = section.phrase.name
     edit playing = so_far.get_or_insert(name, 0)
     playing += 1
-    gap = if name.size == 1 and name[0].is_letter() { "" } else { " " }
-    numbered.push(if totals.get(name) == 1 { name } else { "{name}{gap}{playing}" })
+    numbered.push(if totals.get(name) == 1 { name } else { "{name}{gap_after(name)}{playing}" })
   }
 
   numbered
