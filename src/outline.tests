@@ -1,3 +1,5 @@
+import random
+
 fn shape(entries: [Entry]) -> Text {
   entries.map(entry => "{entry.text}({entry.note else shape(entry.children)})").join(" ")
 }
@@ -28,4 +30,27 @@ test "mistakes give their line" {
   expect shape_of(`a "b" c`) == "1: a note has to end its line"
   expect shape_of("a\u{1b}[2J") == "1: this line has a control character in it"
   expect shape_of("a:".repeat(100) + "b") == "1: blocks are nested more than 100 deep"
+}
+
+const vale: Str = embed "../dances/vale.morris"
+
+// A tab, and all of Unicode's space separators.
+const spaces: Str = " \t\u{a0}\u{1680}\u{2000}\u{2001}\u{2002}\u{2003}\u{2004}\u{2005}\u{2006}\u{2007}\u{2008}\u{2009}\u{200a}\u{202f}\u{205f}\u{3000}"
+
+test "a file reads the same with any kinds of space" (seed: u64) {
+  var rng = random.new(seed), retyped = ""
+  kinds = spaces.char_list()
+  for line in vale.lines() {
+    indent = line.size - line.trim_start().size
+    for column, c in "{line} ".char_list() {
+      space = kinds[rng.below(kinds.size)]
+
+      // A tab doesn't line up with a space, so it can't replace one in an indent.
+      retyped.push_char(if c != ' ' or (space == '\t' and column < indent) { c } else { space })
+    }
+
+    retyped.add("\n")
+  }
+
+  expect read(retyped) == read(vale)
 }
