@@ -41,8 +41,6 @@ pub fn read_step(heading: Entry) -> Step {
     notes.append(notes_of(entry))
   }
 
-  if footfalls.is_empty() { fail heading.mistake("a step needs at least one footfall") }
-
   Step { footfalls, notes }
 }
 

@@ -16,9 +16,9 @@ test "a step may take several lines, each with its note" {
 
 test "a step that holds only a wide space is refused" {
   space = each("\u{2003}", "\u{3000}")
-  expect read_step(outline.read("step blank: {space}")[0]) fails outline.Mistake {
+  expect outline.read("step blank: {space}") fails outline.Mistake {
     line: 1,
-    message: "a step needs at least one footfall",
+    message: "nothing follows this colon, or is indented below it",
   }
 }
 

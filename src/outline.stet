@@ -40,9 +40,7 @@ pub fn read(source: Str) -> List<Entry> {
 
 // Returns none for a line that's blank or only a comment.
 fn read_line(number: Int, typed: Str) -> Line? {
-  // Word processors put these in unasked.
-  text = typed.replace("“", "\"").replace("”", "\"").replace("\u{a0}", " ")
-  (code, note) = split_note(number, text)
+  (code, note) = split_note(number, plain(typed))
   if (code + (note else "")).char_list().any(c => c != '\t' and c.is_unsafe_to_print()) {
     fail Mistake(number, "this line has a control character in it")
   }
@@ -59,6 +57,17 @@ fn read_line(number: Int, typed: Str) -> Line? {
   Line { number, indent: code[..code.size - code.trim_start().size], pieces, note, opens_block }
 }
 
+// Word processors put in curly quotes and odd spaces unasked.
+fn plain(typed: Str) -> Text {
+  var text = ""
+  for c in typed.chars {
+    is_odd_space = c.is_space() and not c.is_unsafe_to_print()
+    text.push_char(if c is '“' | '”' { '"' } else if is_odd_space { ' ' } else { c })
+  }
+
+  text
+}
+
 // Separates a line's words from its note, and drops any comment.
 fn split_note(number: Int, text: Str) -> (Text, Text?) {
   (code, quoted) = text.cut('"')
@@ -68,7 +77,7 @@ fn split_note(number: Int, text: Str) -> (Text, Text?) {
   (note, some(after)) = rest.cut('"') else fail Mistake(number, "this note has no closing quote")
   if not after.cut('#').0.is_blank() { fail Mistake(number, "a note has to end its line") }
 
-  (code, note)
+  (code, note.replace("\t", " "))
 }
 
 fn read_block(edit lines: Deque<Line>, indent: Str, depth: Int) -> List<Entry> {
