@@ -172,3 +172,7 @@ test "a tab in a note is printed as a space" {
 test "a wide space doesn't let a step be called 'stand', and never be danced" {
   expect crib_of("  stand x4\nstep stand\u{202f}: hop") fails Mistake { line: 6, .. }
 }
+
+test "a line after a word processor's line break isn't lost in a comment" {
+  expect crib_of("  stand x4 # wait\u{2028}  stand x4") fails Mistake { line: 5, .. }
+}
