@@ -54,3 +54,15 @@ test "a file reads the same with any kinds of space" (seed: u64) {
 
   expect read(retyped) == read(vale)
 }
+
+test "each kind of line break ends its line or is refused, wherever it is" {
+  line = each("", "a", "a # why", "# why", `a "note"`, `a "note" # why`, `a "open`)
+  source = "{line}{each("\r\n", "\r", "\u{b}", "\u{c}", "\u{85}", "\u{2028}", "\u{2029}")}b"
+  expected = if source.has('\n') {
+    shape_of("{line}\nb")
+  } else {
+    "1: this line has a control character in it"
+  }
+
+  expect shape_of(source) == expected
+}
