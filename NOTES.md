@@ -50,7 +50,7 @@
   be spelled with `counter`, a hyphen or a space.
 - A hop from both feet frees the lead foot.
 - Every kind of space counts as one plain space, except that a tab in an indent only lines up with a
-  tab.
+  tab. A line ends with LF or CR LF, and any other kind of line break is refused, even in a comment.
 - Every figure is checked for unknown names, for each side that's asked for, even if no dance uses
   it. Only the first mistake in a file is reported.
 - In a diagram, a dancer who would cover another is moved to the right. A phrase that ranges over

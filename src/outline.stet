@@ -40,9 +40,15 @@ pub fn read(source: Str) -> List<Entry> {
 
 // Returns none for a line that's blank or only a comment.
 fn read_line(number: Int, typed: Str) -> Line? {
+  // These look like the end of a line, so in a comment they would hide the next one.
+  if typed.char_list()
+      .any(c => c is '\r' | '\u{b}' | '\u{c}' | '\u{85}' | '\u{2028}' | '\u{2029}') {
+    fail control_character(number)
+  }
+
   (code, note) = split_note(number, plain(typed))
   if (code + (note else "")).char_list().any(c => c != '\t' and c.is_unsafe_to_print()) {
-    fail Mistake(number, "this line has a control character in it")
+    fail control_character(number)
   }
 
   if code.is_blank() and note is none { return none }
@@ -55,6 +61,10 @@ fn read_line(number: Int, typed: Str) -> Line? {
   }
 
   Line { number, indent: code[..code.size - code.trim_start().size], pieces, note, opens_block }
+}
+
+fn control_character(line: Int) -> Mistake {
+  Mistake(line, "this line has a control character in it")
 }
 
 // Word processors put in curly quotes and odd spaces unasked.
