@@ -64,3 +64,7 @@ test "a label picks out one playing, and is no other phrase's name" (choices: Li
     expect names.all(name => name == names[index] or name.lower_ascii() != label)
   }
 }
+
+test "a dance can't hold the longest figure again and again" {
+  expect danced(List.filled(20, "A: stand x100000"[..])) fails Mistake { line: 13, .. }
+}
