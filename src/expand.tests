@@ -1,3 +1,5 @@
+import ./report
+
 // Writes out the figure called "it", for the first side.
 fn score_of(source: Str) -> Score {
   written = book.read(source + "\nstep single: step hop \"wave left\"")
@@ -71,4 +73,39 @@ test "figures that are too large are refused before they're written out" {
 
   chain = List.filled_by(600, n => "figure f{n}: f{n + 1}\n").join("")
   expect mistake_in(chain) == "1: the figures in this one are nested too deeply"
+}
+
+// Each of these lasts 100,000 beats.
+table Longest | text: Str {
+  step        | "stand x100000"
+  block       | "twice: stand x50000"
+  figure      | "short x100"
+  mirrored    | "mirrored: stand x100000"
+  partners    | "partners mirror: 100 times: short"
+  solo        | "100 times: 1: short"
+}
+
+type Keeper = phrases | unused_figures | nested_figures
+type Uses = List<Longest> where it.size <= 14
+
+test "a file is refused if it writes out too much in all, wherever that's kept" (
+  uses: Uses,
+  keeper: Keeper,
+) {
+  var source =
+    "figure short: stand x1000\nfigure f0: stand\ntune T: A: 1 bar\ndance D:\n tune: T\n A: f0\n"
+  for n, use in uses {
+    source.add(match keeper {
+      :phrases => " A: {use.text}\n"
+      :unused_figures => "figure f{n + 1}: {use.text}\n"
+      :nested_figures => "figure f{n + 1}: together:\n 1: {use.text}\n 2: f{n}\n"
+    })
+  }
+
+  request = report.Request { view: :problems_only, dance: none, side: none }
+  outcome = report.write(book.read(source), request).text catch Mistake(e) { e.message }
+
+  // A nested figure is written out once more, inside the next.
+  longest_figures = if keeper is :nested_figures { 2 * uses.size - 1 } else { uses.size }
+  expect outcome.starts_with(if longest_figures < 10 { "D: " } else { "the figures so far" })
 }
