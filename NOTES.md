@@ -56,4 +56,5 @@
 - In a diagram, a dancer who would cover another is moved to the right. A phrase that ranges over
   more than twelve paces is drawn smaller.
 - Blocks nest at most 100 deep, and figures inside figures some 500 deep. A figure can give at most
-  1,200,000 beats of instructions, counting every dancer's.
+  1,200,000 beats of instructions, counting every dancer's. A dance can give 6,000,000, and so can
+  all of a side's figures together, where a figure counts again each time that it's named.

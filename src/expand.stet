@@ -10,10 +10,15 @@ import ./score { Score }
 // their own. This is twice what the longest dance needs.
 const max_instructions = 12 * max_beats
 
+// Each use of a figure writes it out again, and is kept, so there's a limit on them all as well.
+// This is ten times what the longest dance needs.
+const max_written = 60 * max_beats
+
 pub type Expander {
   book: read Book,
   side: read Side,
   figures: Map<Text, Score?> = Map(),  // none while a figure is being written out
+  written: Int = 0,                    // beats of instructions so far
 }
 
 pub fn Expander.new(book: Book, side: Side) -> Expander { Expander { book, side } }
@@ -53,7 +58,7 @@ fn Expander.expand(edit self, part: Part) -> Score {
       if others_stand_line is some(line) { whole.stand_others(line) }
       whole
     }
-    :repeated(times, inner) => repeated(@expand(inner), times, part.line)
+    :repeated(times, inner) => @repeated(@expand(inner), times, part.line)
     :only(cast, inner) => @expand(inner).only(cast)
     :mirrored(inner) => @expand(inner).mirrored()
     :partners_mirror(inner) => @expand(inner).with_partners_mirroring()
@@ -92,18 +97,21 @@ fn Expander.call(edit self, call: Call, line: Int) -> Score {
         fail Mistake(line, "'{call.name}' is a figure, and only a step takes directions or a note")
       }
 
-      repeated(@figure(definition.name, body, line), call.count, line)
+      once = @figure(definition.name, body, line)
+      @count_written(room_for(once), line)
+      @repeated(once, call.count, line)
     }
   }
 }
 
-fn Expander.step(self, name: Str, step: Step, call: Call, line: Int) -> Score {
+fn Expander.step(edit self, name: Str, step: Step, call: Call, line: Int) -> Score {
   if call.manner.travel is not none and step.footfalls.all(footfall => footfall is :stand) {
     fail Mistake(line, "a dancer can turn while standing, but needs a step to travel")
   }
 
   beats = step.footfalls.size * call.count
   check_size(beats, 6 * beats, line)
+  @count_written(6 * beats, line)
   move = Move {
     step: name,
     count: call.count,
@@ -128,10 +136,24 @@ fn Expander.figure(edit self, name: Str, body: Part, line: Int) -> Score {
   whole
 }
 
-fn repeated(once: Score, times: Count, line: Int) -> Score {
+fn Expander.repeated(edit self, once: Score, times: Count, line: Int) -> Score {
   check_size(once.beats * times, instructions_in(once) * times, line)
+  @count_written(room_for(once) * (times - 1), line)
   once.repeated(times)
 }
+
+fn Expander.count_written(edit self, instructions: Int, line: Int) {
+  @written += instructions
+  if @written > max_written {
+    fail Mistake(
+      line,
+      "the figures so far give more than {max_written} beats of instructions in all",
+    )
+  }
+}
+
+// This leaves room for all six, since `others stand` can give a part to those who have none.
+fn room_for(written: Score) -> Int { max(instructions_in(written), 6 * written.beats) }
 
 fn instructions_in(written: Score) -> Int { written.cues.sum(cue => cue.move.beats()) }
 

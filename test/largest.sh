@@ -34,3 +34,13 @@ tail -n 1 out | grep -qF 'bar 25000, beat 4 (A): all six have 2 instructions at 
 
 # Each of the 15 pairs meets in the centre 50,000 times, and goes home in between.
 test "$(grep -c 'are on one spot' out)" = 750000
+
+# The limit on all of a dance's figures leaves room for the longest dance to be nine figures deep.
+{
+  echo 'step double: step step step hop'
+  echo 'tune Endless: A: 25000 bars'
+  echo 'figure f1: 25000 times: double'
+  for n in 2 3 4 5 6 7 8 9; do echo "figure f$n: f$((n - 1))"; done
+  printf 'dance Nested:\n tune: Endless\n A: f9\n'
+} > in
+test "$("$PROGRAM" check in)" = 'Nested: no problems'
