@@ -140,6 +140,8 @@ fn Passage.new(
 // The second playing of A is "A2". If a label would be another phrase's name, it's "A #2" instead,
 // which no name can be, since # begins a comment.
 fn labels(sections: [Section]) -> List<Text> {
+  claim result.size == sections.size
+
   names = Set.of(sections.map(section => name_key(section.phrase.name)))
   plain =
     number_playings(sections, name => if name.size == 1 and name[0].is_letter() { "" } else { " " })

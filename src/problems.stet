@@ -26,6 +26,13 @@ pub fn describe_all(passages: [Passage], side: Side) -> List<Text> {
     every problem in problems_of(passage) { result.has(describe(problem, passage, side)) }
   }
 
+  // No line is made up.
+  claim every line in result {
+    any passage in passages {
+      any problem in problems_of(passage) { line == describe(problem, passage, side) }
+    }
+  }
+
   passages.flat_map(
     passage => problems_of(passage).map(problem => describe(problem, passage, side))
   )

@@ -102,6 +102,7 @@ pub fn Score.repeated(self, times: Int) -> Score {
 // Keeps just these dancers' parts. The score stays as long, so that it keeps time with the whole.
 pub fn Score.only(self, cast: [Dancer]) -> Score {
   claim result.beats == @beats
+  claim every cue in result.cues { @cues.has(cue) }
   claim every dancer: Dancer, beat: Size {
     instruction_count(result.cues, dancer, beat)
       == if cast.has(dancer) { instruction_count(@cues, dancer, beat) } else { 0 }
@@ -164,11 +165,25 @@ pub fn Score.stand_others(edit self, line: Int) {
       == if is_idle and beat < @beats { 1 } else { instruction_count(old @cues, dancer, beat) }
   }
 
+  // Every move is kept, and the new ones only stand.
+  claim (old @cues).is_prefix_of(@cues)
+  claim every cue in @cues[old @cues.size..] {
+    cue.move.manner == moves.Manner {}
+      and every footfall in cue.move.footfalls { footfall is :stand }
+  }
+
   others = everyone.filter(dancer => not @cues.any(cue => cue.dancer == dancer))
   @add_alongside(Score.of(moves.stand(@beats), line).only(others))
 }
 
 pub fn Score.name_as(edit self, figure: Str) {
+  // Nothing that's danced changes.
+  claim @beats == old @beats and @cues.size == old @cues.size
+  claim every index, cue in old @cues {
+    named = @cues[index]
+    named.dancer == cue.dancer and named.start == cue.start and named.move == cue.move
+  }
+
   for edit cue in @cues {
     cue.figure = figure
     cue.is_mirrored = false
