@@ -6,23 +6,39 @@
   dancer stands through it.
 - Is "each side's own stepping" about a team, or about one side of the set? Both work. A `side` is a
   team, with its own steps, figures and lead foot, and `partners mirror` puts the two files of the
-  set on opposite feet.
+  set on opposite feet, if they start on both.
+- Should a mirror change feet when the dancers come into it on one foot? A `step` takes the free
+  foot, so in `double` and then `partners mirror: double`, all six step off on the right, and nothing
+  is flagged. It could be flagged as a wrong foot instead.
 - How big is "one spot"? We take it as less than half a pace apart, where partners stand two paces
   apart. It counts at any time in a beat, so dancers can't slip through each other between beats.
 - Does a dancer follow a curve within a beat? We take them straight from one beat's place to the
   next, as the diagrams show. So a circle of very few beats cuts its corners, and can miss someone
-  who's standing on the true circle, or hit someone inside it.
+  who's standing on the true circle, or hit someone inside it. While the others stand,
+  `first corners: double, whole round the set clockwise` has no problems, but with `double x2` it has
+  four meetings. We could check along the arc, or refuse more than an eighth of a circle in a beat.
+- What does `round partner` go round? We take the point halfway between the two, as in a gip. So
+  someone who goes round a standing partner runs into them, and is flagged. It could be the partner's
+  own place when only one of them moves.
 - Which way does a mirror face? We put it down the middle of the set, so it swaps left with right
   and each dancer with their partner. There's no mirror between the top and the bottom.
 - Is a figure shorter if only some dancers do their parts of it, as in `tops: hey`? We keep its whole
   length, so that the parts stay in time. So it can be flagged as an overrun when the only moves past
-  the phrase's end are ones that were left out.
+  the phrase's end are ones that were left out. It could end with the last move that's kept instead.
+- Should a role be refused if it has no part in the figure that it names? `tops: bottoms: double` is
+  refused. But if the bottoms' part is a figure of its own, the tops just get nothing, and beside
+  `others stand` they stand with no problem flagged.
+- Should a side's step that nothing uses be flagged? It isn't, so if she misspells `step double` in a
+  side, that side dances the usual double with no warning.
+- Does `right` in a note always mean the side? We take it so, and "go right round" becomes "go left
+  round" in a mirror. She would need a way to mark the words that a mirror should leave.
 
 ## Rules that must always hold
 1. Every dancer has exactly one instruction on each beat, even if it is to stand. If I gave someone
    none, or two, I'm told the bar and beat.
 2. Mirroring a figure twice gives back the original.
-3. A mirrored figure looks like the original in a mirror: places, facings and feet.
+3. A mirrored figure looks like the original in a mirror: places, facings and feet, if it starts from
+   their mirror image.
 4. A figure that overruns its phrase is flagged with the bar and beat, and one that fits isn't.
 5. Two dancers never share a spot, or pass through each other, without my being told the bar and
    beat.
@@ -48,6 +64,8 @@
 - In a note, a mirror swaps the words `left` and `right`, also with the ending `ward`, `wards`,
   `hand`, `handed`, `foot`, `footed` or `most`. It swaps `clockwise` with `anticlockwise`, which may
   be spelled with `counter`, a hyphen or a space.
+- A step that's all `stand` can turn but not travel. Any other step travels on all of its beats, even
+  on a `hold`.
 - A hop from both feet frees the lead foot.
 - Every kind of space counts as one plain space, except that a tab in an indent only lines up with a
   tab. A line ends with LF or CR LF, and any other kind of line break is refused, even in a comment.

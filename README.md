@@ -12,10 +12,11 @@ Build it with `stet release -o out/morris`, and try it on the sample file:
     out/morris diagram dances/vale.morris --dance Practice --every beat --from 9 --to 10
     out/morris beats dances/vale.morris --dance Practice --side "Nether Vale" --to 2
 
-A command covers every dance, as every side dances it, unless you name one. Each ends by listing the
-problems: a figure that overruns its phrase, a dancer with no instruction or with several, two
-dancers on one spot, or a step onto a foot that isn't free. The exit code is 0 for no problems, 1 for
-some, 2 if the file or the command can't be understood, and 3 if the output was lost.
+A command covers every dance, as every side dances it, unless you name one. After each dance it
+lists that dance's problems: a figure that overruns its phrase, a dancer with no instruction or with
+several, two dancers on one spot, or a step onto a foot that isn't free. The exit code is 0 for no
+problems, 1 for some, 2 if the file or the command can't be understood, and 3 if the output was lost,
+or 141 if that's because a pipe was closed.
 
 ## A first dance
 
@@ -86,7 +87,7 @@ first, and then travels and turns evenly over the whole line.
 | `to partner` | where the partner is as the move begins |
 | `passing right`, `passing left` | swerve, so as to pass by that shoulder |
 | `half turn left` | also `eighth`, `quarter`, `three-eighths`, `five-eighths`, `three-quarter`, `seven-eighths`, `whole` |
-| `half round the set clockwise`, `whole round partner anticlockwise` | a circle, turning with it |
+| `half round the set clockwise`, `whole round partner anticlockwise` | a circle about the centre, or about the point halfway to the partner, turning with it |
 
 | Block | Meaning |
 |-|-|
@@ -96,6 +97,9 @@ first, and then travels and turns evenly over the whole line.
 | `mirrored:` | swaps left with right (in notes too), and each dancer's part with their partner's |
 | `partners mirror:` | the odds dance their own parts of it, and the evens the mirror image of those |
 | a role, or a list such as `tops and 3:` | only those dancers dance their parts of it |
+
+A `step` takes the free foot even in a mirror. So partners who mirror each other are on opposite feet
+if they begin on both feet, but on the same foot if they begin with the same one free.
 
 The roles are `all` (or `everyone`, `partners`), `odds`, `evens`, `tops`, `middles`, `bottoms` (or
 `top partners` and so on), `ends`, `first corners` (1 and 6), `second corners` (2 and 5),
@@ -120,8 +124,9 @@ A dance can last 100,000 beats, and the floor reaches 10,000 paces from the set.
 ## What's proved, and what's tested
 
 ### Proved
-The proofs begin once a figure's names have been looked up, and its steps turned into moves. They're
-about runs that finish, so they don't rule out a crash, or a file being wrongly refused.
+The proofs cover each way of combining moves, and the dancing and checking of what results. That the
+file's words are turned into the right moves, combined in the right ways, is only tested. The proofs
+are about runs that finish, so they don't rule out a crash, or a file being wrongly refused.
 
 - **Length.** No move goes on past its figure's length. Parts in sequence add their lengths, a repeat
   multiplies, `together` takes the longest, and roles, mirrors and `others stand` change nothing.
@@ -132,11 +137,14 @@ about runs that finish, so they don't rule out a crash, or a file being wrongly 
   no instruction, or several, on just those beats where the figure gives them none, or several.
 - **Dancing.** A move that's a dancer's only instruction as it begins is danced, with its footfall,
   place and facing on each beat, until it or the phrase ends. With no overrun and no overlap, every
-  move is danced whole. Which place and facing a direction means is only tested.
+  move is danced whole. Which place and facing a direction means, and which foot a footfall frees,
+  are only tested.
 - **Following on.** Each beat begins with the places, facings and free feet that the one before ended
   with, across phrases too. The first begins at home, facing up, on both feet.
 - **One spot.** Two dancers are found on one spot just when they come within half a pace at some
   moment of a beat, going in straight lines from their places before it to their places after it.
+  Those places are to the nearest hundredth of a pace. A circle of very few beats cuts its corners,
+  so it can miss someone who's in its way.
 - **Feet.** A wrong foot is found just when a dancer steps onto the foot that they're standing on.
 - **Mirrors.** Mirroring a figure twice gives back the original. On every beat of a mirrored figure,
   each dancer's place, facing and free foot reflect their partner's in the original, if they all did
@@ -150,9 +158,11 @@ about runs that finish, so they don't rule out a crash, or a file being wrongly 
   exit code is 1 if there's any and 0 if there's none.
 
 ### Only tested
-- Reading the file, looking up roles, steps and a side's own ways, and choosing by name.
-- Where a direction takes a dancer. Generated moves are compared with plain geometry, and which way
-  `passing` swerves is tried on examples.
+- Reading the file, looking up roles, steps and a side's own ways, putting a figure's blocks
+  together, and choosing by name.
+- Where a direction takes a dancer. Generated moves, and runs of them, are compared with plain
+  geometry, and which way `passing` swerves is tried on examples.
+- The wording of a mirrored note, and the labels of phrases.
 - The crib sheets, diagrams and tables. It's proved that they're handed the dance that was checked,
   but not what they print of it.
 
@@ -162,4 +172,5 @@ are compared with a plain model (src/model.tests), and places and facings with t
 checked. A script runs the longest dance through each command.
 
 ### Checked as it runs
-The limits on a dance's length, a figure's size and nesting, and the floor's reach.
+The limits on a dance's length, a figure's size and nesting, the size of all the figures together,
+and the floor's reach.
