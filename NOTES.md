@@ -1,27 +1,11 @@
 # Notes
 
 ## Open questions about the spec
-- Does a dancer who isn't mentioned stand, or has the teacher forgotten them? We take standing to be
-  an instruction that she writes (`stand`, `others stand`). A beat with none is flagged, and the
-  dancer stands through it.
-- Is "each side's own stepping" about a team, or about one side of the set? Both work. A `side` is a
-  team, with its own steps, figures and lead foot, and `partners mirror` puts the two files of the
-  set on opposite feet, if they start on both.
-- Should a mirror change feet when the dancers come into it on one foot? A `step` takes the free
-  foot, so in `double` and then `partners mirror: double`, all six step off on the right, and nothing
-  is flagged. It could be flagged as a wrong foot instead.
-- How big is "one spot"? We take it as less than half a pace apart, where partners stand two paces
-  apart. It counts at any time in a beat, so dancers can't slip through each other between beats.
 - Does a dancer follow a curve within a beat? We take them straight from one beat's place to the
   next, as the diagrams show. So a circle of very few beats cuts its corners, and can miss someone
   who's standing on the true circle, or hit someone inside it. While the others stand,
   `first corners: double, whole round the set clockwise` has no problems, but with `double x2` it has
   four meetings. We could check along the arc, or refuse more than an eighth of a circle in a beat.
-- What does `round partner` go round? We take the point halfway between the two, as in a gip. So
-  someone who goes round a standing partner runs into them, and is flagged. It could be the partner's
-  own place when only one of them moves.
-- Which way does a mirror face? We put it down the middle of the set, so it swaps left with right
-  and each dancer with their partner. There's no mirror between the top and the bottom.
 - Is a figure shorter if only some dancers do their parts of it, as in `tops: hey`? We keep its whole
   length, so that the parts stay in time. So it can be flagged as an overrun when the only moves past
   the phrase's end are ones that were left out. It could end with the last move that's kept instead.
@@ -46,6 +30,10 @@
 7. The crib sheets and the diagrams show the dance that was checked, and leave nobody out.
 
 ## Other rules that a user would notice
+- A dancer who isn't mentioned on a beat is flagged, and stands through it.
+- `round partner` circles the halfway point even if the partner stands, so the two can meet.
+- A mirror is only ever from left to right. Partners who mirror each other on the same foot aren't
+  flagged.
 - If two moves overlap, the one that begins first (or else is written first) is danced whole, and
   the other is left out. The dancer stands through any of it that's left, and only the overlap is
   flagged.
