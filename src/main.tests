@@ -114,3 +114,40 @@ test "a reader that goes away ends the tool with 141" with scenarios {
     expect process.wait_for_exit(1m) == 141
   })
 }
+
+// Runs a command on a file that begins with a double step of four beats, on line 1.
+fn run_on(command: Str, source: Str) -> CommandResult {
+  write_file("d", "step double: step step step hop\n{source}")
+  run_command("{command} d")
+}
+
+fn corners_circling(steps: Str, bars: Int) -> Text {
+  """
+    tune T: A: {bars} bars
+    dance D:
+      tune: T
+      A: together:
+        first corners: {steps}, whole round the set clockwise
+        others stand
+    """
+}
+
+test "a circle can't get past those in its way by going too fast" with scenarios {
+  with_tool(() => {
+    expect run_on("check", corners_circling("double x2", 2)) == CommandResult {
+      exit_code: 1,
+      stdout: """
+        D: 4 problems
+          bar 1, beat 1 (A): No. 1 and No. 2 are on one spot (lines 6 and 7)
+          bar 1, beat 1 (A): No. 5 and No. 6 are on one spot (lines 6 and 7)
+          bar 2, beat 1 (A): No. 1 and No. 5 are on one spot (lines 6 and 7)
+          bar 2, beat 1 (A): No. 2 and No. 6 are on one spot (lines 6 and 7)
+
+        """,
+    }
+
+    expect run_on("check", corners_circling("double", 1)) == refusal(
+      "line 6: an eighth of a circle in a beat is the most, so this one needs 8 beats, and has 4"
+    )
+  })
+}
