@@ -109,3 +109,35 @@ test "a file is refused if it writes out too much in all, wherever that's kept" 
   longest_figures = if keeper is :nested_figures { 2 * uses.size - 1 } else { uses.size }
   expect outcome.starts_with(if longest_figures < 10 { "D: " } else { "the figures so far" })
 }
+
+type Few = Int where 1 <= it <= 4
+
+const amounts: List<Text> = [
+  "eighth", "quarter", "three-eighths", "half", "five-eighths", "three-quarter", "seven-eighths",
+  "whole",
+]
+
+test "a circle needs a beat for each eighth, as the side steps it, and a turn doesn't" (
+  shared_beats: Few,
+  own_beats: Few?,
+  count: Few,
+  is_danced: Bool,
+) {
+  beats = (own_beats else shared_beats) * count
+  var rest = "step walk:{" step".repeat(shared_beats)}\n"
+  if own_beats is some(own) { rest.add("side Vale: step walk:{" hop".repeat(own)}\n") }
+  if not is_danced { rest.add("figure it: walk\n") }
+  for index, amount in amounts {
+    line = "figure {if is_danced { "it" } else { "spare" }}: twice: walk x{count}, {amount}"
+    expect mistake_in("{line} turn left\n{rest}") == "none"
+    for circle in ["round the set clockwise", "round partner anticlockwise"] {
+      expected: Text = if index < beats {
+        "none"
+      } else {
+        "1: an eighth of a circle in a beat is the most, so this one needs {index + 1} beats, and has {beats}"
+      }
+
+      expect mistake_in("{line} {circle}\n{rest}") == expected
+    }
+  }
+}

@@ -61,6 +61,15 @@ pub data Move {
 
 pub fn Move.beats(self) -> Size { @footfalls.size }
 
+// Dancers go straight within a beat, so a faster circle would cut past whoever is in its way.
+pub spec fn Move.circles_at_most_an_eighth_a_beat(self) -> Bool {
+  if @manner.travel is some(:round(_, turn)) {
+    turn.amount.eighths <= @footfalls.size
+  } else {
+    true
+  }
+}
+
 pub fn stand(beats: Size) -> Move {
   Move { step: "stand", count: beats, footfalls: List.filled(beats, Footfall.stand), lead: :left }
 }

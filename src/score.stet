@@ -23,6 +23,7 @@ fn Cue.mirrored(self) -> Cue {
 pub type Score { pub readonly beats: Size, pub readonly cues: List<Cue> }
   // No move goes on past the score's length, so none can be cut off without an overrun.
   claim every cue in @cues { end_of(cue) <= @beats }
+  claim every cue in @cues { cue.move.circles_at_most_an_eighth_a_beat() }
 
 pub spec fn end_of(cue: Cue) -> Int { cue.start + cue.move.footfalls.size }
 
@@ -47,6 +48,8 @@ pub fn Score.empty() -> Score {
 }
 
 pub fn Score.of(move: Move, line: Int) -> Score {
+  proved require move.circles_at_most_an_eighth_a_beat()
+
   claim result.beats == move.footfalls.size and result.ends_with_a_move()
   claim every cue in result.cues { cue.start == 0 and cue.move == move }
   claim every dancer: Dancer, beat: Size {
