@@ -1,11 +1,6 @@
 # Notes
 
 ## Open questions about the spec
-- Does a dancer follow a curve within a beat? We take them straight from one beat's place to the
-  next, as the diagrams show. So a circle of very few beats cuts its corners, and can miss someone
-  who's standing on the true circle, or hit someone inside it. While the others stand,
-  `first corners: double, whole round the set clockwise` has no problems, but with `double x2` it has
-  four meetings. We could check along the arc, or refuse more than an eighth of a circle in a beat.
 - Is a figure shorter if only some dancers do their parts of it, as in `tops: hey`? We keep its whole
   length, so that the parts stay in time. So it can be flagged as an overrun when the only moves past
   the phrase's end are ones that were left out. It could end with the last move that's kept instead.
@@ -28,6 +23,7 @@
    beat.
 6. Nobody is told to step onto the foot that they're standing on without my being told.
 7. The crib sheets and the diagrams show the dance that was checked, and leave nobody out.
+8. No circle is accepted that goes more than an eighth in a beat.
 
 ## Other rules that a user would notice
 - A dancer who isn't mentioned on a beat is flagged, and stands through it.
@@ -57,8 +53,8 @@
 - A hop from both feet frees the lead foot.
 - Every kind of space counts as one plain space, except that a tab in an indent only lines up with a
   tab. A line ends with LF or CR LF, and any other kind of line break is refused, even in a comment.
-- Every figure is checked for unknown names, for each side that's asked for, even if no dance uses
-  it. Only the first mistake in a file is reported.
+- Every figure is checked for unknown names and fast circles, for each side that's asked for, even
+  if no dance uses it. Only the first mistake in a file is reported.
 - In a diagram, a dancer who would cover another is moved to the right. A phrase that ranges over
   more than twelve paces is drawn smaller.
 - Blocks nest at most 100 deep, and figures inside figures some 500 deep. A figure can give at most

@@ -89,6 +89,11 @@ first, and then travels and turns evenly over the whole line.
 | `half turn left` | also `eighth`, `quarter`, `three-eighths`, `five-eighths`, `three-quarter`, `seven-eighths`, `whole` |
 | `half round the set clockwise`, `whole round partner anticlockwise` | a circle about the centre, or about the point halfway to the partner, turning with it |
 
+A circle can go at most an eighth of the way round in a beat, counting the whole line's beats as the
+side steps it. So a whole circle needs eight beats, and a half four, and a faster one is refused.
+Turns aren't limited. Dancers still go straight within a beat, so they cut inside the true circle: by
+about a sixth of a pace for a corner who goes round the set at the limit, and more on a wider circle.
+
 | Block | Meaning |
 |-|-|
 | `together:` | its lines begin on the same beat; `others stand` covers whoever has no part in them |
@@ -143,8 +148,8 @@ are about runs that finish, so they don't rule out a crash, or a file being wron
   with, across phrases too. The first begins at home, facing up, on both feet.
 - **One spot.** Two dancers are found on one spot just when they come within half a pace at some
   moment of a beat, going in straight lines from their places before it to their places after it.
-  Those places are to the nearest hundredth of a pace. A circle of very few beats cuts its corners,
-  so it can miss someone who's in its way.
+  Those places are to the nearest hundredth of a pace.
+- **Circles.** No circle is danced that goes more than an eighth in a beat.
 - **Feet.** A wrong foot is found just when a dancer steps onto the foot that they're standing on.
 - **Mirrors.** Mirroring a figure twice gives back the original. On every beat of a mirrored figure,
   each dancer's place, facing and free foot reflect their partner's in the original, if they all did

@@ -110,6 +110,13 @@ fn Expander.step(edit self, name: Str, step: Step, call: Call, line: Int) -> Sco
   }
 
   beats = step.footfalls.size * call.count
+  if call.manner.travel is some(:round(_, turn)) and turn.amount.eighths > beats {
+    fail Mistake(
+      line,
+      "an eighth of a circle in a beat is the most, so this one needs {turn.amount.eighths} beats, and has {beats}",
+    )
+  }
+
   check_size(beats, 6 * beats, line)
   @count_written(6 * beats, line)
   move = Move {

@@ -126,7 +126,7 @@ pub fn Sample.file(self, prefix: Str = "") -> Text {
     definitions.add(section.figure.definitions("f{n}"))
   }
 
-  "{tune}{dance}{definitions}side Hill:\n lead: right\n step single: jump\n{@team.definition()}"
+  "{tune}{dance}{definitions}side Hill:\n lead: right\n step single: jump hold jump\n{@team.definition()}"
 }
 
 fn Figure.definitions(self, name: Str) -> Text {
