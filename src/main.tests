@@ -151,3 +151,20 @@ test "a circle can't get past those in its way by going too fast" with scenarios
     )
   })
 }
+
+test "a role can't be given a figure that it has no part in" with scenarios {
+  source = """
+    figure salute: bottoms: double
+    tune T: A: 1 bar
+    dance D:
+      tune: T
+      A: together:
+        tops: salute
+        others stand
+    """
+
+  with_tool(() => {
+    expect run_on("check", source)
+      == refusal("line 7: 'salute' has a part for nobody here, in a block that's for 1, 2")
+  })
+}
