@@ -1,4 +1,6 @@
+import ./dancers { Dancer }
 import ./report
+import ./samples { Role }
 
 // Writes out the figure called "it", for the first side.
 fn score_of(source: Str) -> Score {
@@ -139,5 +141,60 @@ test "a circle needs a beat for each eighth, as the side steps it, and a turn do
 
       expect mistake_in("{line} {circle}\n{rest}") == expected
     }
+  }
+}
+
+type Block = role(Role) | mirrored | partners_mirror | twice | others_stand
+type Blocks = List<Block> where it.size <= 4
+
+// Puts the line inside the blocks, the first of which is the innermost.
+fn nested(line: Str, blocks: [Block]) -> Text {
+  var text: Text = line
+  for block in blocks {
+    inside = "\n{text}".replace("\n", "\n ")
+    text = match block {
+      :role(role) => "{role.text}:{inside}"
+      :mirrored => "mirrored:{inside}"
+      :partners_mirror => "partners mirror:{inside}"
+      :twice => "twice:{inside}"
+      :others_stand => "together:{inside}\n others stand"
+    }
+  }
+
+  "\n{text}".replace("\n", "\n ")
+}
+
+// Whether anyone is left dancing this dancer's part, once it has been through the blocks.
+fn survives(dancer: Int, blocks: [Block]) -> Bool {
+  block = blocks.first() else return true
+  partner = [2, 1, 4, 3, 6, 5][dancer - 1]
+  match block {
+    :role(role) => role.members.contains("{dancer}") and survives(dancer, blocks[1..])
+    :mirrored => survives(partner, blocks[1..])
+    :partners_mirror =>
+      dancer % 2 == 1 and (survives(dancer, blocks[1..]) or survives(partner, blocks[1..]))
+    :twice | :others_stand => survives(dancer, blocks[1..])
+  }
+}
+
+test "a line that names a figure is refused just when nobody would dance any of it" (
+  blocks: Blocks,
+  first: Dancer,
+  second: Dancer,
+  is_sides_own: Bool,
+  is_danced: Bool,
+) {
+  var source = "figure {if is_danced { "it" } else { "spare" }}:{nested("salute", blocks)}\n"
+  if not is_danced { source.add("figure it: single\n") }
+  if is_sides_own { source.add("figure salute: single\nside Vale:\n ") }
+  source.add("figure salute:\n  {first}: single\n  {second}: stand")
+
+  outcome = mistake_in(source)
+  if survives(first, blocks) or survives(second, blocks) {
+    expect outcome == "none"
+  } else if dancers.everyone.any(dancer => survives(dancer, blocks)) {
+    expect outcome.starts_with("{blocks.size + 2}: 'salute' has a part for nobody here")
+  } else {
+    expect outcome.contains("' names nobody here")
   }
 }
