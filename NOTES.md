@@ -4,9 +4,6 @@
 - Is a figure shorter if only some dancers do their parts of it, as in `tops: hey`? We keep its whole
   length, so that the parts stay in time. So it can be flagged as an overrun when the only moves past
   the phrase's end are ones that were left out. It could end with the last move that's kept instead.
-- Should a role be refused if it has no part in the figure that it names? `tops: bottoms: double` is
-  refused. But if the bottoms' part is a figure of its own, the tops just get nothing, and beside
-  `others stand` they stand with no problem flagged.
 - Should a side's step that nothing uses be flagged? It isn't, so if she misspells `step double` in a
   side, that side dances the usual double with no warning.
 - Does `right` in a note always mean the side? We take it so, and "go right round" becomes "go left
@@ -53,8 +50,10 @@
 - A hop from both feet frees the lead foot.
 - Every kind of space counts as one plain space, except that a tab in an indent only lines up with a
   tab. A line ends with LF or CR LF, and any other kind of line break is refused, even in a comment.
-- Every figure is checked for unknown names and fast circles, for each side that's asked for, even
-  if no dance uses it. Only the first mistake in a file is reported.
+- Every figure is checked for unknown names, fast circles and roles with no part, for each side
+  that's asked for, even if no dance uses it. Only the first mistake in a file is reported.
+- The dancers that a line is for go by the blocks around it in its own figure or phrase. So
+  `tops: hey` is accepted even if one of the hey's lines names a figure for the bottoms alone.
 - In a diagram, a dancer who would cover another is moved to the right. A phrase that ranges over
   more than twelve paces is drawn smaller.
 - Blocks nest at most 100 deep, and figures inside figures some 500 deep. A figure can give at most

@@ -110,6 +110,9 @@ The roles are `all` (or `everyone`, `partners`), `odds`, `evens`, `tops`, `middl
 `top partners` and so on), `ends`, `first corners` (1 and 6), `second corners` (2 and 5),
 `third corners` (3 and 4), and `1` to `6`. A role stays with its dancers wherever they go.
 
+A line that names a figure is refused if none of the dancers that it's for has a part in that figure,
+even to stand. `partners mirror` is for the odds, so it can't name a figure for the evens alone.
+
 ### Tunes and dances
 A tune gives each phrase's length, as `A: 8 bars` (of four beats) or `Slows: 6 bars of 3 beats`. A
 dance names its tune, and then has a block for each phrase that's played. The music doesn't wait: a

@@ -1,7 +1,7 @@
 // Writes a figure out as a score, with one side's own stepping.
 import unicode { name_key }
 import ./book { Book, Definition, Side }
-import ./figures { Call, Count, Part, Step }
+import ./figures { Call, Count, Part, Step, nobody_in }
 import ./moves { Manner, Move, max_beats }
 import ./outline { Mistake }
 import ./score { Score }
@@ -98,6 +98,10 @@ fn Expander.call(edit self, call: Call, line: Int) -> Score {
       }
 
       once = @figure(definition.name, body, line)
+      if not once.cues.any(cue => call.cast.has(cue.dancer)) {
+        fail Mistake(line, "'{call.name}' has a part for {nobody_in(call.cast)}")
+      }
+
       @count_written(room_for(once), line)
       @repeated(once, call.count, line)
     }

@@ -7,7 +7,7 @@ fn score_of(source: Str) -> Score {
   written = book.read(source + "\nstep single: step hop \"wave left\"")
   var expander = Expander(written, written.sides[0])
   expander.check_figures()
-  call = Call { name: "it", count: 1, manner: Manner {}, notes: [] }
+  call = Call { name: "it", count: 1, manner: Manner {}, notes: [], cast: dancers.everyone }
   expander.score(Part { line: 0, form: :call(call) })
 }
 
@@ -197,4 +197,9 @@ test "a line that names a figure is refused just when nobody would dance any of 
   } else {
     expect outcome.contains("' names nobody here")
   }
+}
+
+test "a role may leave out all of a figure that's named further in" {
+  source = "figure it: tops: both\nfigure both:\n 1: single\n low\nfigure low: bottoms: single"
+  expect score_of(source).cues.map(cue => Int(cue.dancer)) == [1]
 }

@@ -11,7 +11,13 @@ pub type Count = Int where 1 <= it <= max_beats
 pub data Step { footfalls: List<Footfall>, notes: List<Note> } where not footfalls.is_empty()
 
 // A line such as `double x2, forward 1`, which names a step or a figure.
-pub data Call { name: Text, count: Count, manner: Manner, notes: List<Note> }
+pub data Call {
+  name: Text,
+  count: Count,
+  manner: Manner,
+  notes: List<Note>,
+  cast: List<Dancer>,  // those whose parts of it are kept by the blocks around the line
+}
 
 pub data Part { line: Int, form: Form }
 
@@ -56,7 +62,7 @@ fn read_sequence(heading: Entry, cast: [Dancer]) -> Part {
 
 fn read_part(entry: Entry, cast: [Dancer]) -> Part {
   form: Form = if entry.children.is_empty() {
-    :call(read_call(entry))
+    :call(read_call(entry, cast))
   } else {
     read_block(entry, cast)
   }
@@ -79,13 +85,16 @@ fn read_block(heading: Entry, cast: [Dancer]) -> Form {
     else => {
       chosen = read_roles(heading).filter(dancer => cast.has(dancer))
       if chosen.is_empty() {
-        listed = cast.map(dancer => "{dancer}").join(", ")
-        fail heading.mistake("'{heading.text}' names nobody here, in a block that's for {listed}")
+        fail heading.mistake("'{heading.text}' names {nobody_in(cast)}")
       }
 
       :only(chosen, read_sequence(heading, chosen))
     }
   }
+}
+
+pub fn nobody_in(cast: [Dancer]) -> Text {
+  "nobody here, in a block that's for {cast.map(dancer => "{dancer}").join(", ")}"
 }
 
 fn read_together(heading: Entry, cast: [Dancer]) -> Form {
@@ -120,7 +129,7 @@ fn read_roles(heading: Entry) -> List<Dancer> {
   everyone.filter(dancer => named.has(dancer))
 }
 
-fn read_call(entry: Entry) -> Call {
+fn read_call(entry: Entry, cast: [Dancer]) -> Call {
   if entry.key() == "others stand" {
     fail entry.mistake("'others stand' goes on a line by itself, directly inside 'together'")
   }
@@ -132,6 +141,7 @@ fn read_call(entry: Entry) -> Call {
     count: if count is some(digits) { read_count(entry, digits) } else { 1 },
     manner: directions.read(clauses[1..], entry.line),
     notes: notes_of(entry),
+    cast,
   }
 }
 

@@ -23,8 +23,14 @@ test "a step that holds only a wide space is refused" {
 }
 
 test "a call has a name, a count and directions" {
-  expect form_of("Side Step x3, facing in")
-    == :call(Call { name: "Side Step", count: 3, manner: Manner { facing: :inward }, notes: [] })
+  expect form_of("Side Step x3, facing in") == :call(Call {
+    name: "Side Step",
+    count: 3,
+    manner: Manner { facing: :inward },
+    notes: [],
+    cast: everyone,
+  })
+
   expect form_of("the xylophone") is :call(call) and call.name == "the xylophone"
 }
 

@@ -42,7 +42,27 @@ pub type Change =
 
 type Changes = List<Change> where it.size <= 7
 
-pub data Figure { first: Line, changes: Changes }
+// A figure that leaves nobody a part is refused, which expand.tests tries.
+pub data Figure { first: Line, changes: Changes } where keep_someone(changes)
+
+fn keep_someone(changes: [Change]) -> Bool {
+  var has_part = List.filled(6, true)
+  for change in changes {
+    before = copy has_part
+    has_part = List.filled_by(6, index => match change {
+      :then(_) | :others_stand => true
+      :beside(role, _) => before[index] or role.members.contains("{index + 1}")
+      :only(role) => before[index] and role.members.contains("{index + 1}")
+      :twice => before[index]
+      :mirrored => before[index ^ 1]
+      :partners_mirror => before[index - index % 2]
+    })
+
+    if not has_part.has(true) { return false }
+  }
+
+  true
+}
 
 // A figure seldom fits a phrase by chance, so some phrases are cut to within a beat of its length.
 pub type Music = twelve_beats | eight_beats | one_beat | exact | a_beat_short | a_beat_long
