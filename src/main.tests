@@ -168,3 +168,46 @@ test "a role can't be given a figure that it has no part in" with scenarios {
       == refusal("line 7: 'salute' has a part for nobody here, in a block that's for 1, 2")
   })
 }
+
+test "a role's part fits its phrase, though the rest of its figure wouldn't" with scenarios {
+  source = """
+    figure f: together:
+      tops: double
+      middles and bottoms: double x2
+    tune T: A: 1 bar
+    dance D:
+      tune: T
+      A: together:
+        tops: f
+        others stand
+    """
+
+  with_tool(() => {
+    expect run_on("check", source) == CommandResult { stdout: "D: no problems\n" }
+  })
+}
+
+test "what follows 'partners mirror' begins when the odds' parts end" with scenarios {
+  source = """
+    figure g: together:
+      odds: double
+      evens: double x2
+    tune T: A: 2 bars
+    dance D:
+      tune: T
+      A:
+        partners mirror: g
+        double x2
+    """
+
+  with_tool(() => {
+    expect run_on("check", source) == CommandResult {
+      exit_code: 1,
+      stdout: """
+        D: 1 problem
+          bar 2, beat 4 (A): the phrase is overrun by 4 beats, cutting off double: 12 are written, and the music has 8 (line 8)
+
+        """,
+    }
+  })
+}
