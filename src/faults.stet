@@ -3,7 +3,7 @@ import ./collisions { collide, ever_share_a_spot }
 import ./dancers { Dancer, everyone }
 import ./passages { Passage }
 import ./performance { Action, Frame }
-import ./score { instruction_count }
+import ./score { end_of, instruction_count }
 
 pub type Fault =
   | no_instruction(Dancer)
@@ -26,7 +26,7 @@ pub spec fn is_real(passage: Passage, beat: Int, fault: Fault) -> Bool {
       (action.footfall, action.before.free) is (:left, some(:right)) | (:right, some(:left))
     }
     :one_spot(a, b) => a < b and paths_meet(frame.actions[a - 1], frame.actions[b - 1])
-    :overrun => passage.score.beats > music and beat + 1 == music
+    :overrun => beat + 1 == music and any cue in passage.score.cues { end_of(cue) > music }
   }
 }
 

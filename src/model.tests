@@ -22,7 +22,6 @@ pub data Beat {
 }
 
 data Instruction { dancer: Int, start: Int, words: Text, footfalls: List<Text>, lead: Hand }
-data Written { beats: Int, instructions: List<Instruction> }
 
 const everyone: List<Int> = [1, 2, 3, 4, 5, 6]
 
@@ -32,7 +31,7 @@ pub fn dance(sample: Sample) -> List<Beat> {
     written = write_out(section.figure, sample.team)
     (bars, per_bar) = section.metre(sample.team)
     music = bars * per_bar
-    parts = everyone.map(dancer => written.instructions.filter(each => each.dancer == dancer))
+    parts = everyone.map(dancer => written.filter(each => each.dancer == dancer))
     for beat in 0..music {
       if beat % per_bar == 0 { bar += 1 }
       dancers = List.filled_by(6, index => {
@@ -40,7 +39,7 @@ pub fn dance(sample: Sample) -> List<Beat> {
         footing_at(parts[index], beat, music, free)
       })
 
-      overrun = if beat == music - 1 { max(written.beats - music, 0) } else { 0 }
+      overrun = if beat == music - 1 { max(last_end(written) - music, 0) } else { 0 }
       beats.push(Beat { phrase, bar, beat: beat % per_bar + 1, overrun, dancers })
     }
   }
@@ -97,34 +96,31 @@ fn without_overlaps(part: [Instruction]) -> List<Instruction> {
   kept
 }
 
-fn write_out(figure: Figure, team: Team) -> Written {
+fn write_out(figure: Figure, team: Team) -> List<Instruction> {
   var all = for_everyone(figure.first, team, 0)
-  var beats = all[0].end()
   for change in figure.changes {
+    beats = last_end(all)
     match change {
-      :then(line) => {
-        all += for_everyone(line, team, beats)
-        beats += team.footfalls(line).size
-      }
-      :beside(role, line) => {
-        all += only(for_everyone(line, team, 0), role.members)
-        beats = max(beats, team.footfalls(line).size)
-      }
+      :then(line) => all += for_everyone(line, team, beats)
+      :beside(role, line) => all += only(for_everyone(line, team, 0), role.members)
       :only(role) => all = only(all, role.members)
       :others_stand => for dancer in everyone {
         if not all.any(each => each.dancer == dancer) { all.push(stand(dancer, beats)) }
       }
-      :twice => {
-        all += all.map(each => Instruction { ..each, start: each.start + beats })
-        beats *= 2
-      }
+      :twice => all += all.map(each => Instruction { ..each, start: each.start + beats })
       :mirrored => all = all.map(mirrored)
       :partners_mirror => all = only(all, "135") + only(all, "135").map(mirrored)
     }
   }
 
-  Written { beats, instructions: all }
+  all
 }
+
+fn last_end(all: [Instruction]) -> Int {
+  all.map(each => each.end()).max() else panic("a sample's figure leaves someone a part")
+}
+
+pub fn length(figure: Figure, team: Team) -> Int { last_end(write_out(figure, team)) }
 
 fn for_everyone(line: Line, team: Team, start: Int) -> List<Instruction> {
   (words, footfalls) = (team.version_of(line).text(), team.footfalls(line))

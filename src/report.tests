@@ -2,7 +2,7 @@
 import ./floor { Point }
 import ./model { Beat }
 import ./performance
-import ./samples { Sample }
+import ./samples { Change, Figure, Line, Music, Role, Sample, Section, Team }
 
 fn check(source: Str) -> Report {
   write(book.read(source), Request { view: :problems_only, dance: none, side: none })
@@ -31,7 +31,7 @@ fn messages(sample: Sample, beats: [Beat]) -> List<Message> {
   })
 }
 
-test "timing problems match a plain count of instructions" (sample: Sample) {
+fn expect_timing(sample: Sample) {
   beats = model.dance(sample)
 
   // Whoever isn't mentioned is taken to have one instruction.
@@ -50,6 +50,30 @@ test "timing problems match a plain count of instructions" (sample: Sample) {
 
   expect overruns == beats.map(beat => beat.overrun)
   expect counts == beats.map(beat => beat.dancers.map(dancer => dancer.instructions))
+}
+
+test "timing problems match a plain count of instructions" (sample: Sample) {
+  expect_timing(sample)
+}
+
+// Samples seldom leave out whoever finishes last. Here some dancers wait while others go on, and a
+// role or a mirror then chooses among them.
+test "timing matches when only some of an uneven figure is kept" (
+  first: Line,
+  extra: (Role, Line),
+  is_repeated: Bool,
+  next: Line?,
+  music: Music,
+  team: Team,
+) {
+  for choice in Role.all.map(role => Change.only(role)) + [Change.partners_mirror] {
+    var changes: List<Change> = [:beside(extra.0, extra.1)]
+    if is_repeated { changes.push(:twice) }
+    changes.push(choice)
+    if next is some(line) { changes.push(:then(line)) }
+    last = Section { figure: Figure { first, changes }, music }
+    expect_timing(Sample { earlier: [], last, team })
+  }
 }
 
 test "wrong feet match a plain account of each dancer's weight" (sample: Sample) {

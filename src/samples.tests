@@ -1,6 +1,7 @@
 // Dances for tests to generate, and the text of a file that holds one.
 import ./book
 import ./floor { Hand }
+import ./model
 import ./passages { Passage }
 import ./report { Report, Request, View }
 
@@ -104,23 +105,9 @@ table stepping(step: Str, is_own: Bool) -> Str {
   _        | _     => "stand"
 }
 
-fn Figure.beats(self, team: Team) -> Int {
-  var beats = team.footfalls(@first).size
-  for change in @changes {
-    match change {
-      :then(line) => beats += team.footfalls(line).size
-      :beside(_, line) => beats = max(beats, team.footfalls(line).size)
-      :twice => beats *= 2
-      :only(_) | :others_stand | :mirrored | :partners_mirror => {}
-    }
-  }
-
-  beats
-}
-
 // Returns the number of bars, and the beats in each.
 pub fn Section.metre(self, team: Team) -> (Int, Int) {
-  beats = @figure.beats(team)
+  beats = model.length(@figure, team)
   match @music {
     :twelve_beats => (4, 3)
     :eight_beats => (2, 4)

@@ -23,6 +23,8 @@ fn Cue.mirrored(self) -> Cue {
 pub type Score { pub readonly beats: Size, pub readonly cues: List<Cue> }
   // No move goes on past the score's length, so none can be cut off without an overrun.
   claim every cue in @cues { end_of(cue) <= @beats }
+  // Nor is it longer than its moves need, so there's no overrun unless one is cut off.
+  claim @beats == 0 or any cue in @cues { end_of(cue) == @beats }
   claim every cue in @cues { cue.move.circles_at_most_an_eighth_a_beat() }
 
 pub spec fn end_of(cue: Cue) -> Int { cue.start + cue.move.footfalls.size }
@@ -35,12 +37,6 @@ pub spec fn instruction_count(cues: [Cue], dancer: Int, beat: Int) -> Int {
   cues.count(cue => instructs(cue, dancer, beat))
 }
 
-// Whether the score is no longer than its moves need. Every way of combining scores keeps this
-// true, unless it leaves out the dancers who finish last.
-spec fn Score.ends_with_a_move(self) -> Bool {
-  @beats == 0 or any cue in @cues { end_of(cue) == @beats }
-}
-
 pub fn Score.empty() -> Score {
   claim result.beats == 0 and result.cues.is_empty()
 
@@ -50,7 +46,7 @@ pub fn Score.empty() -> Score {
 pub fn Score.of(move: Move, line: Int) -> Score {
   proved require move.circles_at_most_an_eighth_a_beat()
 
-  claim result.beats == move.footfalls.size and result.ends_with_a_move()
+  claim result.beats == move.footfalls.size
   claim every cue in result.cues { cue.start == 0 and cue.move == move }
   claim every dancer: Dancer, beat: Size {
     instruction_count(result.cues, dancer, beat) == if beat < result.beats { 1 } else { 0 }
@@ -64,7 +60,6 @@ pub fn Score.of(move: Move, line: Int) -> Score {
 
 pub fn Score.add_after(edit self, next: Score) {
   claim @beats == old @beats + next.beats
-  claim if (old self).ends_with_a_move() and next.ends_with_a_move() { @ends_with_a_move() }
 
   // Every move is kept, and the new ones wait for just as long as the score lasted.
   claim @cues.size == old @cues.size + next.cues.size and (old @cues).is_prefix_of(@cues)
@@ -80,7 +75,6 @@ spec fn is_delayed(later: Cue, cue: Cue, beats: Int) -> Bool {
 
 pub fn Score.add_alongside(edit self, other: Score) {
   claim @beats == max(old @beats, other.beats) and @cues == old @cues + other.cues
-  claim if (old self).ends_with_a_move() and other.ends_with_a_move() { @ends_with_a_move() }
 
   @cues.extend(other.cues)
   @beats = max(@beats, other.beats)
@@ -90,7 +84,6 @@ pub fn Score.repeated(self, times: Int) -> Score {
   require times >= 0
 
   claim result.beats == times * @beats and result.cues.size == times * @cues.size
-  claim if @ends_with_a_move() { result.ends_with_a_move() }
   claim every time in 0..times {
     every index, cue in @cues {
       is_delayed(result.cues[time * @cues.size + index], cue, time * @beats)
@@ -111,17 +104,13 @@ pub fn Score.only(self, cast: [Dancer]) -> Score {
       == if cast.has(dancer) { instruction_count(@cues, dancer, beat) } else { 0 }
   }
 
-  claim if any cue in @cues { cast.has(cue.dancer) and end_of(cue) == @beats } {
-    result.ends_with_a_move()
-  }
-
   Score { beats: @beats, cues: @cues.filter(cue => cast.has(cue.dancer)) }
 }
 
 // Reflects the score in the set's centre line, so that each dancer does the mirror image of what
 // their partner did.
 pub fn Score.mirrored(self) -> Score {
-  claim result.beats == @beats and result.ends_with_a_move() == @ends_with_a_move()
+  claim result.beats == @beats
   claim mirrors(result.cues, @cues)
 
   Score { beats: @beats, cues: @cues.map(cue => cue.mirrored()) }
@@ -149,7 +138,6 @@ pub proof fn mirroring_twice_restores(score: Score) {
 pub fn Score.with_partners_mirroring(self) -> Score {
   claim result.beats == @beats
   claim result.cues == @only(odds).cues + @only(odds).mirrored().cues
-  claim if @only(odds).ends_with_a_move() { result.ends_with_a_move() }
 
   var both = @only(odds)
   both.add_alongside(both.mirrored())
@@ -159,7 +147,6 @@ pub fn Score.with_partners_mirroring(self) -> Score {
 // Tells everyone who has no part in the score to stand for the whole of it.
 pub fn Score.stand_others(edit self, line: Int) {
   claim @beats == old @beats
-  claim if (old self).ends_with_a_move() { @ends_with_a_move() }
 
   // Whoever had no part has one instruction on each beat, and nobody else is given any more.
   claim every dancer: Dancer, beat: Size {
