@@ -1,9 +1,6 @@
 # Notes
 
 ## Open questions about the spec
-- Is a figure shorter if only some dancers do their parts of it, as in `tops: hey`? We keep its whole
-  length, so that the parts stay in time. So it can be flagged as an overrun when the only moves past
-  the phrase's end are ones that were left out. It could end with the last move that's kept instead.
 - Should a side's step that nothing uses be flagged? It isn't, so if she misspells `step double` in a
   side, that side dances the usual double with no warning.
 - Does `right` in a note always mean the side? We take it so, and "go right round" becomes "go left
@@ -15,7 +12,8 @@
 2. Mirroring a figure twice gives back the original.
 3. A mirrored figure looks like the original in a mirror: places, facings and feet, if it starts from
    their mirror image.
-4. A figure that overruns its phrase is flagged with the bar and beat, and one that fits isn't.
+4. An overrun is flagged, with the bar and beat, just when some dancer's move goes past the end of
+   the phrase.
 5. Two dancers never share a spot, or pass through each other, without my being told the bar and
    beat.
 6. Nobody is told to step onto the foot that they're standing on without my being told.

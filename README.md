@@ -103,6 +103,9 @@ about a sixth of a pace for a corner who goes round the set at the limit, and mo
 | `partners mirror:` | the odds dance their own parts of it, and the evens the mirror image of those |
 | a role, or a list such as `tops and 3:` | only those dancers dance their parts of it |
 
+A role's block, and `partners mirror`, end with the last move that they keep, and whatever follows
+begins then. A wait before or between those moves stays, and standing counts as a move.
+
 A `step` takes the free foot even in a mirror. So partners who mirror each other are on opposite feet
 if they begin on both feet, but on the same foot if they begin with the same one free.
 
@@ -136,11 +139,10 @@ The proofs cover each way of combining moves, and the dancing and checking of wh
 file's words are turned into the right moves, combined in the right ways, is only tested. The proofs
 are about runs that finish, so they don't rule out a crash, or a file being wrongly refused.
 
-- **Length.** No move goes on past its figure's length. Parts in sequence add their lengths, a repeat
-  multiplies, `together` takes the longest, and roles, mirrors and `others stand` change nothing.
-  Each of those gives a figure that ends with its last move if its parts did, unless a role or
-  `partners mirror` leaves out the dancers who finish last.
-- **Overruns.** One is found just when a figure is longer than its phrase.
+- **Length.** Every figure ends just as its last move does. Parts in sequence add their lengths, a
+  repeat multiplies, `together` takes the longest, and `mirrored` and `others stand` change nothing.
+  A role, or `partners mirror`, leaves the moves that it keeps on their own beats.
+- **Overruns.** One is found just when some dancer's move goes past the end of the phrase.
 - **Instructions.** Every beat of a phrase has one action for each dancer. A dancer is found to have
   no instruction, or several, on just those beats where the figure gives them none, or several.
 - **Dancing.** A move that's a dancer's only instruction as it begins is danced, with its footfall,

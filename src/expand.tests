@@ -203,3 +203,16 @@ test "a role may leave out all of a figure that's named further in" {
   source = "figure it: tops: both\nfigure both:\n 1: single\n low\nfigure low: bottoms: single"
   expect score_of(source).cues.map(cue => Int(cue.dancer)) == [1]
 }
+
+test "a role keeps the waits before and between its moves, and its standing, but no wait after" {
+  (body, starts, beats) = each(
+    ("1: turns", "0", 2),
+    ("3: turns", "2", 4),
+    ("5: turns", "4", 7),
+    ("3: turns x2", "2 9", 11),
+    ("twice: 3: turns", "2 6", 8),
+  )
+
+  written = score_of("figure it: {body}\nfigure turns:\n 1: single\n 3: single\n 5: stand x3")
+  expect written.cues.map(cue => "{cue.start}").join(" ") == starts and written.beats == beats
+}

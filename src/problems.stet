@@ -158,9 +158,8 @@ spec fn gives_time(line: Str, passage: Passage, beat: Int) -> Bool {
 fn describe_overrun(passage: Passage) -> Text {
   (needed, music) = (passage.score.beats, passage.frames.size)
   names = figure_names(passage.score.cues.filter(cue => cue.end() > music))
-  cutting: Text = if names.is_empty() { "" } else { ", cutting off {listed(names)}" }
   excess = (needed - music).with_noun("beat", "beats")
-  "the phrase is overrun by {excess}{cutting}: {needed} are written, and the music has {music} (line {passage.line})"
+  "the phrase is overrun by {excess}, cutting off {listed(names)}: {needed} are written, and the music has {music} (line {passage.line})"
 }
 
 // Returns the lines that these dancers are following, or the phrase's line if they have none.

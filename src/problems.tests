@@ -8,11 +8,9 @@ test "an overrun is flagged where the music runs out, and the next phrase begins
   ]
 }
 
-test "a figure keeps its length when its longest part is left out" {
-  expect problems_in(["A: tops: uneven"]) == [
-    "bar 1, beat 1 (A): No. 3, No. 4, No. 5 and No. 6 have no instruction for 4 beats (line 3)",
-    "bar 1, beat 4 (A): the phrase is overrun by 4 beats: 8 are written, and the music has 4 (line 3)",
-  ]
+test "a figure doesn't overrun by a part that's left out" {
+  expect problems_in(["A: tops: uneven"])
+    == ["bar 1, beat 1 (A): No. 3, No. 4, No. 5 and No. 6 have no instruction for 4 beats (line 3)"]
 }
 
 test "a figure that ends early leaves everyone without an instruction" {

@@ -95,16 +95,17 @@ pub fn Score.repeated(self, times: Int) -> Score {
   whole
 }
 
-// Keeps just these dancers' parts. The score stays as long, so that it keeps time with the whole.
+// Keeps just these dancers' parts, on the beats that they had, and ends with the last of those.
 pub fn Score.only(self, cast: [Dancer]) -> Score {
-  claim result.beats == @beats
+  claim result.beats <= @beats
   claim every cue in result.cues { @cues.has(cue) }
   claim every dancer: Dancer, beat: Size {
     instruction_count(result.cues, dancer, beat)
       == if cast.has(dancer) { instruction_count(@cues, dancer, beat) } else { 0 }
   }
 
-  Score { beats: @beats, cues: @cues.filter(cue => cast.has(cue.dancer)) }
+  cues = @cues.filter(cue => cast.has(cue.dancer))
+  Score { beats: cues.map(cue => cue.end()).max() else 0, cues }
 }
 
 // Reflects the score in the set's centre line, so that each dancer does the mirror image of what
@@ -136,7 +137,7 @@ pub proof fn mirroring_twice_restores(score: Score) {
 
 // The odds dance their own parts, and the evens dance the mirror image of those.
 pub fn Score.with_partners_mirroring(self) -> Score {
-  claim result.beats == @beats
+  claim result.beats == @only(odds).beats
   claim result.cues == @only(odds).cues + @only(odds).mirrored().cues
 
   var both = @only(odds)
