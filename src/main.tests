@@ -211,3 +211,31 @@ test "what follows 'partners mirror' begins when the odds' parts end" with scena
     }
   })
 }
+
+fn mirroring_the_note(note: Str) -> Text {
+  "tune T: A: 1 bar\ndance D:\n  tune: T\n  A: partners mirror: double \"{note}\"\n"
+}
+
+test "a mirror leaves the words that a note has in square brackets" with scenarios {
+  source = mirroring_the_note("go [right] round, left hand up")
+  with_tool(() => {
+    expect run_on("crib --dancer 2", source) == CommandResult {
+      stdout: """
+        D: crib sheet for No. 2
+        =======================
+          bar.beat  dance                              feet       ending
+
+        A: double (mirrored)
+          1.1       double                             R L R hop  home, facing up, left free
+                      "go right round, right hand up"
+
+        D: no problems
+
+        """,
+    }
+
+    expect run_on("crib --dancer 1", source).stdout.contains("\"go right round, left hand up\"")
+    expect run_on("check", mirroring_the_note("go [right round"))
+      == refusal("line 5: this note has a '[' with no ']' to close it")
+  })
+}
