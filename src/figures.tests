@@ -51,3 +51,19 @@ test "mistakes in a figure" {
   expect mistake_in("together: others stand") == "1: someone has to dance while the others stand"
   expect mistake_in("twice: others stand").starts_with("1: 'others stand' goes on a line by itself")
 }
+
+type Mark = open | close | word
+
+test "a note is refused just when a [ comes after its last ]" (marks: List<Mark>) {
+  note = marks.map(mark => ["[", "]", "left "][Int(mark)]).join("")
+  is_open = marks.last_where(mark => mark is not :word) == :open
+  message = "2: this note has a '[' with no ']' to close it"
+  expect mistake_in("twice:\n a \"{note}\"") == if is_open { message } else { "none" }
+
+  step = outline.read("step a:\n hop \"{note}\"")[0]
+  if is_open {
+    expect read_step(step) fails outline.Mistake { line: 2, .. }
+  } else {
+    _ = read_step(step)
+  }
+}

@@ -47,3 +47,30 @@ test "a mirror reverses each direction in a note, and leaves the rest" (words: L
     expect Note(text) == Note { text, in_mirror }
   }
 }
+
+// Words outside brackets may have a stray ], and those inside may have another [.
+data Stretch { words: List<(Word, Case)>, is_bracketed: Bool, has_stray_bracket: Bool }
+
+fn Stretch.printed(self, is_mirrored: Bool) -> Text {
+  is_reversed = is_mirrored and not @is_bracketed
+  words =
+    @words.map(((word, case)) => (if is_reversed { word.opposite() } else { word }).spelled(case))
+  stray = if not @has_stray_bracket { "" } else if @is_bracketed { " [ é " } else { " ] é " }
+  stray + words.join(" ")
+}
+
+fn Stretch.typed(self) -> Text {
+  if @is_bracketed { "[{@printed(false)}]" } else { @printed(false) }
+}
+
+test "a mirror reverses only what's outside brackets, which aren't printed" (
+  stretches: List<Stretch>,
+) {
+  for gap in [" ", ", ", "-"] {
+    typed = stretches.map(stretch => stretch.typed()).join(gap)
+    expect Note(typed) == Note {
+      text: stretches.map(stretch => stretch.printed(false)).join(gap),
+      in_mirror: stretches.map(stretch => stretch.printed(true)).join(gap),
+    }
+  }
+}
