@@ -3,13 +3,11 @@
 ## Open questions about the spec
 - Should a side's step that nothing uses be flagged? It isn't, so if she misspells `step double` in a
   side, that side dances the usual double with no warning.
-- Does `right` in a note always mean the side? We take it so, and "go right round" becomes "go left
-  round" in a mirror. She would need a way to mark the words that a mirror should leave.
 
 ## Rules that must always hold
 1. Every dancer has exactly one instruction on each beat, even if it is to stand. If I gave someone
    none, or two, I'm told the bar and beat.
-2. Mirroring a figure twice gives back the original.
+2. Mirroring a figure twice gives back the original, notes and all.
 3. A mirrored figure looks like the original in a mirror: places, facings and feet, if it starts from
    their mirror image.
 4. An overrun is flagged, with the bar and beat, just when some dancer's move goes past the end of
@@ -42,7 +40,9 @@
 - `passing` swerves a third of a pace at the middle of the move, so a one-beat move can't swerve.
 - In a note, a mirror swaps the words `left` and `right`, also with the ending `ward`, `wards`,
   `hand`, `handed`, `foot`, `footed` or `most`. It swaps `clockwise` with `anticlockwise`, which may
-  be spelled with `counter`, a hyphen or a space.
+  be spelled with `counter`, a hyphen or a space. A square bracket ends a word.
+- A `[` inside a note's square brackets is printed, like anything else there. One that isn't closed
+  is refused anywhere in the file, whichever side is asked for.
 - A step that's all `stand` can turn but not travel. Any other step travels on all of its beats, even
   on a `hold`.
 - A hop from both feet frees the lead foot.

@@ -72,6 +72,9 @@ A step has one footfall for each beat.
 | `hold` | the weight stays where it is | `-` |
 
 A line of footfalls, or a line that uses a step, may end with a note in quotes for the crib sheet.
+A mirror leaves whatever a note has in square brackets, and the brackets aren't printed, so
+`"go [right] round, left hand up"` mirrors to "go right round, right hand up". The first `]` closes a
+`[`, and any other `]` is plain text. A `[` that isn't closed is refused.
 
 ### Figures
 A figure's lines are danced in order. Each names a step or another figure, and `x2` does it twice.
@@ -156,9 +159,9 @@ are about runs that finish, so they don't rule out a crash, or a file being wron
   Those places are to the nearest hundredth of a pace.
 - **Circles.** No circle is danced that goes more than an eighth in a beat.
 - **Feet.** A wrong foot is found just when a dancer steps onto the foot that they're standing on.
-- **Mirrors.** Mirroring a figure twice gives back the original. On every beat of a mirrored figure,
-  each dancer's place, facing and free foot reflect their partner's in the original, if they all did
-  as it began, wherever on the floor that was.
+- **Mirrors.** Mirroring a figure twice gives back the original, notes and all. On every beat of a
+  mirrored figure, each dancer's place, facing and free foot reflect their partner's in the original,
+  if they all did as it began, wherever on the floor that was.
 - **Messages.** Everything that's found is covered by a message, and nothing else is. A message opens
   with the bar and beat where its problem starts, with bars counted through the whole dance. Two
   dancers who are apart as a beat begins get a new message if they meet in it. The rest of the
@@ -172,7 +175,7 @@ are about runs that finish, so they don't rule out a crash, or a file being wron
   together, and choosing by name.
 - Where a direction takes a dancer. Generated moves, and runs of them, are compared with plain
   geometry, and which way `passing` swerves is tried on examples.
-- The wording of a mirrored note, and the labels of phrases.
+- The wording of a mirrored note, its square brackets, and the labels of phrases.
 - The crib sheets, diagrams and tables. It's proved that they're handed the dance that was checked,
   but not what they print of it.
 

@@ -58,6 +58,13 @@ test "a mirror reaches the notes, and two mirrors cancel" {
   expect score_of("figure it: mirrored: mirrored: {body}") == score_of("figure it: {body}")
 }
 
+test "what's in brackets is left by a mirror in a named figure, and by a second one" {
+  inner = "figure inner: mirrored: 1: turn\nstep turn: hop \"[right] round, left up\""
+  (body, expected) =
+    each(("inner", "right round, right up"), ("mirrored: inner", "right round, left up"))
+  expect score_of("figure it: {body}\n{inner}").cues[0].move.notes[0].text == expected
+}
+
 test "figures that can't be danced" {
   expect mistake_in("figure it: single\nfigure spare: dubble")
     == "2: there's no step or figure called 'dubble'"

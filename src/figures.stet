@@ -166,5 +166,10 @@ pub fn read_count(entry: Entry, digits: Str) -> Count {
 }
 
 fn notes_of(entry: Entry) -> List<Note> {
-  if entry.note is some(text) { [Note(text)] } else { [] }
+  typed = entry.note else return []
+  note = Note(typed) catch _ {
+    fail entry.mistake("this note has a '[' with no ']' to close it")
+  }
+
+  [note]
 }

@@ -123,7 +123,25 @@ fn Place.mirrored(self) -> Place {
 
 fn Turn.mirrored(self) -> Turn { Turn { ..self, hand: @hand.other() } }
 
-pub fn Note.new(text: Str) -> Note {
+pub data UnclosedBracket {}
+
+// A mirror leaves what's in square brackets, and the brackets themselves aren't printed.
+pub fn Note.new(typed: Str) -> Note {
+  var text = "", in_mirror = "", rest = typed
+  loop {
+    (outside, opened) = rest.cut('[')
+    text.add(outside)
+    in_mirror.add(mirrored_words(outside))
+
+    bracketed = opened else return Note { text, in_mirror }
+    (inside, some(after)) = bracketed.cut(']') else fail UnclosedBracket {}
+    text.add(inside)
+    in_mirror.add(inside)
+    rest = after
+  }
+}
+
+fn mirrored_words(text: Str) -> Text {
   pieces = words_and_gaps(text)
   var in_mirror = "", at = 0
   while at < pieces.size {
@@ -137,7 +155,7 @@ pub fn Note.new(text: Str) -> Note {
     }
   }
 
-  Note { text, in_mirror }
+  in_mirror
 }
 
 fn words_and_gaps(text: Str) -> List<Text> {

@@ -74,3 +74,8 @@ test "a mirror reverses only what's outside brackets, which aren't printed" (
     }
   }
 }
+
+test "a bracket ends a word" {
+  expect Note("round the [counter] clockwise").in_mirror == "round the counter anticlockwise"
+  expect Note("right[hand]").in_mirror == "lefthand"
+}
