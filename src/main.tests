@@ -239,3 +239,43 @@ test "a mirror leaves the words that a note has in square brackets" with scenari
       == refusal("line 5: this note has a '[' with no ']' to close it")
   })
 }
+
+test "a side's misspelled step is refused" with scenarios {
+  source = """
+    tune T: A: 1 bar
+    dance D:
+      tune: T
+      A: double
+    side Vale:
+      step dubble: step hop step hop
+    """
+
+  with_tool(() => {
+    expect run_on("check", source) == refusal(
+      "line 7: for Vale, 'dubble' replaces no shared step or figure, and no dance or figure names it"
+    )
+  })
+}
+
+test "a side's own steps may replace shared ones, or be named by a dance or a figure"
+    with scenarios {
+  source = """
+    step spare: jump
+    figure salute: double
+    tune T: A: 2 bars
+    dance D:
+      tune: T
+      A:
+        salute
+        finish
+    side Vale:
+      step spare: jump hold
+      step single: step hop
+      figure salute: single x2
+      step finish: together hold jump hold
+    """
+
+  with_tool(() => {
+    expect run_on("check", source) == CommandResult { stdout: "D (Vale): no problems\n" }
+  })
+}
