@@ -223,3 +223,66 @@ test "a role keeps the waits before and between its moves, and its standing, but
   written = score_of("figure it: {body}\nfigure turns:\n 1: single\n 3: single\n 5: stand x3")
   expect written.cues.map(cue => "{cue.start}").join(" ") == starts and written.beats == beats
 }
+
+// Where else the name of one of Vale's own steps or figures appears.
+table Mention    | is_enough: Bool {
+  nowhere        | false
+  shared_step    | true
+  shared_figure  | true
+  in_dance       | true
+  in_other_dance | true
+  in_shared      | true
+  in_replaced    | true
+  in_own_figure  | true
+  in_other_side  | false
+  in_note        | false
+}
+
+// Vale's own definition is on line 2. If a line names it, that's inside the blocks.
+fn file_with(own: Str, mention: Mention, blocks: [Block]) -> Text {
+  var source = """
+    side Vale:
+     {own}
+     figure replaced: <in_own_figure>
+    side Hill:
+     step galley: hop
+     figure replaced: <in_other_side>
+    figure replaced: <in_replaced>
+    figure spare: <in_shared>
+    tune T: A: 1 bar
+    dance D:
+     tune: T
+     A: stand "{if mention is :in_note { "galley" } else { "" }}"
+     A: <in_dance>
+    dance Other:
+     tune: T
+     A: <in_other_dance>
+
+    """
+
+  if mention is :shared_step { source.add("step GALLEY: jump") }
+  if mention is :shared_figure { source.add("figure GALLEY: stand") }
+  source = source.replace("<{mention.name}>", nested("GALLEY x2", blocks).replace("\n", "\n "))
+  for place in Mention.all { source = source.replace("<{place.name}>", "stand") }
+  source
+}
+
+fn outcome_for(side: Str, source: Str) -> Text {
+  request = report.Request { view: :problems_only, dance: "D", side }
+  report.write(book.read(source), request).text catch Mistake(e) { "{e.line}: {e.message}" }
+}
+
+test "a side's own step or figure has to replace a shared one, or be named" (blocks: Blocks) {
+  // Blocks that leave nobody in are refused for that.
+  is_for_someone = dancers.everyone.any(dancer => survives(dancer, blocks))
+  for own in ["step Galley: hop", "figure Galley: stand"] {
+    for mention in Mention.all {
+      source = file_with(own, mention, if is_for_someone { blocks } else { [] })
+      expected = if mention.is_enough { "D (Vale): " } else { "2: for Vale, 'Galley' replaces no" }
+      expect outcome_for("Vale", source).starts_with(expected)
+
+      // A side that isn't asked for isn't checked.
+      if mention is :in_other_side { expect outcome_for("Hill", source).starts_with("D (Hill): ") }
+    }
+  }
+}
