@@ -1,8 +1,7 @@
 # Notes
 
 ## Open questions about the spec
-- Should a side's step that nothing uses be flagged? It isn't, so if she misspells `step double` in a
-  side, that side dances the usual double with no warning.
+None.
 
 ## Rules that must always hold
 1. Every dancer has exactly one instruction on each beat, even if it is to stand. If I gave someone
@@ -50,6 +49,9 @@
   tab. A line ends with LF or CR LF, and any other kind of line break is refused, even in a comment.
 - Every figure is checked for unknown names, fast circles and roles with no part, for each side
   that's asked for, even if no dance uses it. Only the first mistake in a file is reported.
+- For a side's own step or figure to count as named, any dance or shared figure will do: even a dance
+  that isn't asked for, or a figure that's unused or that the side replaces. Only the sides that are
+  asked for are checked.
 - The dancers that a line is for go by the blocks around it in its own figure or phrase. So
   `tops: hey` is accepted even if one of the hey's lines names a figure for the bottoms alone.
 - In a diagram, a dancer who would cover another is moved to the right. A phrase that ranges over

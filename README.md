@@ -133,6 +133,9 @@ is optional, and the lead foot is otherwise the left.
       lead: right
       step double: step hop step hop
 
+To catch misspellings, a side's own step or figure is refused if it replaces no shared one, and no
+dance, shared figure or figure of that side names it. Shared ones may go unused.
+
 A dance can last 100,000 beats, and the floor reaches 10,000 paces from the set.
 
 ## What's proved, and what's tested
@@ -173,6 +176,8 @@ are about runs that finish, so they don't rule out a crash, or a file being wron
 ### Only tested
 - Reading the file, looking up roles, steps and a side's own ways, putting a figure's blocks
   together, and choosing by name.
+- Refusing a figure in which a line's dancers have no part, or a side's step or figure that nothing
+  uses, and accepting every circle that's slow enough.
 - Where a direction takes a dancer. Generated moves, and runs of them, are compared with plain
   geometry, and which way `passing` swerves is tried on examples.
 - The wording of a mirrored note, its square brackets, and the labels of phrases.

@@ -45,6 +45,24 @@ pub fn Side.find_dancer(self, name_or_number: Str) -> Dancer? {
 // A book that names no side has one with no name.
 pub data Book { definitions: Definitions, dances: List<Dance>, sides: List<Side> }
 
+// Finds a side's own step or figure that replaces no shared one, and that nothing names.
+pub fn Book.first_unused(self, side: Side) -> Definition? {
+  var named = Set<Text>()
+  for dance in @dances {
+    for section in dance.sections { named.extend(section.part.names()) }
+  }
+
+  for definition in @definitions.values() + side.definitions.values() {
+    if definition.body is :figure(body) { named.extend(body.names()) }
+  }
+
+  for key, own in side.definitions {
+    if not @definitions.has(key) and not named.has(key) { return own }
+  }
+
+  none
+}
+
 pub fn read(source: Str) -> Book {
   var definitions: Definitions = Map(), tunes = Map<Text, Tune>(), sides = Map<Text, Side>()
   var dances = Map<Text, Entry>()

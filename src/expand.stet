@@ -23,7 +23,7 @@ pub type Expander {
 
 pub fn Expander.new(book: Book, side: Side) -> Expander { Expander { book, side } }
 
-// Finds the mistakes in figures that no dance uses yet.
+// Finds the mistakes in the steps and figures, even those that no dance uses yet.
 pub fn Expander.check_figures(edit self) {
   for key in @book.definitions.keys() + @side.definitions.keys() {
     definition = @find(key) else panic("the key came from the definitions")
@@ -32,6 +32,13 @@ pub fn Expander.check_figures(edit self) {
         fail too_deep(definition.line)
       }
     }
+  }
+
+  if @book.first_unused(@side) is some(own) {
+    fail Mistake(
+      own.line,
+      "'{own.name}' replaces no shared step or figure, and no dance or figure names it",
+    )
   }
 }
 

@@ -1,4 +1,5 @@
 // Steps and figures as they're written, before any name in them is looked up.
+import unicode { name_key }
 import ./dancers { Dancer, everyone, odds, partner }
 import ./directions
 import ./feet { Footfall }
@@ -29,6 +30,16 @@ pub type Form =
   | only(List<Dancer>, Part)
   | mirrored(Part)
   | partners_mirror(Part)
+
+// Returns the `name_key` of the step or figure on each of this part's lines.
+pub fn Part.names(self) -> List<Text> {
+  match @form {
+    :call(call) => [name_key(call.name)]
+    :sequence(parts) | :together(parts, _) => parts.flat_map(part => part.names())
+    :repeated(_, inner) | :only(_, inner) | :mirrored(inner) | :partners_mirror(inner) =>
+      inner.names()
+  }
+}
 
 pub fn read_step(heading: Entry) -> Step {
   var footfalls = List<Footfall>(), notes = List<Note>()
