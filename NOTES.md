@@ -4,11 +4,11 @@
 None.
 
 ## Rules that must always hold
-1. Every dancer has exactly one instruction on each beat, even if it is to stand. If I gave someone
-   none, or two, I'm told the bar and beat.
-2. Mirroring a figure twice gives back the original, notes and all.
-3. A mirrored figure looks like the original in a mirror: places, facings and feet, if it starts from
-   their mirror image.
+1. On every beat, each number is held by exactly one dancer, and she has exactly one instruction,
+   even if it is to stand. If I gave someone none, or two, I'm told the bar and beat.
+2. Mirroring a figure twice gives back the original, notes and all, even if it renumbers.
+3. A mirrored figure looks like the original in a mirror: places, facings, feet and numbers, if it
+   starts from their mirror image.
 4. An overrun is flagged, with the bar and beat, just when some dancer's move goes past the end of
    the phrase.
 5. Two dancers never share a spot, or pass through each other, without my being told the bar and
@@ -16,6 +16,10 @@ None.
 6. Nobody is told to step onto the foot that they're standing on without my being told.
 7. The crib sheets and the diagrams show the dance that was checked, and leave nobody out.
 8. No circle is accepted that goes more than an eighth in a beat.
+9. Renumbering moves nobody. Each person's place, facing and free foot carry straight on, and her
+   sheet follows her from start to end.
+10. A `renumber` that the music reaches gives everyone the number of the place that she's at, or
+    else changes nobody's, and I'm told the bar and beat. Nothing else changes a number.
 
 ## Other rules that a user would notice
 - A dancer who isn't mentioned on a beat is flagged, and stands through it.
@@ -30,12 +34,23 @@ None.
   half a pace apart, so there can be a new one on the very next beat.
 - The playings of a repeated phrase are labelled `A1`, `A2` and so on. If one of those is the name of
   another phrase in the dance, all its repeated phrases are labelled like `A #1` instead.
-- A problem that lasts several beats, or that several dancers share, is one message.
+- A problem that lasts several beats, or that several dancers share, is one message. But each
+  `renumber` that can't be done has its own, even if two are flagged on one beat.
+- A `renumber` that ends a phrase and one that opens the next both count.
+- `all:`, `everyone:` and `partners:` are roles' blocks, so `renumber` is refused in them too. That
+  refusal gives the `renumber`'s line, and then the block's.
+- `renumber` with a count (even `x1`), directions or a note, or as a name, is refused anywhere in the
+  file, whichever dance or side is asked for.
+- A figure may be nothing but `renumber`. It has no moves, so no heading names it.
+- A crib sheet's heading also names moves that are cut off. Those that never begin go by the numbers
+  held once the phrase is over.
+- On a crib sheet, standing for want of an instruction is split in two where her number changes.
+- The refusal of a move that leaves the floor names the person, without any `as 6`.
 - Places are checked and printed to the nearest hundredth of a pace. That rounding isn't carried into
   the next move, so a circle or a diagonal ends in the same place however it's divided up.
 - There are eight facings, and `facing` a place picks the nearest. Facing the spot that you're on
   changes nothing.
-- On the centre line, `in` is the way that's in from the dancer's home.
+- On the centre line, `in` is the way that's in from the home of the number that she holds.
 - `passing` swerves a third of a pace at the middle of the move, so a one-beat move can't swerve.
 - In a note, a mirror swaps the words `left` and `right`, also with the ending `ward`, `wards`,
   `hand`, `handed`, `foot`, `footed` or `most`. It swaps `clockwise` with `anticlockwise`, which may
