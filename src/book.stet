@@ -104,6 +104,10 @@ fn add_definition(edit definitions: Definitions, heading: Entry) {
     )
   }
 
+  if name_key(name) == "renumber" {
+    fail heading.mistake("a step or figure can't be called 'renumber'")
+  }
+
   body: Body = if kind_of(heading) == "step" {
     :step(figures.read_step(heading))
   } else {

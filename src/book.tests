@@ -29,6 +29,11 @@ test "mistakes in definitions" {
   expect mistake_in("tune a: A") == "1: expected a colon and one value after 'A'"
 }
 
+test "no step or figure can be called 'renumber'" {
+  expect mistake_in("{each("", "side a: ")}{each("step renumber: hop", "figure RENUMBER: a")}")
+    == "1: a step or figure can't be called 'renumber'"
+}
+
 test "mistakes in a dance" {
   expect mistake_in(each("dance a: A: b", "dance a: tune: Jig")).starts_with("1: a dance has 'tune")
   expect mistake_in("dance a:\n tune: Reel\n A: b") == "2: there's no tune called 'Reel'"

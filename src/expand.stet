@@ -59,28 +59,50 @@ fn Expander.expand(edit self, part: Part) -> Score {
 
   match part.form {
     :call(call) => @call(call, part.line)
-    :sequence(parts) => @combine(parts, :after)
+    :renumber => Score.renumber(part.line)
+    :sequence(parts) => @combine(parts, :after, part.line)
     :together(parts, others_stand_line) => {
-      var whole = @combine(parts, :alongside)
+      var whole = @combine(parts, :alongside, part.line)
       if others_stand_line is some(line) { whole.stand_others(line) }
       whole
     }
     :repeated(times, inner) => @repeated(@expand(inner), times, part.line)
-    :only(cast, inner) => @expand(inner).only(cast)
+    :only(cast, inner) => {
+      whole = @expand(inner)
+      check_no_renumber(whole, "a role's block", part.line)
+      whole.only(cast)
+    }
     :mirrored(inner) => @expand(inner).mirrored()
-    :partners_mirror(inner) => @expand(inner).with_partners_mirroring()
+    :partners_mirror(inner) => {
+      whole = @expand(inner)
+      check_no_renumber(whole, "'partners mirror'", part.line)
+      whole.with_partners_mirroring()
+    }
   }
+}
+
+fn check_no_renumber(inside: Score, block: Str, block_line: Int) {
+  claim succeeds == inside.renumbers.is_empty()
+
+  line = inside.renumbers.values().first() else return
+  fail Mistake(
+    line,
+    "'renumber' is for the whole set, so it can't be inside {block} (line {block_line})",
+  )
 }
 
 type Joining = after | alongside
 
-fn Expander.combine(edit self, parts: [Part], joining: Joining) -> Score {
+fn Expander.combine(edit self, parts: [Part], joining: Joining, line: Int) -> Score {
   var whole = Score.empty(), instructions = 0
   for part in parts {
     next = @expand(part)
     match joining {
       :after => whole.add_after(next)
-      :alongside => whole.add_alongside(next)
+      :alongside => {
+        check_no_renumber(next, "'together'", line)
+        whole.add_alongside(next)
+      }
     }
 
     instructions += instructions_in(next)
@@ -104,8 +126,9 @@ fn Expander.call(edit self, call: Call, line: Int) -> Score {
         fail Mistake(line, "'{call.name}' is a figure, and only a step takes directions or a note")
       }
 
+      // Everyone has a part in a `renumber`.
       once = @figure(definition.name, body, line)
-      if not once.cues.any(cue => call.cast.has(cue.dancer)) {
+      if once.renumbers.is_empty() and not once.cues.any(cue => call.cast.has(cue.dancer)) {
         fail Mistake(line, "'{call.name}' has a part for {nobody_in(call.cast)}")
       }
 
@@ -155,6 +178,9 @@ fn Expander.figure(edit self, name: Str, body: Part, line: Int) -> Score {
 }
 
 fn Expander.repeated(edit self, once: Score, times: Count, line: Int) -> Score {
+  // A lone `renumber` counts once however often it's repeated, and no limit would bound that work.
+  if once.beats == 0 { return once }
+
   check_size(once.beats * times, instructions_in(once) * times, line)
   @count_written(room_for(once) * (times - 1), line)
   once.repeated(times)

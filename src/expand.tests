@@ -286,3 +286,68 @@ test "a side's own step or figure has to replace a shared one, or be named" (blo
     }
   }
 }
+
+test "'renumber' takes no beats, and several with no beat between them count as the first" {
+  written = score_of("""
+    figure it:
+      renumber
+      mirrored: turn x2
+      renumber
+    figure turn:
+      renumber
+      single
+      renumber
+    """)
+
+  expect written.beats == 4 and written.renumbers == Map.of_pairs([(0, 2), (2, 8), (4, 8)])
+}
+
+test "a figure may be nothing but 'renumber', however often it's repeated" {
+  written = score_of("figure it: 100000 times: swap x100000\nfigure swap: renumber")
+  expect written == Score.renumber(2)
+}
+
+test "'renumber' is refused just when a block around it isn't for the whole set" (
+  blocks: Blocks,
+  is_named: Bool,
+  is_danced: Bool,
+) {
+  body = nested(if is_named { "chorus" } else { "renumber" }, blocks)
+  var source = "figure swap: renumber\nfigure {if is_danced { "it" } else { "spare" }}:{body}\n"
+  if not is_danced { source.add("figure it: single\n") }
+  outcome = mistake_in(source + "figure chorus:\n 3: single\n swap")
+
+  innermost = blocks.find_where(block => block is not :mirrored | :twice) else {
+    expect outcome == "none"
+    return
+  }
+
+  if dancers.everyone.any(dancer => survives(dancer, blocks)) {
+    line = if is_named { 1 } else { blocks.size + 3 }
+    expect outcome.starts_with("{line}: 'renumber' is for the whole set")
+    expect outcome.ends_with("(line {blocks.size + 2 - innermost})")
+  } else {
+    expect outcome.contains("' names nobody here")
+  }
+}
+
+expect mistake_in("figure it: all:\n renumber")
+  == "2: 'renumber' is for the whole set, so it can't be inside a role's block (line 1)"
+
+test "a side's own figure that renumbers is refused in a block for that side alone" {
+  source = """
+    side Vale: figure turn: renumber
+    side Hill: lead: right
+    figure turn: stand x4
+    tune T: A: 1 bar
+    dance D:
+      tune: T
+      A: partners mirror: turn
+    dance Other:
+      tune: T
+      A: together: renumber
+    """
+
+  expect outcome_for("Vale", source).starts_with("1: for Vale, 'renumber' is for the whole set")
+  expect outcome_for("Hill", source) == "D (Hill): no problems\n"
+}

@@ -24,6 +24,7 @@ pub data Part { line: Int, form: Form }
 
 pub type Form =
   | call(Call)
+  | renumber
   | sequence(List<Part>)
   | together(parts: List<Part>, others_stand_line: Int?)
   | repeated(Count, Part)
@@ -35,6 +36,7 @@ pub type Form =
 pub fn Part.names(self) -> List<Text> {
   match @form {
     :call(call) => [name_key(call.name)]
+    :renumber => []
     :sequence(parts) | :together(parts, _) => parts.flat_map(part => part.names())
     :repeated(_, inner) | :only(_, inner) | :mirrored(inner) | :partners_mirror(inner) =>
       inner.names()
@@ -72,12 +74,7 @@ fn read_sequence(heading: Entry, cast: [Dancer]) -> Part {
 }
 
 fn read_part(entry: Entry, cast: [Dancer]) -> Part {
-  form: Form = if entry.children.is_empty() {
-    :call(read_call(entry, cast))
-  } else {
-    read_block(entry, cast)
-  }
-
+  form = if entry.children.is_empty() { read_line(entry, cast) } else { read_block(entry, cast) }
   Part { line: entry.line, form }
 }
 
@@ -140,20 +137,26 @@ fn read_roles(heading: Entry) -> List<Dancer> {
   everyone.filter(dancer => named.has(dancer))
 }
 
-fn read_call(entry: Entry, cast: [Dancer]) -> Call {
+fn read_line(entry: Entry, cast: [Dancer]) -> Form {
+  if entry.key() == "renumber" and entry.note is none { return :renumber }
+
   if entry.key() == "others stand" {
     fail entry.mistake("'others stand' goes on a line by itself, directly inside 'together'")
   }
 
   clauses = entry.text.split(',').list()
   (name, count) = split_count(clauses[0].trim())
-  Call {
+  if name_key(name) == "renumber" {
+    fail entry.mistake("'renumber' goes on a line by itself, with no count, directions or note")
+  }
+
+  :call(Call {
     name,
     count: if count is some(digits) { read_count(entry, digits) } else { 1 },
     manner: directions.read(clauses[1..], entry.line),
     notes: notes_of(entry),
     cast,
-  }
+  })
 }
 
 // Whether a line that consists of this name would be read as that name.

@@ -67,3 +67,10 @@ test "a note is refused just when a [ comes after its last ]" (marks: List<Mark>
     _ = read_step(step)
   }
 }
+
+test "'renumber' takes no count, directions or note" {
+  expect form_of(each("renumber", "ReNumber")) == :renumber
+  expect form_of("renumber the set") is :call(_)
+  expect mistake_in("twice:\n Renumber{each(" x1", " x2", ", to home", ", 6", " \"now\"")}")
+    == "2: 'renumber' goes on a line by itself, with no count, directions or note"
+}

@@ -279,3 +279,21 @@ test "a side's own steps may replace shared ones, or be named by a dance or a fi
     expect run_on("check", source) == CommandResult { stdout: "D (Vale): no problems\n" }
   })
 }
+
+const cross = """
+  figure cross:
+    together:
+      first corners: double x2, facing opposite, to opposite, passing right
+      others stand
+    renumber
+
+  """
+
+test "a figure that renumbers can't be given to a role, even in a spare figure" with scenarios {
+  source = "figure spare: first corners: cross\ntune T: A: 2 bars\ndance D:\n tune: T\n A: cross"
+  with_tool(() => {
+    expect run_on("check", cross + source) == refusal(
+      "line 6: 'renumber' is for the whole set, so it can't be inside a role's block (line 7)"
+    )
+  })
+}

@@ -19,8 +19,15 @@ fn Cue.mirrored(self) -> Cue {
   Cue { ..self, dancer: partner(@dancer), move: @move.mirrored(), is_mirrored: not @is_mirrored }
 }
 
+// The line of each `renumber`, by how many beats come before it.
+pub type Renumbers = Map<Int, Int>
+
 // A score says only what was written, so it may give a dancer no cue on some beat, or several.
-pub type Score { pub readonly beats: Size, pub readonly cues: List<Cue> }
+pub type Score {
+  pub readonly beats: Size,
+  pub readonly cues: List<Cue>,
+  pub readonly renumbers: Renumbers = Map(),
+}
   // No move goes on past the score's length, so none can be cut off without an overrun.
   claim every cue in @cues { end_of(cue) <= @beats }
   // Nor is it longer than its moves need, so there's no overrun unless one is cut off.
@@ -38,9 +45,17 @@ pub spec fn instruction_count(cues: [Cue], dancer: Int, beat: Int) -> Int {
 }
 
 pub fn Score.empty() -> Score {
-  claim result.beats == 0 and result.cues.is_empty()
+  claim result.beats == 0 and result.cues.is_empty() and result.renumbers.is_empty()
 
   Score { beats: 0, cues: [] }
+}
+
+pub fn Score.renumber(line: Int) -> Score {
+  claim result.beats == 0 and result.cues.is_empty() and result.renumbers.get(0) == line
+
+  var renumbers: Renumbers = Map()
+  renumbers[0] = line
+  Score { beats: 0, cues: [], renumbers }
 }
 
 pub fn Score.of(move: Move, line: Int) -> Score {
@@ -65,7 +80,16 @@ pub fn Score.add_after(edit self, next: Score) {
   claim @cues.size == old @cues.size + next.cues.size and (old @cues).is_prefix_of(@cues)
   claim every index, cue in next.cues { is_delayed(@cues[old @cues.size + index], cue, old @beats) }
 
+  // So is every `renumber`, except that two with no beat between them count as the first.
+  claim every beat: Size {
+    @renumbers.get(beat) == ((old @renumbers).get(beat) else next.renumbers.get(beat - old @beats))
+  }
+
   for cue in next.cues { @cues.push(Cue { ..cue, start: @beats + cue.start }) }
+  for beat, line in next.renumbers {
+    if not @renumbers.has(@beats + beat) { @renumbers[@beats + beat] = line }
+  }
+
   @beats += next.beats
 }
 
@@ -111,10 +135,10 @@ pub fn Score.only(self, cast: [Dancer]) -> Score {
 // Reflects the score in the set's centre line, so that each dancer does the mirror image of what
 // their partner did.
 pub fn Score.mirrored(self) -> Score {
-  claim result.beats == @beats
+  claim result.beats == @beats and result.renumbers == @renumbers
   claim mirrors(result.cues, @cues)
 
-  Score { beats: @beats, cues: @cues.map(cue => cue.mirrored()) }
+  Score { ..self, cues: @cues.map(cue => cue.mirrored()) }
 }
 
 pub spec fn mirrors(images: [Cue], cues: [Cue]) -> Bool {
