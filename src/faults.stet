@@ -19,8 +19,10 @@ pub spec fn is_real(passage: Passage, beat: Int, fault: Fault) -> Bool {
   frame = passage.frames.get(beat) else return false
   music = passage.phrase.bars * passage.phrase.beats_per_bar
   match fault {
-    :no_instruction(dancer) => instruction_count(passage.score.cues, dancer, beat) == 0
-    :several_instructions(dancer) => instruction_count(passage.score.cues, dancer, beat) > 1
+    :no_instruction(dancer) =>
+      instruction_count(passage.score.cues, frame.numbers.held_by(dancer), beat) == 0
+    :several_instructions(dancer) =>
+      instruction_count(passage.score.cues, frame.numbers.held_by(dancer), beat) > 1
     :wrong_foot(dancer) => {
       action = frame.actions[dancer - 1]
       (action.footfall, action.before.free) is (:left, some(:right)) | (:right, some(:left))
@@ -72,10 +74,16 @@ pub proof fn no_move_is_lost_unnoticed(passage: Passage, index: Size, beat: Size
 
   require cue.start <= beat < cue.start + cue.move.footfalls.size
 
-  claim beat < passage.frames.size and passage.frames[beat].actions[cue.dancer - 1].cue == index
+  claim beat < passage.frames.size
+    and passage.frames[beat].actions[passage.frames[beat].numbers.holder(cue.dancer) - 1].cue
+      == index
 
   prove not is_real(passage, passage.frames.size - 1, :overrun)
-  prove not is_real(passage, cue.start, :several_instructions(cue.dancer))
+  prove not is_real(
+    passage,
+    cue.start,
+    :several_instructions(passage.numbers_on(cue.start).holder(cue.dancer)),
+  )
   performance.sole_instruction_is_danced(
     passage.frames, passage.score.cues, passage.opening, index, beat,
   )

@@ -19,6 +19,13 @@ pub fn danced(lines: [Str]) -> List<Passage> {
     figure uneven: together:
       tops: double
       bottoms: double x2
+    figure move on: together:
+      1: single, to place 2
+      2: single, to place 4
+      3: single, to place 1
+      4: single, to place 6
+      5: single, to place 3
+      6: single, to place 5
     """)
 
   passages.set_to_music(written, written.sides[0], written.dances[0])

@@ -1,12 +1,13 @@
 // Sets a dance to its music. Each phrase begins on time, with the dancers wherever the one before
-// left them.
+// left them, and holding the numbers that it did.
 import unicode { name_key }
 import ./book { Book, Dance, Phrase, Section, Side }
 import ./dancers { Dancer, everyone, home }
 import ./expand { Expander }
 import ./floor { pace, reach }
+import ./numbers { Numbers }
 import ./outline { Mistake }
-import ./performance { Frame, has_every_cue, is_performance, perform }
+import ./performance { Frame, follows_renumbers, has_every_cue, is_performance, perform }
 import ./poses { Pose }
 import ./score { Cue, Score, figure_names }
 
@@ -18,13 +19,30 @@ pub type Passage {
   pub readonly first_bar: Int,
   pub readonly score: Score,
   pub readonly opening: ProofOnly<List<Pose>>,
+  pub readonly numbers_before: Numbers,  // before any `renumber` that opens the phrase
   pub readonly frames: List<Frame>,
+  pub readonly numbers_after: Numbers,  // after any that comes just as the music ends
 }
   // Every beat of the music has a frame, which knows all that each dancer was told to do.
   claim @frames.size == @phrase.beats()
   claim every beat, frame in @frames { has_every_cue(frame, @score.cues, beat) }
   // The frames, which are all that's checked or printed, are what the score asks for.
   claim is_performance(@frames, @score.cues, @opening)
+  claim follows_renumbers(@frames, @score.renumbers, @numbers_before)
+  // A `renumber` takes effect if it comes just as the music ends, and a later one does nothing.
+  claim if @score.renumbers.has(@frames.size) {
+    @numbers_after.is_renumbering_of(
+      @frames[@frames.size - 1].numbers,
+      @frames[@frames.size - 1].spots_after(),
+    )
+  } else {
+    @numbers_after == @frames[@frames.size - 1].numbers
+  }
+
+// The beat may be one that's cut off.
+pub fn Passage.numbers_on(self, beat: Size) -> Numbers {
+  @frames.get(beat)?.numbers else @numbers_after
+}
 
 pub fn Passage.heading(self, cues: [Cue]) -> Text {
   if cues.is_empty() { @label } else { "{@label}: {figure_names(cues).join(", ")}" }
@@ -81,6 +99,7 @@ pub fn set_to_music(book: Book, side: Side, dance: Dance) -> List<Passage> {
       bar,
       expander.score(section.part),
       opening,
+      passages.last()?.numbers_after else Numbers.own(),
     ) catch performance.OffTheFloor(e) {
       fail Mistake(
         e.line,
@@ -108,6 +127,8 @@ spec fn bars_in(sections: [Section]) -> Int { sections.sum(section => section.ph
 spec fn follows_on(passage: Passage, earlier: [Passage]) -> Bool {
   every dancer: Dancer {
     passage.frames[0].actions[dancer - 1].before == pose_after(earlier, dancer)
+      and passage.numbers_before.held_by(dancer)
+        == (earlier.last()?.numbers_after.held_by(dancer) else dancer)
   }
 }
 
@@ -124,8 +145,16 @@ fn Passage.new(
   first_bar: Int,
   take score: Score,
   opening: [Pose],
+  numbers_before: Numbers,
 ) -> Passage {
-  frames = perform(score.cues, section.phrase.beats(), opening)
+  frames = perform(score.cues, score.renumbers, section.phrase.beats(), opening, numbers_before)
+  last = frames[frames.size - 1]
+  numbers_after = if score.renumbers.has(frames.size) {
+    last.numbers.renumbered(last.spots_after())
+  } else {
+    last.numbers
+  }
+
   Passage {
     label,
     line: section.part.line,
@@ -133,7 +162,9 @@ fn Passage.new(
     first_bar,
     score,
     opening: proof_only(opening),
+    numbers_before,
     frames,
+    numbers_after,
   }
 }
 

@@ -1,5 +1,6 @@
 import ./figures
 import ./helpers { danced }
+import ./samples { Sample }
 
 test "phrases are numbered, and bars count through the dance" {
   passages = danced(["B: stand", "Slow: stand", "A: stand", "B: stand", "Slow: stand"])
@@ -67,4 +68,57 @@ test "a label picks out one playing, and is no other phrase's name" (choices: Li
 
 test "a dance can't hold the longest figure again and again" {
   expect danced(List.filled(20, "A: stand x100000"[..])) fails Mistake { line: 13, .. }
+}
+
+fn digits(numbers: Numbers) -> Text { everyone.map(dancer => "{numbers.held_by(dancer)}").join("") }
+
+test "a 'renumber' takes effect just as the music ends, but no later" {
+  (wait, held) = each((1, "241635"), (2, "241635"), (3, "123456"))
+  passages = danced(["A:", "  move on", "  stand x{wait}", "  renumber", "  stand", "A: double"])
+  expect digits(passages[0].frames[2].numbers) == "123456"
+  expect passages[1].frames.all(frame => digits(frame.numbers) == held)
+}
+
+test "directions go by the number that's held" {
+  // No. 2 is dancing as 4, and No. 5 as her partner.
+  (directions, x, y) = each(
+    ("to home", 100, 0),
+    ("to opposite", -100, 0),
+    ("to partner", -100, 50),
+    ("half round partner clockwise", -100, 50),
+    ("to place 2", 100, 200),
+  )
+
+  lines = ["B:", "  move on", "  renumber", "  single, up 0.5", "  4: double, {directions}"]
+  expect last_pose(lines, 2).at == floor.Point { x, y }
+}
+
+test "on the centre line, 'in' goes by the number that's held" {
+  lines = ["B:", "  move on", "  renumber", "  2: single, to centre", "  2: single, in 1"]
+  expect last_pose(lines, 1).at == home(3)
+}
+
+// The first phrase leaves the set as it began, but with the dancers in any order.
+test "after renumbering, each dancer does just what her number's first holder would have" (
+  sample: Sample,
+  keys: [u8; 6],
+) {
+  places = everyone.sorted_by(dancer => keys[dancer - 1])
+  var shuffle = " Shuffle:\n  together:\n"
+  for index, place in places { shuffle.add("   {index + 1}: leap, to place {place}\n") }
+  source = sample.file()
+    .replace("tune T:\n", "step leap: jump\ntune T:\n Shuffle: 1 bar of 1 beat\n")
+    .replace(" tune: T\n", " tune: T\n{shuffle}  renumber\n")
+
+  written = book.read(source)
+  shuffled = set_to_music(written, written.sides[1], written.dances[0])[1..]
+  for phrase, passage in sample.passages() {
+    for beat, frame in passage.frames {
+      other = shuffled[phrase].frames[beat]
+      for index, place in places {
+        expect other.actions[index] == frame.action(place)
+        expect other.numbers.held_by(index + 1) == frame.numbers.held_by(place)
+      }
+    }
+  }
 }

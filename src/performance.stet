@@ -3,10 +3,11 @@ part lemmas/performance, lemmas/reflection
 
 import ./dancers { Dancer, everyone, partner }
 import ./feet { Footfall }
-import ./floor { Hand }
+import ./floor { Hand, Point }
 import ./moves { Move }
+import ./numbers { Number, Numbers }
 import ./poses { Outset, Pose, Progress }
-import ./score { Cue, Score, instruction_count, instructs, mirrors }
+import ./score { Cue, Renumbers, Score, instruction_count, instructs, mirrors }
 
 // One dancer's beat. Cues are named by their positions in the score.
 pub data Action {
@@ -20,14 +21,24 @@ pub data Action {
 pub fn Action.wrong_foot(self) -> Hand? { @footfall.wrong_foot(@before.free) }
 
 // One beat of the whole set, with exactly one action for each dancer.
-pub data Frame { actions: List<Action> } where actions.size == 6
+pub data Frame { actions: List<Action>, numbers: Numbers } where actions.size == 6
 
 pub fn Frame.action(self, dancer: Dancer) -> read Action { @actions[dancer - 1] }
 
+pub fn Frame.spots_before(self) -> List<Point> { @actions.map(action => action.before.at) }
+pub fn Frame.spots_after(self) -> List<Point> { @actions.map(action => action.after.at) }
+
 pub data OffTheFloor { dancer: Dancer, line: Int }
 
-// Dances the cues for as long as the music lasts. `opening` has the dancers' poses in their order.
-pub fn perform(cues: [Cue], beats: Size, opening: [Pose]) -> List<Frame> {
+// Dances the cues for as long as the music lasts. `opening` has the dancers' poses in their order,
+// and `held` the numbers that they come with.
+pub fn perform(
+  cues: [Cue],
+  renumbers: Renumbers,
+  beats: Size,
+  opening: [Pose],
+  held: Numbers,
+) -> List<Frame> {
   require opening.size == 6
 
   claim if succeeds { result.size == beats }
@@ -38,17 +49,27 @@ pub fn perform(cues: [Cue], beats: Size, opening: [Pose]) -> List<Frame> {
   }
 
   claim if succeeds { is_performance(result, cues, opening) }
+  claim if succeeds { follows_renumbers(result, renumbers, held) }
 
-  given = everyone.map(dancer => cues_by_beat(cues, dancer, beats))
+  given = everyone.map(number => cues_by_beat(cues, number, beats))
   var frames = List<Frame>()
   for beat in 0..beats {
     invariant frames.size == beat
     invariant every done in 0..beat { has_every_cue(frames[done], cues, done) }
     invariant is_performance(frames, cues, opening)
+    invariant follows_renumbers(frames, renumbers, held)
 
     past = Past { opening, frames }
-    actions = everyone.map(dancer => past.next_action(dancer, cues, given[dancer - 1][beat]))
-    frames.push(Frame { actions })
+    var numbers = frames.last()?.numbers else held
+    if renumbers.has(beat) {
+      numbers = numbers.renumbered(everyone.map(dancer => past.pose_before(beat, dancer).at))
+    }
+
+    actions = everyone.map(dancer => {
+      past.next_action(dancer, numbers, cues, given[numbers.held_by(dancer) - 1][beat])
+    })
+
+    frames.push(Frame { actions, numbers })
   }
 
   frames
@@ -56,7 +77,19 @@ pub fn perform(cues: [Cue], beats: Size, opening: [Pose]) -> List<Frame> {
 
 pub spec fn has_every_cue(frame: Frame, cues: [Cue], beat: Int) -> Bool {
   every index, action in frame.actions {
-    action.given.size == instruction_count(cues, index + 1, beat)
+    action.given.size == instruction_count(cues, frame.numbers.held_by(index + 1), beat)
+  }
+}
+
+// Numbers change only at a `renumber`, and then go by where the dancers are.
+pub spec fn follows_renumbers(frames: [Frame], renumbers: Renumbers, held: Numbers) -> Bool {
+  every beat, frame in frames {
+    earlier = if beat == 0 { held } else { frames[beat - 1].numbers }
+    if renumbers.has(beat) {
+      frame.numbers.is_renumbering_of(earlier, frame.spots_before())
+    } else {
+      frame.numbers == earlier
+    }
   }
 }
 
@@ -64,15 +97,23 @@ pub spec fn has_every_cue(frame: Frame, cues: [Cue], beat: Int) -> Bool {
 pub spec fn is_performance(frames: [Frame], cues: [Cue], opening: [Pose]) -> Bool {
   opening.size == 6 and every beat, frame in frames {
     every dancer: Dancer {
-      is_next_action(frame.actions[dancer - 1], dancer, frames[..beat], cues, opening)
+      is_next_action(
+        frame.actions[dancer - 1],
+        dancer,
+        frame.numbers,
+        frames[..beat],
+        cues,
+        opening,
+      )
     }
   }
 }
 
-// A dancer begins where they were left, and does this beat of the chosen move, or else stands.
+// A dancer begins where they were left, and does this beat of their number's move, or else stands.
 spec fn is_next_action(
   action: Action,
   dancer: Dancer,
+  numbers: Numbers,
   past: [Frame],
   cues: [Cue],
   opening: [Pose],
@@ -84,10 +125,16 @@ spec fn is_next_action(
   beat = past.size
   if action.before != pose_at(past, opening, beat, dancer) { return false }
 
-  index = chosen_cue(cues, dancer, beat) else return action.cue is none and stands_still(action)
+  index = chosen_cue(cues, numbers.held_by(dancer), beat)
+    else return action.cue is none and stands_still(action)
   cue = cues[index]
   action.cue == index
-    and dances(action, cue.move, beat - cue.start, outset_at(past, opening, cue.start, dancer))
+    and dances(
+      action,
+      cue.move,
+      beat - cue.start,
+      outset_at(past, opening, cue.start, dancer, numbers),
+    )
 }
 
 // The move that a dancer is in the middle of, or else the first of those that begin on this beat.
@@ -113,12 +160,19 @@ pub spec fn pose_at(frames: [Frame], opening: [Pose], beat: Int, dancer: Dancer)
   if beat == 0 { opening[dancer - 1] } else { frames[beat - 1].actions[dancer - 1].after }
 }
 
-spec fn outset_at(frames: [Frame], opening: [Pose], beat: Int, dancer: Dancer) -> Outset {
+spec fn outset_at(
+  frames: [Frame],
+  opening: [Pose],
+  beat: Int,
+  dancer: Dancer,
+  numbers: Numbers,
+) -> Outset {
   require opening.size == 6, 0 <= beat <= frames.size
 
   own = pose_at(frames, opening, beat, dancer)
-  partner_at = pose_at(frames, opening, beat, partner(dancer)).exact
-  Outset { dancer, at: own.exact, facing: own.facing, partner_at }
+  number = numbers.held_by(dancer)
+  partner_at = pose_at(frames, opening, beat, numbers.holder(partner(number))).exact
+  Outset { dancer: number, at: own.exact, facing: own.facing, partner_at }
 }
 
 spec fn stands_still(action: Action) -> Bool {
@@ -177,15 +231,15 @@ fn Past.pose_before(self, beat: Size, dancer: Dancer) -> Pose {
 }
 
 // A dancer finishes the move that they've begun, and never joins one partway through.
-fn Past.next_cue(self, dancer: Dancer, cues: [Cue], given: [Size]) -> Size? {
+fn Past.next_cue(self, number: Number, cues: [Cue], given: [Size]) -> Size? {
   proved require is_performance(@frames, cues, @opening),
-    lists_cues(given, cues, dancer, @frames.size)
+    lists_cues(given, cues, number, @frames.size)
 
   claim if result is some(index) { given.has(index) }
-  claim result == chosen_cue(cues, dancer, @frames.size)
+  claim result == chosen_cue(cues, number, @frames.size)
 
   if @frames.last() is some(frame)
-      and frame.action(dancer).cue is some(begun)
+      and frame.action(frame.numbers.holder(number)).cue is some(begun)
       and given.has(begun) {
     return begun
   }
@@ -193,15 +247,18 @@ fn Past.next_cue(self, dancer: Dancer, cues: [Cue], given: [Size]) -> Size? {
   given.first_where(index => cues[index].start == @frames.size)
 }
 
-fn Past.next_action(self, dancer: Dancer, cues: [Cue], given: [Size]) -> Action {
+fn Past.next_action(self, dancer: Dancer, numbers: Numbers, cues: [Cue], given: [Size]) -> Action {
   proved require is_performance(@frames, cues, @opening),
-    lists_cues(given, cues, dancer, @frames.size)
+    lists_cues(given, cues, numbers.held_by(dancer), @frames.size)
 
   claim if succeeds { result.given == given }
-  claim if succeeds { is_next_action(result, dancer, @frames, cues, @opening) }
+  claim if succeeds {
+    is_next_action(result, dancer, numbers, @frames, cues, @opening)
+  }
 
   before = @pose_before(@frames.size, dancer)
-  index = @next_cue(dancer, cues, given) else return Action {
+  number = numbers.held_by(dancer)
+  index = @next_cue(number, cues, given) else return Action {
     given,
     cue: none,
     footfall: :stand,
@@ -211,8 +268,8 @@ fn Past.next_action(self, dancer: Dancer, cues: [Cue], given: [Size]) -> Action 
 
   cue = cues[index]
   first = @pose_before(cue.start, dancer)
-  partner_at = @pose_before(cue.start, partner(dancer)).exact
-  outset = Outset { dancer, at: first.exact, facing: first.facing, partner_at }
+  partner_at = @pose_before(cue.start, numbers.holder(partner(number))).exact
+  outset = Outset { dancer: number, at: first.exact, facing: first.facing, partner_at }
   progress = Progress { done: @frames.size - cue.start + 1, beats: cue.move.beats() }
   footfall = cue.move.footfalls[progress.done - 1]
   exact = outset.place_after(cue.move.manner, progress)

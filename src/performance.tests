@@ -10,7 +10,8 @@ fn walk(dancer: Dancer, start: Size, beats: Size, manner: Manner) -> Cue {
 fn up(distance: floor.Distance) -> Manner { Manner { travel: :by(Shift { up: distance }) } }
 
 fn track(dancer: Dancer, beats: Size, cues: [Cue]) -> List<Pose> {
-  perform(cues, beats, everyone.map(poses.opening)).map(frame => frame.action(dancer).after)
+  perform(cues, Map(), beats, everyone.map(poses.opening), Numbers.own())
+    .map(frame => frame.action(dancer).after)
 }
 
 test "a dancer stands until their cue, and again after it" {

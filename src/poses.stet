@@ -31,6 +31,7 @@ pub fn opening(dancer: Dancer) -> Pose {
 
 // How things stand for one dancer as a move begins. Places here, and those worked out from them,
 // are in grains. Which way to face is decided by rounded places, where a stray grain can't tip it.
+// `dancer` is the number that she holds.
 pub data Outset { dancer: Dancer, at: Point, facing: Facing, partner_at: Point }
 
 // How much of a move has been danced.

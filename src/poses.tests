@@ -1,4 +1,5 @@
 import ./moves { Turn }
+import ./numbers { Numbers }
 import ./performance { perform }
 import ./score { Cue }
 
@@ -222,7 +223,8 @@ test "after any run of moves, a place is plain geometry's to the nearest hundred
   }
 
   var places: List<Precise> = [precise(home(1)), precise(home(2))]
-  for beat, frame in perform(cues, duet.size, dancers.everyone.map(opening)) {
+  frames = perform(cues, Map(), duet.size, dancers.everyone.map(opening), Numbers.own())
+  for beat, frame in frames {
     before = copy places
     for dancer in 1..=2 {
       (own, other) = (frame.action(dancer), frame.action(3 - dancer))

@@ -4,8 +4,8 @@ import ./dancers { Dancer, everyone, odds, partner }
 import ./moves { Move }
 
 pub data Cue {
-  dancer: Dancer,
-  start: Size,  // in beats, from 0
+  dancer: Dancer,  // whoever holds this number
+  start: Size,     // in beats, from 0
   move: Move,
   line: Int,                  // where the move is written
   figure: Text,               // the outermost figure that it's part of, or else its step

@@ -29,13 +29,14 @@ pub proof fn sole_instruction_is_danced(
 
   require instructs(cue, cue.dancer, beat), instruction_count(cues, cue.dancer, cue.start) == 1
 
-  spec action = frames[beat].actions[cue.dancer - 1]
+  spec dancer = frames[beat].numbers.holder(cue.dancer)
+  spec action = frames[beat].actions[dancer - 1]
   claim action.cue == index
   claim dances(
     action,
     cue.move,
     beat - cue.start,
-    outset_at(frames, opening, cue.start, cue.dancer),
+    outset_at(frames, opening, cue.start, dancer, frames[beat].numbers),
   )
 
   sole_instruction_is_chosen(cues, index, cue.dancer, beat)

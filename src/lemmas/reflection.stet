@@ -1,37 +1,49 @@
 // Proves that a whole mirrored figure looks like the original in a mirror.
 part of performance
 
-// If the dancers begin as each other's reflections, wherever that is, they stay so on every beat.
+// If whoever holds each number begins as the reflection of its partner's holder, wherever that is,
+// they stay so on every beat, through any `renumber`.
 pub proof fn mirrored_figure_is_a_reflection(
   figure: Score,
   beats: Size,
   opening: [Pose],
+  held: Numbers,
   image_opening: [Pose],
+  image_held: Numbers,
 ) {
   require opening.size == 6, image_opening.size == 6
   require every dancer: Dancer {
-    image_opening[partner(dancer) - 1].reflects(opening[dancer - 1])
+    image_opening[twin(dancer, held, image_held) - 1].reflects(opening[dancer - 1])
   }
 
   claim if figure.mirrored() returns mirrored
-      and perform(figure.cues, beats, opening) returns frames
-      and perform(mirrored.cues, beats, image_opening) returns images {
+      and perform(figure.cues, figure.renumbers, beats, opening, held) returns frames
+      and perform(
+        mirrored.cues, mirrored.renumbers, beats, image_opening, image_held,
+      ) returns images {
     every beat in 0..beats {
       every dancer: Dancer {
-        images[beat].actions[partner(dancer) - 1].after.reflects(
-          frames[beat].actions[dancer - 1].after
-        )
+        other = twin(dancer, held, image_held)
+        images[beat].actions[other - 1].after.reflects(frames[beat].actions[dancer - 1].after)
+          and images[beat].numbers.held_by(other) == partner(frames[beat].numbers.held_by(dancer))
       }
     }
   }
 
   if figure.mirrored() returns mirrored
-      and perform(figure.cues, beats, opening) returns frames
-      and perform(mirrored.cues, beats, image_opening) returns images {
+      and perform(figure.cues, figure.renumbers, beats, opening, held) returns frames
+      and perform(
+        mirrored.cues, mirrored.renumbers, beats, image_opening, image_held,
+      ) returns images {
     original = Danced { frames, cues: figure.cues, opening }
     image = Danced { frames: images, cues: mirrored.cues, opening: image_opening }
     stays_reflected(original, image, beats)
   }
+}
+
+// The dancer in the mirror who holds the partner of this dancer's number.
+spec fn twin(dancer: Dancer, held: Numbers, image_held: Numbers) -> Dancer {
+  image_held.holder(partner(held.held_by(dancer)))
 }
 
 spec data Danced { frames: List<Frame>, cues: List<Cue>, opening: List<Pose> }
@@ -76,13 +88,33 @@ proof fn next_beat_is_reflected(original: Danced, image: Danced, beat: Int, danc
 
   action = original.frames[beat].actions[dancer - 1]
   reflection = image.frames[beat].actions[partner(dancer) - 1]
-  prove is_next_action(action, dancer, original.frames[..beat], original.cues, original.opening)
-  prove is_next_action(reflection, partner(dancer), image.frames[..beat], image.cues, image.opening)
+  prove is_next_action(
+    action,
+    dancer,
+    original.frames[beat].numbers,
+    original.frames[..beat],
+    original.cues,
+    original.opening,
+  )
+  prove is_next_action(
+    reflection,
+    partner(dancer),
+    image.frames[beat].numbers,
+    image.frames[..beat],
+    image.cues,
+    image.opening,
+  )
   prove reflection.before.reflects(action.before)
   partners_choose_alike(original.cues, image.cues, dancer, beat)
   if chosen_cue(original.cues, dancer, beat) is some(index) {
     cue = original.cues[index]
-    outset = outset_at(original.frames[..beat], original.opening, cue.start, dancer)
+    outset = outset_at(
+      original.frames[..beat],
+      original.opening,
+      cue.start,
+      dancer,
+      original.frames[beat].numbers,
+    )
 
     // A move depends only on how the dancer and their partner stood as it began.
     prove is_reflected_at(original, image, cue.start, dancer)
