@@ -18,16 +18,18 @@ pub fn write(passages: [Passage], side: Side, bars: Bars) -> Text {
 }
 
 fn beat_rows(passage: Passage, side: Side, beat: Size) -> List<List<Text>> {
+  frame = passage.frames[beat]
   everyone.map(dancer => {
-    action = passage.frames[beat].action(dancer)
+    action = frame.action(dancer)
+    number = frame.numbers.held_by(dancer)
     row: List<Text> = [
       if dancer == 1 { passage.time_of(beat).short() } else { "" },
-      side.label(dancer),
+      side.label_as(dancer, frame.numbers),
       if action.cue is some(index) { passage.score.cues[index].move.step } else { "(none)" },
       footwork(action),
       if action.after.free is some(foot) { foot.name } else { "either" },
-      describe_facing(dancer, action.after),
-      describe_place(dancer, action.after.at),
+      describe_facing(number, action.after),
+      describe_place(number, action.after.at),
     ]
 
     row

@@ -4,6 +4,7 @@ import ./dancers { Dancer, everyone }
 import ./figures { Count, Part, Step }
 import ./floor { Hand }
 import ./moves { max_beats }
+import ./numbers { Numbers }
 import ./outline { Entry }
 
 pub type Body = step(Step) | figure(Part)
@@ -34,6 +35,12 @@ pub data Side {
 // Returns "Ann (1)", or "No. 1" if the side doesn't name its dancers.
 pub fn Side.label(self, dancer: Dancer) -> Text {
   if @dancer_names is some(names) { "{names[dancer - 1]} ({dancer})" } else { "No. {dancer}" }
+}
+
+// The same, but "Ann (1) as 6" while she holds another's number.
+pub fn Side.label_as(self, dancer: Dancer, numbers: Numbers) -> Text {
+  number = numbers.held_by(dancer)
+  if number == dancer { @label(dancer) } else { "{@label(dancer)} as {number}" }
 }
 
 pub fn Side.find_dancer(self, name_or_number: Str) -> Dancer? {

@@ -132,7 +132,7 @@ fn describe(problem: Problem, passage: Passage, side: Side) -> Text {
   who = if problem.who.size == 6 {
     "all six"
   } else {
-    listed(problem.who.map(dancer => side.label(dancer)))
+    listed(problem.who.map(dancer => side.label_as(dancer, passage.numbers_on(problem.start))))
   }
 
   have = if problem.who.size == 1 { "has" } else { "have" }

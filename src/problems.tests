@@ -102,3 +102,15 @@ test "dancers who stay on one spot are told once in each phrase" {
 test "dancers who keep going round the set don't spiral into each other" {
   expect problems_in(List.filled(14, "B: 8 times: wave, eighth round the set clockwise"[..])) == []
 }
+
+test "a person's problem that lasts through a 'renumber' is one message" {
+  swap = "A: double, facing partner, to partner, passing right"
+  expect problems_in([swap, "A:", "  ends and 3: single", "  renumber", "  ends and 4: single"])
+    == ["bar 2, beat 1 (A2): No. 4 has no instruction for 4 beats (line 4)"]
+
+  // A number's problem is two, if the number changes hands.
+  expect problems_in([swap, "A: twice:", "  ends and 3: single", "  renumber"]) == [
+    "bar 2, beat 1 (A2): No. 4 has no instruction for 2 beats (line 4)",
+    "bar 2, beat 3 (A2): No. 3 as 4 has no instruction for 2 beats (line 4)",
+  ]
+}
