@@ -1,6 +1,8 @@
 // Decides what's wrong on one beat of a passage.
 import ./collisions { collide, ever_share_a_spot }
 import ./dancers { Dancer, everyone }
+import ./floor { Point }
+import ./numbers { empty_places, has_empty_place }
 import ./passages { Passage }
 import ./performance { Action, Frame }
 import ./score { end_of, instruction_count }
@@ -10,7 +12,12 @@ pub type Fault =
   | several_instructions(Dancer)
   | wrong_foot(Dancer)
   | one_spot(Dancer, Dancer)  // the lower number first
+  | cannot_renumber(Edge)
   | overrun
+
+// Which side of a beat a `renumber` is on. It's flagged on the beat that it comes after, unless it
+// opens the phrase.
+pub type Edge = before | after
 
 // What each fault means, in terms of the score and of where the dancers go.
 pub spec fn is_real(passage: Passage, beat: Int, fault: Fault) -> Bool {
@@ -28,6 +35,10 @@ pub spec fn is_real(passage: Passage, beat: Int, fault: Fault) -> Bool {
       (action.footfall, action.before.free) is (:left, some(:right)) | (:right, some(:left))
     }
     :one_spot(a, b) => a < b and paths_meet(frame.actions[a - 1], frame.actions[b - 1])
+    :cannot_renumber(:before) =>
+      beat == 0 and passage.score.renumbers.has(0) and has_empty_place(frame.spots_before())
+    :cannot_renumber(:after) =>
+      passage.score.renumbers.has(beat + 1) and has_empty_place(frame.spots_after())
     :overrun => beat + 1 == music and any cue in passage.score.cues { end_of(cue) > music }
   }
 }
@@ -96,7 +107,7 @@ fn every_fault() -> List<Fault> {
     + everyone.map(dancer => Fault.several_instructions(dancer))
     + everyone.map(dancer => Fault.wrong_foot(dancer))
     + everyone.flat_map(a => everyone.map(b => Fault.one_spot(a, b)))
-    + [Fault.overrun]
+    + [Fault.cannot_renumber(:before), Fault.cannot_renumber(:after), Fault.overrun]
 }
 
 fn has_fault(passage: Passage, beat: Size, fault: Fault) -> Bool {
@@ -108,7 +119,22 @@ fn has_fault(passage: Passage, beat: Size, fault: Fault) -> Bool {
     :several_instructions(dancer) => frame.action(dancer).given.size > 1
     :wrong_foot(dancer) => frame.action(dancer).wrong_foot() is not none
     :one_spot(a, b) => a < b and meet(frame.action(a), frame.action(b))
+    :cannot_renumber(edge) => renumber_beside(passage, beat, edge) is some(tried)
+      and not empty_places(tried.spots).is_empty()
     :overrun => beat == passage.frames.size - 1 and passage.score.beats > passage.frames.size
+  }
+}
+
+// A `renumber`, and where it finds the dancers.
+pub data Renumber { line: Int, spots: List<Point> }
+
+pub fn renumber_beside(passage: Passage, beat: Size, edge: Edge) -> Renumber? {
+  frame = passage.frames[beat]
+  renumbers = passage.score.renumbers
+  match edge {
+    :before if beat > 0 => none
+    :before => Renumber { line: try renumbers.get(0), spots: frame.spots_before() }
+    :after => Renumber { line: try renumbers.get(beat + 1), spots: frame.spots_after() }
   }
 }
 
@@ -117,17 +143,22 @@ fn meet(a: Action, b: Action) -> Bool {
 }
 
 // Dancers who are apart as a beat begins meet anew, even if they also met during the beat before.
-pub fn is_new_meeting(fault: Fault, frame: Frame) -> Bool {
-  claim result == (fault is :one_spot(a, b) and begin_apart(frame, a, b))
+// Nor does one `renumber` that can't be done carry on from another.
+pub fn is_fresh(fault: Fault, frame: Frame) -> Bool {
+  claim result
+    == (fault is :cannot_renumber(_) or (fault is :one_spot(a, b) and begin_apart(frame, a, b)))
+
+  if fault is :cannot_renumber(_) { return true }
 
   :one_spot(a, b) = fault else return false
   way = frame.action(b).before.at.minus(frame.action(a).before.at)
   not collide(way, way)
 }
 
-pub spec fn meeting_begins(passage: Passage, beat: Int, fault: Fault) -> Bool {
+pub spec fn begins_afresh(passage: Passage, beat: Int, fault: Fault) -> Bool {
   frame = passage.frames.get(beat) else return false
-  is_real(passage, beat, fault) and fault is :one_spot(a, b) and begin_apart(frame, a, b)
+  is_real(passage, beat, fault)
+    and (fault is :cannot_renumber(_) or (fault is :one_spot(a, b) and begin_apart(frame, a, b)))
 }
 
 spec fn begin_apart(frame: Frame, a: Dancer, b: Dancer) -> Bool {

@@ -476,3 +476,60 @@ test "a 'renumber' that's cut off does nothing" with scenarios {
     }
   })
 }
+
+test "a 'renumber' that can't be done is flagged once in each phrase that tries it" with scenarios {
+  source = """
+    tune T: A: 1 bar
+    dance D:
+      tune: T
+      A:
+        together:
+          tops: double, up 0.5
+          middles and bottoms: double, up 0.49
+        renumber
+        renumber
+      A:
+        renumber
+        double, to home
+        renumber
+    """
+
+  with_tool(() => {
+    expect run_on("check", source) == CommandResult {
+      exit_code: 1,
+      stdout: """
+        D: 2 problems
+          bar 1, beat 4 (A1): can't renumber, as nobody is at places 1 and 2 (line 9)
+          bar 2, beat 1 (A2): can't renumber, as nobody is at places 1 and 2 (line 12)
+
+        """,
+    }
+  })
+}
+
+test "if one place is empty, nobody's number changes" with scenarios {
+  source = """
+    tune T: A: 2 bars
+    dance D:
+      tune: T
+      A:
+        together:
+          tops: double, facing partner, to partner, passing right
+          5: double, down 1
+          others stand
+        renumber
+        2, middles and bottoms: double
+    """
+
+  with_tool(() => {
+    expect run_on("check", source) == CommandResult {
+      exit_code: 1,
+      stdout: """
+        D: 2 problems
+          bar 1, beat 4 (A): can't renumber, as nobody is at place 5 (line 10)
+          bar 2, beat 1 (A): No. 1 has no instruction for 4 beats (line 5)
+
+        """,
+    }
+  })
+}

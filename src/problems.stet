@@ -4,8 +4,9 @@ part lemmas/problems
 
 import ./book { Side }
 import ./dancers { Dancer }
-import ./faults { Fault, faults_at, is_faultless, is_new_meeting, is_real, meeting_begins }
+import ./faults { Edge, Fault, begins_afresh, faults_at, is_faultless, is_fresh, is_real }
 import ./floor { Hand }
+import ./numbers { empty_places }
 import ./passages { Passage }
 import ./score { figure_names }
 
@@ -15,6 +16,7 @@ type Complaint =
   | several_instructions(lines: List<Int>)
   | wrong_foot(foot: Hand, line: Int)
   | one_spot(Dancer, Dancer)
+  | cannot_renumber(Edge)
   | overrun
 
 type Problem { start: Size, beats: Size, complaint: Complaint, who: List<Dancer> }
@@ -62,7 +64,7 @@ fn join_beats(passage: Passage) -> List<Problem> {
       problem = problem_of(fault, passage, beat)
       if latest.get(fault) is some(index)
           and problems[index].runs_into(problem)
-          and not is_new_meeting(fault, passage.frames[beat]) {
+          and not is_fresh(fault, passage.frames[beat]) {
         problems[index].beats += 1
       } else {
         latest[fault] = problems.size
@@ -120,6 +122,7 @@ fn problem_of(fault: Fault, passage: Passage, beat: Size) -> Problem {
       (:wrong_foot(foot, cues[index].line), [dancer])
     }
     :one_spot(a, b) => (:one_spot(a, b), [a, b])
+    :cannot_renumber(edge) => (:cannot_renumber(edge), [])
     :overrun => (:overrun, [])
   }
 
@@ -143,6 +146,7 @@ fn describe(problem: Problem, passage: Passage, side: Side) -> Text {
       "{who} {have} {lines.size} instructions at once for {span} ({cited(lines)})"
     :wrong_foot(foot, line) => "{who} {have} the {foot.other().name} foot free, and can't step on the {foot.name} (line {line})"
     :one_spot(_, _) => "{who} are on one spot ({cited(lines_danced(problem, passage))})"
+    :cannot_renumber(edge) => describe_renumber(passage, problem.start, edge)
     :overrun => describe_overrun(passage)
   }
 
@@ -153,6 +157,12 @@ fn describe(problem: Problem, passage: Passage, side: Side) -> Text {
 spec fn gives_time(line: Str, passage: Passage, beat: Int) -> Bool {
   per_bar = passage.phrase.beats_per_bar
   line.starts_with("bar {passage.first_bar + beat / per_bar}, beat {beat % per_bar + 1} (")
+}
+
+fn describe_renumber(passage: Passage, beat: Size, edge: Edge) -> Text {
+  tried = faults.renumber_beside(passage, beat, edge) else panic("the fault says that there's one")
+  empty = empty_places(tried.spots)
+  "can't renumber, as nobody is at {numbered("place", empty.map(place => Int(place)))} (line {tried.line})"
 }
 
 fn describe_overrun(passage: Passage) -> Text {
@@ -170,9 +180,11 @@ fn lines_danced(problem: Problem, passage: Passage) -> List<Int> {
   })
 }
 
-fn cited(lines: [Int]) -> Text {
-  different = Set.of(lines).keys().sorted()
-  "{if different.size == 1 { "line" } else { "lines" }} {listed(different.map(line => "{line}"))}"
+fn cited(lines: [Int]) -> Text { numbered("line", Set.of(lines).keys().sorted()) }
+
+// Returns "line 4", or "lines 4 and 5".
+fn numbered(noun: Str, items: [Int]) -> Text {
+  "{noun}{if items.size == 1 { "" } else { "s" }} {listed(items.map(item => "{item}"))}"
 }
 
 fn listed(items: [Text]) -> Text {

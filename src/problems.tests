@@ -114,3 +114,26 @@ test "a person's problem that lasts through a 'renumber' is one message" {
     "bar 2, beat 3 (A2): No. 3 as 4 has no instruction for 2 beats (line 4)",
   ]
 }
+
+test "each 'renumber' that can't be done has its own message, even on one beat and line" {
+  found = problems_in(["A: double, up 1", "A: 4 times:", "  renumber", "  stand"])
+  expect found == [1, 1, 2, 3].map(beat => {
+    "bar 2, beat {beat} (A2): can't renumber, as nobody is at places 1, 2, 3, 4, 5 and 6 (line 5)"
+  })
+}
+
+test "a 'renumber' that can't be done follows its beat's other problems, except an overrun" {
+  expect problems_in(["A:", "  stand x3", "  1: stamp, to place 3", "  renumber", "  stand"]) == [
+    "bar 1, beat 4 (A): No. 2, No. 3, No. 4, No. 5 and No. 6 have no instruction for 1 beat (line 3)",
+    "bar 1, beat 4 (A): No. 1 and No. 3 are on one spot (lines 3 and 5)",
+    "bar 1, beat 4 (A): can't renumber, as nobody is at place 1 (line 6)",
+    "bar 1, beat 4 (A): the phrase is overrun by 1 beat, cutting off stand: 5 are written, and the music has 4 (line 3)",
+  ]
+}
+
+test "'renumber' goes by places as they're printed" {
+  // Each of these ends under half a pace from home, but the first is printed as up 0.5.
+  (paces, problems) = each(("1.49", 1), ("1.48", 0))
+  found = problems_in(["A: double x3, up {paces}", "A: renumber"])
+  expect found.count(line => line.contains("can't renumber")) == problems
+}

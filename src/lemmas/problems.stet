@@ -1,11 +1,11 @@
 // The terms in which it's proved that joining problems loses no fault, and makes none up.
 part of problems
 
-// The problems cover just the beats and dancers that have faults, and a new meeting begins one.
+// The problems cover just the beats and dancers that have faults, and a fresh fault begins one.
 spec fn tell_every_fault(problems: [Problem], passage: Passage) -> Bool {
   (every problem in problems { problem.is_about_something() }) and every beat: Size, fault: Fault {
     is_told(problems, beat, fault) == is_real(passage, beat, fault)
-      and (is_told_from(problems, beat, fault) or not meeting_begins(passage, beat, fault))
+      and (is_told_from(problems, beat, fault) or not begins_afresh(passage, beat, fault))
   }
 }
 
@@ -38,6 +38,7 @@ spec fn Problem.is_about(self, fault: Fault) -> Bool {
     :several_instructions(dancer) => @complaint is :several_instructions(_) and @who.has(dancer)
     :wrong_foot(dancer) => @complaint is :wrong_foot(_, _) and @who.has(dancer)
     :one_spot(a, b) => @complaint == :one_spot(a, b)
+    :cannot_renumber(edge) => @complaint == :cannot_renumber(edge)
     :overrun => @complaint is :overrun
   }
 }
@@ -56,8 +57,7 @@ spec fn tell_faults_until(problems: [Problem], passage: Passage, beat: Int, seen
     and every earlier: Size, fault: Fault {
       if earlier < beat or (earlier == beat and seen.has(fault)) {
         is_told(problems, earlier, fault) == is_real(passage, earlier, fault)
-          and (is_told_from(problems, earlier, fault)
-            or not meeting_begins(passage, earlier, fault))
+          and (is_told_from(problems, earlier, fault) or not begins_afresh(passage, earlier, fault))
       } else {
         not is_told(problems, earlier, fault)
       }
