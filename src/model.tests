@@ -1,10 +1,12 @@
-// A plain model of a sample's timing and footwork, from README.md and NOTES.md. It calls none of
-// the program's functions.
-import ./floor { Hand }
-import ./samples { Figure, Line, Sample, Team }
+// A plain model of a sample's timing, footwork and numbers, from README.md and NOTES.md. All that
+// it takes from the program is where the dancers are when they renumber.
+import ./floor { Hand, Point }
+import ./samples { Figure, Line, Sample, Team, next_places }
 
 // One dancer's beat.
 pub data Footing {
+  number: Int,
+  becomes: Int? = none,  // a new number that's taken after this beat, in the same phrase
   instructions: Int,
   step: Text?,
   begins: Text?,  // the words of a move that begins on this beat
@@ -17,7 +19,8 @@ pub data Beat {
   phrase: Int,
   bar: Int,
   beat: Int,
-  overrun: Int,  // on a phrase's last beat, how many beats of its figure are left
+  overrun: Int,                   // on a phrase's last beat, how many beats of its figure are left
+  empty_places: List<List<Int>>,  // for each `renumber` that's flagged on this beat
   dancers: List<Footing>,
 }
 
@@ -25,33 +28,68 @@ data Instruction { dancer: Int, start: Int, words: Text, footfalls: List<Text>, 
 
 const everyone: List<Int> = [1, 2, 3, 4, 5, 6]
 
+pub const homes: List<Point> = [
+  (-100, 200),
+  (100, 200),
+  (-100, 0),
+  (100, 0),
+  (-100, -200),
+  (100, -200),
+].map(((x, y)) => Point { x, y })
+
 pub fn dance(sample: Sample) -> List<Beat> {
-  var beats = List<Beat>(), bar = 0
+  var beats = List<Beat>(), bar = 0, numbers = copy everyone
+  spots = [homes] + sample.spots()
   for phrase, section in sample.sections() {
-    written = write_out(section.figure, sample.team)
+    (written, renumbers) = write_out(section.figure, sample.team)
     (bars, per_bar) = section.metre(sample.team)
     music = bars * per_bar
     parts = everyone.map(dancer => written.filter(each => each.dancer == dancer))
     for beat in 0..music {
       if beat % per_bar == 0 { bar += 1 }
-      dancers = List.filled_by(6, index => {
+      var empty_places = List<List<Int>>()
+      if beat == 0 and renumbers.has(0) {
+        renumber(edit numbers, spots[beats.size], edit empty_places)
+      }
+
+      var dancers = List.filled_by(6, index => {
         free = if beats.last() is some(last) { last.dancers[index].free } else { none }
-        footing_at(parts[index], beat, music, free)
+        footing_at(numbers[index], parts[numbers[index] - 1], beat, music, free)
       })
 
+      if renumbers.has(beat + 1) {
+        renumber(edit numbers, spots[beats.size + 1], edit empty_places)
+      }
+
+      for index, number in numbers {
+        if number != dancers[index].number { dancers[index].becomes = number }
+      }
+
       overrun = if beat == music - 1 { max(last_end(written) - music, 0) } else { 0 }
-      beats.push(Beat { phrase, bar, beat: beat % per_bar + 1, overrun, dancers })
+      beats.push(Beat { phrase, bar, beat: beat % per_bar + 1, overrun, empty_places, dancers })
     }
   }
 
   beats
 }
 
+fn renumber(edit numbers: List<Int>, spots: [Point], edit flagged: List<List<Int>>) {
+  taken = spots.filter_map(spot => {
+    everyone.first_where(
+      place => F64(spot.x - homes[place - 1].x).hypot(F64(spot.y - homes[place - 1].y)) < 50.0
+    )
+  })
+
+  empty = everyone.filter(place => not taken.has(place))
+  if empty.is_empty() { numbers = taken } else { flagged.push(empty) }
+}
+
 fn Instruction.end(self) -> Int { @start + @footfalls.size }
 
-fn footing_at(part: [Instruction], beat: Int, music: Int, free: Hand?) -> Footing {
+fn footing_at(number: Int, part: [Instruction], beat: Int, music: Int, free: Hand?) -> Footing {
   instructions = part.count(each => each.start <= beat < each.end())
   var footing = Footing {
+    number,
     instructions,
     step: none,
     begins: none,
@@ -96,7 +134,42 @@ fn without_overlaps(part: [Instruction]) -> List<Instruction> {
   kept
 }
 
-fn write_out(figure: Figure, team: Team) -> List<Instruction> {
+// Returns the instructions, and how many beats come before each `renumber`.
+fn write_out(figure: Figure, team: Team) -> (List<Instruction>, List<Int>) {
+  var all = write_changes(figure, team), renumbers = List<Int>()
+  for sequel in figure.sequels {
+    beats = last_end(all)
+    match sequel {
+      :renumber => renumbers.push(beats)
+      :renumber_first => renumbers.push(0)
+      :move_on => {
+        all += everyone.map(dancer => Instruction {
+          dancer,
+          start: beats,
+          words: "single, to place {next_places[dancer - 1]}",
+          footfalls: ["step", "hop"],
+          lead: team.lead,
+        })
+
+        renumbers.push(beats + 2)
+      }
+      :again => all += delayed(write_changes(figure, team), beats)
+      :twice => {
+        all += delayed(all, beats)
+        renumbers += renumbers.map(beat => beat + beats)
+      }
+      :mirrored => all = all.map(mirrored)
+    }
+  }
+
+  (all, renumbers)
+}
+
+fn delayed(all: [Instruction], beats: Int) -> List<Instruction> {
+  all.map(each => Instruction { ..each, start: each.start + beats })
+}
+
+fn write_changes(figure: Figure, team: Team) -> List<Instruction> {
   var all = for_everyone(figure.first, team, 0)
   for change in figure.changes {
     beats = last_end(all)
@@ -107,7 +180,7 @@ fn write_out(figure: Figure, team: Team) -> List<Instruction> {
       :others_stand => for dancer in everyone {
         if not all.any(each => each.dancer == dancer) { all.push(stand(dancer, beats)) }
       }
-      :twice => all += all.map(each => Instruction { ..each, start: each.start + beats })
+      :twice => all += delayed(all, beats)
       :mirrored => all = all.map(mirrored)
       :partners_mirror => all = only(all, "135") + only(all, "135").map(mirrored)
     }
@@ -120,7 +193,7 @@ fn last_end(all: [Instruction]) -> Int {
   all.map(each => each.end()).max() else panic("a sample's figure leaves someone a part")
 }
 
-pub fn length(figure: Figure, team: Team) -> Int { last_end(write_out(figure, team)) }
+pub fn length(figure: Figure, team: Team) -> Int { last_end(write_out(figure, team).0) }
 
 fn for_everyone(line: Line, team: Team, start: Int) -> List<Instruction> {
   (words, footfalls) = (team.version_of(line).text(), team.footfalls(line))
@@ -148,9 +221,14 @@ fn mirrored(each: Instruction) -> Instruction {
 
 fn in_mirror(words: Str) -> Text {
   var text: Text = words
-  for (a, b) in [("left", "right"), (" clockwise", " anticlockwise"), ("place 3", "place 4")] {
-    text = text.replace(a, "*").replace(b, a).replace("*", b)
-  }
+  pairs = [
+    ("left", "right"),
+    (" clockwise", " anticlockwise"),
+    ("place 1", "place 2"),
+    ("place 3", "place 4"),
+    ("place 5", "place 6"),
+  ]
+  for (a, b) in pairs { text = text.replace(a, "*").replace(b, a).replace("*", b) }
 
   text
 }

@@ -3,20 +3,11 @@
 import ./dancers { Dancer }
 import ./diagram { Every }
 import ./floor { Hand, Point }
-import ./model { Beat }
+import ./model { Beat, homes }
 import ./passages { Bars }
 import ./performance { Frame }
 import ./poses { Pose }
 import ./samples { Sample }
-
-const homes: List<Point> = [
-  (-100, 200),
-  (100, 200),
-  (-100, 0),
-  (100, 0),
-  (-100, -200),
-  (100, -200),
-].map(((x, y)) => Point { x, y })
 
 fn frames_of(sample: Sample) -> List<Frame> {
   sample.passages().flat_map(passage => passage.frames)
@@ -72,20 +63,36 @@ fn expect_pose(place: Str, facing: Str, dancer: Int, pose: Pose) {
 }
 
 // One move on a crib sheet. `times` has the time of each row, by how many footfalls come before it.
-data CribMove { words: Text, times: Map<Int, Text>, feet: List<Text>, ending: Text }
+data CribMove {
+  number: Int,
+  words: Text,
+  times: Map<Int, Text>,
+  feet: List<Text>,
+  ending: Text,
+  becomes: Int? = none,
+}
 
-fn read_crib(sheet: Str) -> List<CribMove> {
-  lines = sheet.lines().filter(line => line.starts_with("  ") and not line.starts_with("  bar "))
+fn read_crib(sheet: Str, dancer: Int) -> List<CribMove> {
+  lines = sheet.cut_text("\nD (Vale): ").0.lines()[2..]
   edges = ["bar.beat", "dance", "feet", "ending"].map(name => {
     lines[0].find_bytes(name) else panic("no column for {name}")
   })
 
-  var moves = List<CribMove>()
-  for line in lines[1..] {
+  var moves = List<CribMove>(), number = dancer
+  for above, line in lines[1..] {
+    if not line.starts_with("  ") { continue }
+
+    if line[edges[1]..].strip_prefix("now dancing as ")?.to_int() is some(next) {
+      expect next != number and line[..edges[1]].is_blank()
+      number = next
+      if lines[above].starts_with("  ") { moves[moves.size - 1].becomes = next }
+      continue
+    }
+
     padded = line.pad_end(edges[3])
     cells = List.filled_by(3, column => "{padded[edges[column]..edges[column + 1]].trim()}")
     if cells[1] != "" {
-      moves.push(CribMove { words: cells[1], times: Map(), feet: [], ending: "" })
+      moves.push(CribMove { number, words: cells[1], times: Map(), feet: [], ending: "" })
     }
 
     edit move = moves[moves.size - 1]
@@ -105,11 +112,12 @@ test "each crib sheet has every beat of its dancer's part" (sample: Sample) {
   for dancer in 1..=6 {
     expect sheets[dancer].starts_with("{sample.team.label(dancer)}\n")
     var done = 0
-    for move in read_crib(sheets[dancer]) {
+    for move in read_crib(sheets[dancer], dancer) {
       for index, feet in move.feet {
         beat = beats[done + index]
         footing = beat.dancers[dancer - 1]
-        expect feet == footing.feet
+        expect feet == footing.feet and move.number == footing.number
+        expect footing.becomes == if index == move.feet.size - 1 { move.becomes } else { none }
         if index == 0 {
           expect move.words == (footing.begins else "stand (see the problems)")
         } else {
@@ -124,7 +132,7 @@ test "each crib sheet has every beat of its dancer's part" (sample: Sample) {
       expect_pose(
         ending[0],
         ending[1].trim_prefix("facing "),
-        dancer,
+        move.number,
         frames[done - 1].action(dancer).after,
       )
       free = beats[done - 1].dancers[dancer - 1].free
@@ -160,9 +168,10 @@ test "the table has every dancer on every beat that's asked for" (
         cells[1..].filter(cell => cell != "") else panic("'{rows[done]}' isn't a row")
       footing = beat.dancers[dancer - 1]
       expect cells[0] == if dancer == 1 { time_of(beat) } else { "" }
-      expect label == sample.team.label(dancer) and step == (footing.step else "(none)")
+      expect label == sample.team.label_as(dancer, footing.number)
+      expect step == (footing.step else "(none)")
       expect feet == footing.feet and Hand.from_name(free) == footing.free
-      expect_pose(place, facing, dancer, frames[index].action(dancer).after)
+      expect_pose(place, facing, footing.number, frames[index].action(dancer).after)
       done += 1
     }
   }

@@ -98,6 +98,34 @@ test "wrong feet match a plain account of each dancer's weight" (sample: Sample)
   }
 }
 
+test "a message names people in order, with the numbers that they hold as it starts" (
+  sample: Sample,
+) {
+  beats = model.dance(sample)
+  for message in messages(sample, beats) {
+    if message.who.size is 0 | 6 { continue }
+
+    held = beats[message.start].dancers
+    names = message.who.map(dancer => sample.team.label_as(dancer, held[dancer - 1].number))
+    text = message.text.replace(" and ", ", ")
+    expect ["has", "have", "are"].any(verb => text.starts_with("{names.join(", ")} {verb} "))
+  }
+}
+
+test "each 'renumber' that finds a place empty is told, with those places" (sample: Sample) {
+  beats = model.dance(sample)
+  source = sample.file()
+  lines = source.lines()
+  var told = List.filled(beats.size, List<List<Int>>())
+  for message in messages(sample, beats) {
+    places = message.text.cut('(').0.strip_prefix("can't renumber") else continue
+    told[message.start].push(places.bytes.filter_map(c => c.to_digit(10).map(digit => Int(digit))))
+    expect lines[number_after(message.text, "(line ") - 1] == " renumber"
+  }
+
+  expect told == beats.map(beat => beat.empty_places)
+}
+
 // Returns how close two dancers come during a beat, by looking a thousand times.
 fn closest(a: performance.Action, b: performance.Action) -> F64 {
   var least = F64.infinity()
@@ -153,6 +181,8 @@ test "a mirrored dance is the original's reflection" (sample: Sample) {
   for beat, frame in original {
     for index, partner in [2, 1, 4, 3, 6, 5] {
       (pose, image) = (frame.actions[index].after, reflected[beat].action(partner).after)
+      number = frame.numbers.held_by(index + 1)
+      expect reflected[beat].numbers.held_by(partner) == [2, 1, 4, 3, 6, 5][number - 1]
       expect image.at == Point { x: -pose.at.x, y: pose.at.y }
       expect (image.facing.x, image.facing.y) == (-pose.facing.x, pose.facing.y)
       expect (pose.free, image.free) is (none, none)

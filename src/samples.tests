@@ -1,6 +1,6 @@
 // Dances for tests to generate, and the text of a file that holds one.
 import ./book
-import ./floor { Hand }
+import ./floor { Hand, Point }
 import ./model
 import ./passages { Passage }
 import ./report { Report, Request, View }
@@ -43,8 +43,14 @@ pub type Change =
 
 type Changes = List<Change> where it.size <= 7
 
+// These follow the changes, since most of those can't hold a `renumber`. `move_on` takes everyone
+// one place round the set and renumbers, and `again` adds the figure as the changes left it.
+pub type Sequel = renumber | renumber_first | move_on | again | twice | mirrored
+
+type Sequels = List<Sequel> where it.size <= 4
+
 // A figure that leaves nobody a part is refused, which expand.tests tries.
-pub data Figure { first: Line, changes: Changes } where keep_someone(changes)
+pub data Figure { first: Line, changes: Changes, sequels: Sequels = [] } where keep_someone(changes)
 
 fn keep_someone(changes: [Change]) -> Bool {
   var has_part = List.filled(6, true)
@@ -80,8 +86,14 @@ pub fn Sample.sections(self) -> List<Section> { @earlier + [@last] }
 
 const names: List<Text> = ["Ann", "Bea", "Cat", "Dot", "Eve", "Fay"]
 
+pub const next_places: List<Int> = [2, 4, 1, 6, 3, 5]
+
 pub fn Team.label(self, dancer: Int) -> Text {
   if @has_names { "{names[dancer - 1]} ({dancer})" } else { "No. {dancer}" }
+}
+
+pub fn Team.label_as(self, dancer: Int, number: Int) -> Text {
+  if number == dancer { @label(dancer) } else { "{@label(dancer)} as {number}" }
 }
 
 // Returns the line of steps that this team dances for a line that may name a figure.
@@ -126,10 +138,12 @@ pub fn Sample.file(self, prefix: Str = "") -> Text {
   }
 
   definitions.add("figure salute: {Line.aside.text()}\n")
+  definitions.add("figure move on: together:\n")
+  for index, place in next_places { definitions.add(" {index + 1}: single, to place {place}\n") }
   for n, section in @sections() {
     (bars, beats) = section.metre(@team)
     tune.add(" P{n}: {bars} bars of {beats} beats\n")
-    dance.add(" P{n}: {prefix} f{n} {section.figure.changes.size}\n")
+    dance.add(" P{n}: {prefix} f{n} {section.figure.changes.size + section.figure.sequels.size}\n")
     definitions.add(section.figure.definitions("f{n}"))
   }
 
@@ -148,6 +162,21 @@ fn Figure.definitions(self, name: Str) -> Text {
       :twice => if n % 2 == 0 { "twice: {last}" } else { "{last} x2" }
       :mirrored => "mirrored: {last}"
       :partners_mirror => "partners mirror: {last}"
+    }
+
+    text.add("figure {name} {n + 1}: {body}\n")
+  }
+
+  for index, sequel in @sequels {
+    n = @changes.size + index
+    last = "{name} {n}"
+    body = match sequel {
+      :renumber => "\n {last}\n renumber"
+      :renumber_first => "\n renumber\n {last}"
+      :move_on => "\n {last}\n move on\n renumber"
+      :again => "\n {last}\n {name} {@changes.size}"
+      :twice => "{last} x2"
+      :mirrored => "mirrored: {last}"
     }
 
     text.add("figure {name} {n + 1}: {body}\n")
@@ -174,4 +203,10 @@ pub fn Sample.report(self, view: View, prefix: Str = "") -> Report {
 pub fn Sample.passages(self, prefix: Str = "") -> List<Passage> {
   written = book.read(@file(prefix))
   passages.set_to_music(written, written.sides[1], written.dances[0])
+}
+
+// Returns where each dancer is after each beat of the dance that was checked.
+pub fn Sample.spots(self) -> List<List<Point>> {
+  frames = @passages().flat_map(passage => passage.frames)
+  frames.map(frame => frame.actions.map(action => action.after.at))
 }
