@@ -14,9 +14,9 @@ Build it with `stet release -o out/morris`, and try it on the sample file:
 
 A command covers every dance, as every side dances it, unless you name one. After each dance it
 lists that dance's problems: a figure that overruns its phrase, a dancer with no instruction or with
-several, two dancers on one spot, or a step onto a foot that isn't free. The exit code is 0 for no
-problems, 1 for some, 2 if the file or the command can't be understood, and 3 if the output was lost,
-or 141 if that's because a pipe was closed.
+several, two dancers on one spot, a step onto a foot that isn't free, or a `renumber` that finds a
+place empty. The exit code is 0 for no problems, 1 for some, 2 if the file or the command can't be
+understood, and 3 if the output was lost, or 141 if that's because a pipe was closed.
 
 ## A first dance
 
@@ -114,10 +114,58 @@ if they begin on both feet, but on the same foot if they begin with the same one
 
 The roles are `all` (or `everyone`, `partners`), `odds`, `evens`, `tops`, `middles`, `bottoms` (or
 `top partners` and so on), `ends`, `first corners` (1 and 6), `second corners` (2 and 5),
-`third corners` (3 and 4), and `1` to `6`. A role stays with its dancers wherever they go.
+`third corners` (3 and 4), and `1` to `6`. A role stays with its dancers wherever they go, until
+the set renumbers.
 
 A line that names a figure is refused if none of the dancers that it's for has a part in that figure,
 even to stand. `partners mirror` is for the odds, so it can't name a figure for the evens alone.
+
+### Dancing on from new places
+In a corner dance the corners cross once in each chorus, and the next figure is danced from where
+they've got to. End the chorus with `renumber`, which says "you're number 6 now". With the steps and
+`foot up` of the first dance:
+
+    figure over: double x2, facing opposite, to opposite, passing right
+
+    figure first corners over: together:
+      first corners: over
+      others stand
+
+    figure chorus:
+      first corners over
+      mirrored: first corners over
+      backstep x2, facing up
+      renumber
+
+    tune Corner Jig:
+      A: 4 bars
+      B: 5 bars
+
+    dance Corner Try:
+      tune: Corner Jig
+      A: foot up
+      B: chorus
+      A: foot up
+      B: chorus
+
+The sample file's Changing Corners is a whole dance of this kind.
+
+`renumber` takes no beats and moves nobody. Each dancer takes the number of the place that she's less
+than half a pace from. From then on, across phrases, a figure goes by the numbers now held: roles,
+`home`, `opposite`, `partner`, `in` on the centre line, `others stand` and both mirrors. `place 3` and
+`up` stay fixed. Each dance begins with everyone holding her own number.
+
+- It's for the whole set, so it's refused inside `together`, a role's block or `partners mirror`, even
+  by way of a named figure. It takes no count, directions or note, and can't name a step or figure.
+- Several in one phrase with no beat between them count as the first. One that comes just as the
+  phrase's music ends takes effect, and a later one is cut off with the overrun.
+- If any place has nobody at it, nobody's number changes. That's a problem, flagged on the beat before
+  the `renumber`, or on the first beat of a phrase that it opens.
+
+People stay who they are: names, `--dancer`, the digits in diagrams and the order of dancers go by the
+number that each began with. A crib sheet follows one person, with a row such as `now dancing as 6`
+where her number changes, and in `beats` and problems she's then `Ann (1) as 6`. Places and facings are
+described by the number held on that beat, so the crossing ends at `place 6`, which afterward is `home`.
 
 ### Tunes and dances
 A tune gives each phrase's length, as `A: 8 bars` (of four beats) or `Slows: 6 bars of 3 beats`. A

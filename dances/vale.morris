@@ -1,4 +1,4 @@
-# Two dances, and two sides who step them differently. The sides and their ways are made up.
+# Three dances, and two sides who step them differently. The sides and their ways are made up.
 
 step double: step step step hop "hands down and up"
 step backstep: step hop
@@ -42,7 +42,7 @@ figure rounds:
   backstep x2, facing in
   feet together jump
 
-# This is written for the odd side. A number is always the same dancer, wherever she has got to.
+# This is written for the odd side. A number stays with its dancer, wherever she has got to.
 figure hey: partners mirror:
   together:
     1:
@@ -97,10 +97,22 @@ figure corners:
     middles: cross back
     ends: plain caper x4, facing in
 
+# Each pair crosses once, so the next figure is danced from the other end of the set.
+figure corners change:
+  first corners over
+  mirrored: first corners over
+  together:
+    middles: cross over
+    others stand
+  backstep x2, facing up
+  feet together jump
+  renumber
+
 tune Vale Jig:
   Once to yourself: 2 bars
   A: 8 bars
   B: 12 bars
+  C: 8 bars
 
 dance Practice:
   tune: Vale Jig
@@ -118,6 +130,20 @@ dance Vale Corners:
   B: corners
   A: hey
   A: rounds
+
+dance Changing Corners:
+  tune: Vale Jig
+  Once to yourself:
+    stand x4
+    feet together jump
+  A: foot up
+  C: corners change
+  A: half gip
+  C: corners change
+  A: back to back
+  C: corners change
+  A: hey
+  C: corners change
 
 side Upper Vale:
   dancers: Ann, Bea, Cat, Dot, Eve, Fay

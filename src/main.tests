@@ -28,6 +28,8 @@ test "check covers every dance and side, or those that are named" with scenarios
         Practice (Nether Vale): no problems
         Vale Corners (Upper Vale): no problems
         Vale Corners (Nether Vale): no problems
+        Changing Corners (Upper Vale): no problems
+        Changing Corners (Nether Vale): no problems
 
         """,
     }
@@ -95,8 +97,9 @@ test "--from, --to and --every choose the beats that are shown" with scenarios {
 test "what can't be read or found is refused" with scenarios {
   with_tool(() => {
     expect run_command("check x") == refusal("\"x\": no such file or folder")
-    expect run_command("check vale --dance Hey")
-      == refusal("there's no dance called 'Hey'; the file has 'Practice', 'Vale Corners'")
+    expect run_command("check vale --dance Hey") == refusal(
+      "there's no dance called 'Hey'; the file has 'Practice', 'Vale Corners', 'Changing Corners'"
+    )
     expect run_command("check muddle --side Vale")
       == refusal("there's no side called 'Vale'; the file has none")
     write_file("x", "")
@@ -531,5 +534,17 @@ test "if one place is empty, nobody's number changes" with scenarios {
 
         """,
     }
+  })
+}
+
+test "the sample's corners change numbers in each chorus, and would collide if they didn't"
+    with scenarios {
+  with_tool(() => {
+    sheet = run_command("crib vale --dance 'Changing Corners' --dancer Bea").stdout
+    expect sheet.lines().filter_map(line => line.trim().strip_prefix("now dancing as "))
+      == ["5", "2", "5", "2"]
+
+    write_file("x", vale.replace("  renumber\n", ""))
+    expect run_command("check x").stdout.contains("are on one spot")
   })
 }

@@ -44,3 +44,40 @@ test "$(grep -c 'are on one spot' out)" = 750000
   printf 'dance Nested:\n tune: Endless\n A: f9\n'
 } > in
 test "$("$PROGRAM" check in)" = 'Nested: no problems'
+
+# The longest dance again, with a `renumber` after every beat.
+cat > in <<'END'
+step walk: step
+tune Endless: A: 25000 bars
+figure move on: together:
+  1: walk, to place 2
+  2: walk, to place 4
+  3: walk, to place 1
+  4: walk, to place 6
+  5: walk, to place 3
+  6: walk, to place 5
+dance Round:
+  tune: Endless
+  A: 100000 times:
+    move on
+    100000 times: 100000 times: renumber
+dance Astray:
+  tune: Endless
+  A:
+    walk, up 1
+    99999 times:
+      renumber
+      walk
+END
+
+for command in check diagram beats crib; do
+  "$PROGRAM" "$command" in --dance Round > out
+  test "$(tail -n 1 out)" = 'Round: no problems'
+done
+
+test "$(grep -c 'now dancing as' out)" = 600000
+
+code=0
+"$PROGRAM" check in --dance Astray > out || code=$?
+test "$code" = 1
+test "$(grep -c "can't renumber" out)" = 99999
