@@ -198,25 +198,31 @@ are about runs that finish, so they don't rule out a crash, or a file being wron
   A role, or `partners mirror`, leaves the moves that it keeps on their own beats.
 - **Overruns.** One is found just when some dancer's move goes past the end of the phrase.
 - **Instructions.** Every beat of a phrase has one action for each dancer. A dancer is found to have
-  no instruction, or several, on just those beats where the figure gives them none, or several.
+  no instruction, or several, on just those beats where the figure gives the number that they hold
+  none, or several.
+- **Numbers.** On every beat, each number is held by exactly one dancer. Everyone begins with her own,
+  and numbers change only at a `renumber` that the music reaches, which is never in the middle of a
+  move. There everyone takes the number of her place, unless a place is empty. Just then a problem is
+  found, and nobody's number changes.
 - **Dancing.** A move that's a dancer's only instruction as it begins is danced, with its footfall,
   place and facing on each beat, until it or the phrase ends. With no overrun and no overlap, every
-  move is danced whole. Which place and facing a direction means, and which foot a footfall frees,
-  are only tested.
+  move is danced whole, by whoever holds its number. Which place and facing a direction means, and
+  which foot a footfall frees, are only tested.
 - **Following on.** Each beat begins with the places, facings and free feet that the one before ended
-  with, across phrases too. The first begins at home, facing up, on both feet.
+  with, across phrases and renumberings too. The first begins at home, facing up, on both feet.
 - **One spot.** Two dancers are found on one spot just when they come within half a pace at some
   moment of a beat, going in straight lines from their places before it to their places after it.
   Those places are to the nearest hundredth of a pace.
 - **Circles.** No circle is danced that goes more than an eighth in a beat.
 - **Feet.** A wrong foot is found just when a dancer steps onto the foot that they're standing on.
-- **Mirrors.** Mirroring a figure twice gives back the original, notes and all. On every beat of a
-  mirrored figure, each dancer's place, facing and free foot reflect their partner's in the original,
-  if they all did as it began, wherever on the floor that was.
+- **Mirrors.** Mirroring a figure twice gives back the original, notes, renumberings and all. On
+  every beat of a mirrored figure, the place, facing and free foot of each number's holder reflect
+  those of its partner's holder in the original, if they all did as it began, wherever on the floor
+  that was and whoever held the numbers.
 - **Messages.** Everything that's found is covered by a message, and nothing else is. A message opens
   with the bar and beat where its problem starts, with bars counted through the whole dance. Two
   dancers who are apart as a beat begins get a new message if they meet in it. The rest of the
-  wording, with its names, counts and line numbers, is only tested.
+  wording, with its names, counts, places and line numbers, is only tested.
 - **The verdict.** Unless you name a dance, a side or a dancer, every dance is checked as every side
   dances it. If the file is understood and the output isn't lost, every message is printed, and the
   exit code is 1 if there's any and 0 if there's none.
@@ -226,16 +232,20 @@ are about runs that finish, so they don't rule out a crash, or a file being wron
   together, and choosing by name.
 - Refusing a figure in which a line's dancers have no part, or a side's step or figure that nothing
   uses, and accepting every circle that's slow enough.
+- Which uses of `renumber` are refused, and with what line. It's proved that none is ever put together
+  with other parts, given to a role or mirrored by partners.
 - Where a direction takes a dancer. Generated moves, and runs of them, are compared with plain
   geometry, and which way `passing` swerves is tried on examples.
 - The wording of a mirrored note, its square brackets, and the labels of phrases.
 - The crib sheets, diagrams and tables. It's proved that they're handed the dance that was checked,
   but not what they print of it.
 
-Generated dances have up to four phrases of different metres, and a side with either lead foot and
-its own steps, figure and names. The tests read their messages and pages back. Times, moves and feet
-are compared with a plain model (src/model.tests), and places and facings with the dance that was
-checked. A script runs the longest dance through each command.
+Generated dances have up to four phrases of different metres, which may renumber, and a side with
+either lead foot and its own steps, figure and names. The tests read their messages and pages back.
+Times, moves, feet and numbers are compared with a plain model (src/model.tests), and places and
+facings with the dance that was checked. Each is also danced after the set is shuffled and renumbered,
+and has to come out the same. A script runs the longest dance through each command, with and without a
+`renumber` on every beat.
 
 ### Checked as it runs
 The limits on a dance's length, a figure's size and nesting, the size of all the figures together,

@@ -94,6 +94,8 @@ fn check_no_renumber(inside: Score, block: Str, block_line: Int) {
 type Joining = after | alongside
 
 fn Expander.combine(edit self, parts: [Part], joining: Joining, line: Int) -> Score {
+  claim if succeeds and joining is :alongside { result.renumbers.is_empty() }
+
   var whole = Score.empty(), instructions = 0
   for part in parts {
     next = @expand(part)

@@ -72,7 +72,8 @@ pub fn faults_at(passage: Passage, beat: Size) -> List<Fault> {
   found
 }
 
-// If no timing fault is found, every move that was written is danced, on every one of its beats.
+// If no timing fault is found, every move that was written is danced, on every one of its beats,
+// by whoever holds its number as it begins.
 pub proof fn no_move_is_lost_unnoticed(passage: Passage, index: Size, beat: Size) {
   require every other: Size, dancer: Dancer {
     not is_real(passage, other, :overrun)
@@ -85,19 +86,52 @@ pub proof fn no_move_is_lost_unnoticed(passage: Passage, index: Size, beat: Size
 
   require cue.start <= beat < cue.start + cue.move.footfalls.size
 
-  claim beat < passage.frames.size
-    and passage.frames[beat].actions[passage.frames[beat].numbers.holder(cue.dancer) - 1].cue
-      == index
+  spec dancer = passage.numbers_on(cue.start).holder(cue.dancer)
+  claim beat < passage.frames.size and passage.frames[beat].actions[dancer - 1].cue == index
 
   prove not is_real(passage, passage.frames.size - 1, :overrun)
-  prove not is_real(
-    passage,
-    cue.start,
-    :several_instructions(passage.numbers_on(cue.start).holder(cue.dancer)),
+  prove not is_real(passage, cue.start, :several_instructions(dancer))
+  performance.numbers_last_through_a_move(
+    passage.frames, passage.score, passage.numbers_before, index, beat,
   )
   performance.sole_instruction_is_danced(
     passage.frames, passage.score.cues, passage.opening, index, beat,
   )
+}
+
+// Unless the teacher is told, a `renumber` leaves nobody with a number that isn't her place's. If
+// she is told, or there's no `renumber`, nobody's number changes.
+pub proof fn no_renumber_fails_unnoticed(passage: Passage, beat: Size) {
+  require beat < passage.frames.size
+
+  spec frame = passage.frames[beat]
+  claim if passage.score.renumbers.has(beat + 1)
+      and not is_real(passage, beat, :cannot_renumber(:after)) {
+    passage.numbers_on(beat + 1).match_places(frame.spots_after())
+  } else {
+    passage.numbers_on(beat + 1) == frame.numbers
+  }
+
+  claim if passage.score.renumbers.has(0) and not is_real(passage, 0, :cannot_renumber(:before)) {
+    passage.numbers_on(0).match_places(passage.frames[0].spots_before())
+  } else {
+    passage.numbers_on(0) == passage.numbers_before
+  }
+
+  // Renumbering moves nobody.
+  if passage.frames.get(beat + 1) is some(next) {
+    prove every index in 0..6 { next.actions[index].before == frame.actions[index].after } by {
+      performance.beats_follow_on(
+        passage.frames,
+        passage.score.cues,
+        passage.opening,
+        beat + 1,
+        index + 1,
+      )
+    }
+
+    prove next.spots_before() == frame.spots_after()
+  }
 }
 
 fn every_fault() -> List<Fault> {

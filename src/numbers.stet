@@ -1,6 +1,8 @@
 // Who holds which number. A dancer is always known by the number that she began with, while a
 // figure goes by the numbers that are held as it's danced.
-import ./dancers { Dancer, everyone, home }
+part lemmas/numbers
+
+import ./dancers { Dancer, everyone, home, partner }
 import ./floor { Point, pace }
 
 // A place in the set, and the part in a figure that goes with it.
@@ -40,14 +42,22 @@ pub fn Numbers.renumbered(self, spots: [Point]) -> Numbers {
     holders[index] = dancer_at(index + 1, spots) else return self
   }
 
+  proof places_are_apart(spots)
   Numbers { holders }
 }
 
 // Everyone has the number of the place that she's at, unless a place is empty.
 pub spec fn Numbers.is_renumbering_of(self, earlier: Numbers, spots: [Point]) -> Bool {
+  opaque
+
   require spots.size == 6
 
-  if has_empty_place(spots) { return self == earlier }
+  if has_empty_place(spots) { self == earlier } else { @match_places(spots) }
+}
+
+pub spec fn Numbers.match_places(self, spots: [Point]) -> Bool {
+  require spots.size == 6
+
   every place: Number { is_at(spots[@holder(place) - 1], place) }
 }
 
@@ -84,6 +94,8 @@ spec fn is_empty_place(place: Number, spots: [Point]) -> Bool {
 
 // Whether the spot is less than 50 hundredths of a pace from the place.
 spec fn is_at(spot: Point, place: Number) -> Bool {
+  opaque
+
   (x, y) = (spot.x - home(place).x, spot.y - home(place).y)
   x * x + y * y < 50 * 50
 }

@@ -5,7 +5,7 @@ import ./dancers { Dancer, everyone, partner }
 import ./feet { Footfall }
 import ./floor { Hand, Point }
 import ./moves { Move }
-import ./numbers { Number, Numbers }
+import ./numbers { Number, Numbers, twin }
 import ./poses { Outset, Pose, Progress }
 import ./score { Cue, Renumbers, Score, instruction_count, instructs, mirrors }
 
@@ -60,16 +60,16 @@ pub fn perform(
     invariant follows_renumbers(frames, renumbers, held)
 
     past = Past { opening, frames }
-    var numbers = frames.last()?.numbers else held
-    if renumbers.has(beat) {
-      numbers = numbers.renumbered(everyone.map(dancer => past.pose_before(beat, dancer).at))
-    }
-
+    earlier = frames.last()?.numbers else held
+    numbers = if renumbers.has(beat) { earlier.renumbered(past.spots()) } else { earlier }
     actions = everyone.map(dancer => {
       past.next_action(dancer, numbers, cues, given[numbers.held_by(dancer) - 1][beat])
     })
 
-    frames.push(Frame { actions, numbers })
+    frame = Frame { actions, numbers }
+    proof performance_goes_on(frames, frame, cues, opening)
+    prove if renumbers.has(beat) { frame.spots_before() == past.spots() }
+    frames.push(frame)
   }
 
   frames
@@ -230,6 +230,10 @@ fn Past.pose_before(self, beat: Size, dancer: Dancer) -> Pose {
   if beat == 0 { @opening[dancer - 1] } else { @frames[beat - 1].action(dancer).after }
 }
 
+fn Past.spots(self) -> List<Point> {
+  everyone.map(dancer => @pose_before(@frames.size, dancer).at)
+}
+
 // A dancer finishes the move that they've begun, and never joins one partway through.
 fn Past.next_cue(self, number: Number, cues: [Cue], given: [Size]) -> Size? {
   proved require is_performance(@frames, cues, @opening),
@@ -252,6 +256,10 @@ fn Past.next_action(self, dancer: Dancer, numbers: Numbers, cues: [Cue], given: 
     lists_cues(given, cues, numbers.held_by(dancer), @frames.size)
 
   claim if succeeds { result.given == given }
+  claim if succeeds {
+    result.before == pose_at(@frames, @opening, @frames.size, dancer)
+  }
+
   claim if succeeds {
     is_next_action(result, dancer, numbers, @frames, cues, @opening)
   }

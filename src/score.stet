@@ -33,6 +33,10 @@ pub type Score {
   // Nor is it longer than its moves need, so there's no overrun unless one is cut off.
   claim @beats == 0 or any cue in @cues { end_of(cue) == @beats }
   claim every cue in @cues { cue.move.circles_at_most_an_eighth_a_beat() }
+  // No `renumber` comes in the middle of a move, where it would hand the rest to someone else.
+  claim every beat, _ in @renumbers {
+    0 <= beat <= @beats and every cue in @cues { not cue.start < beat < end_of(cue) }
+  }
 
 pub spec fn end_of(cue: Cue) -> Int { cue.start + cue.move.footfalls.size }
 
@@ -61,7 +65,7 @@ pub fn Score.renumber(line: Int) -> Score {
 pub fn Score.of(move: Move, line: Int) -> Score {
   proved require move.circles_at_most_an_eighth_a_beat()
 
-  claim result.beats == move.footfalls.size
+  claim result.beats == move.footfalls.size and result.renumbers.is_empty()
   claim every cue in result.cues { cue.start == 0 and cue.move == move }
   claim every dancer: Dancer, beat: Size {
     instruction_count(result.cues, dancer, beat) == if beat < result.beats { 1 } else { 0 }
@@ -87,6 +91,11 @@ pub fn Score.add_after(edit self, next: Score) {
 
   for cue in next.cues { @cues.push(Cue { ..cue, start: @beats + cue.start }) }
   for beat, line in next.renumbers {
+    invariant every other: Size {
+      added = if _rest.has(other - @beats) { none } else { next.renumbers.get(other - @beats) }
+      @renumbers.get(other) == ((old @renumbers).get(other) else added)
+    }
+
     if not @renumbers.has(@beats + beat) { @renumbers[@beats + beat] = line }
   }
 
@@ -98,6 +107,8 @@ spec fn is_delayed(later: Cue, cue: Cue, beats: Int) -> Bool {
 }
 
 pub fn Score.add_alongside(edit self, other: Score) {
+  proved require @renumbers.is_empty(), other.renumbers.is_empty()
+
   claim @beats == max(old @beats, other.beats) and @cues == old @cues + other.cues
 
   @cues.extend(other.cues)
@@ -114,6 +125,10 @@ pub fn Score.repeated(self, times: Int) -> Score {
     }
   }
 
+  claim every beat: Size {
+    result.renumbers.has(beat) == any time in 0..times { @renumbers.has(beat - time * @beats) }
+  }
+
   var whole = Score.empty()
   for _ in 0..times { whole.add_after(self) }
   whole
@@ -121,7 +136,9 @@ pub fn Score.repeated(self, times: Int) -> Score {
 
 // Keeps just these dancers' parts, on the beats that they had, and ends with the last of those.
 pub fn Score.only(self, cast: [Dancer]) -> Score {
-  claim result.beats <= @beats
+  proved require @renumbers.is_empty()
+
+  claim result.beats <= @beats and result.renumbers.is_empty()
   claim every cue in result.cues { @cues.has(cue) }
   claim every dancer: Dancer, beat: Size {
     instruction_count(result.cues, dancer, beat)
@@ -161,6 +178,8 @@ pub proof fn mirroring_twice_restores(score: Score) {
 
 // The odds dance their own parts, and the evens dance the mirror image of those.
 pub fn Score.with_partners_mirroring(self) -> Score {
+  proved require @renumbers.is_empty()
+
   claim result.beats == @only(odds).beats
   claim result.cues == @only(odds).cues + @only(odds).mirrored().cues
 
@@ -171,6 +190,8 @@ pub fn Score.with_partners_mirroring(self) -> Score {
 
 // Tells everyone who has no part in the score to stand for the whole of it.
 pub fn Score.stand_others(edit self, line: Int) {
+  proved require @renumbers.is_empty()
+
   claim @beats == old @beats
 
   // Whoever had no part has one instruction on each beat, and nobody else is given any more.
@@ -193,7 +214,7 @@ pub fn Score.stand_others(edit self, line: Int) {
 
 pub fn Score.name_as(edit self, figure: Str) {
   // Nothing that's danced changes.
-  claim @beats == old @beats and @cues.size == old @cues.size
+  claim @beats == old @beats and @cues.size == old @cues.size and @renumbers == old @renumbers
   claim every index, cue in old @cues {
     named = @cues[index]
     named.dancer == cue.dancer and named.start == cue.start and named.move == cue.move

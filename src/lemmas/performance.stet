@@ -6,10 +6,10 @@ pub proof fn beats_follow_on(
   frames: [Frame],
   cues: [Cue],
   opening: [Pose],
-  beat: Size,
+  beat: Int,
   dancer: Dancer,
 ) {
-  require is_performance(frames, cues, opening), beat < frames.size
+  require is_performance(frames, cues, opening), 0 <= beat < frames.size
 
   claim frames[beat].actions[dancer - 1].before == pose_at(frames, opening, beat, dancer)
 }
@@ -49,4 +49,37 @@ proof fn sole_instruction_is_chosen(cues: [Cue], index: Size, dancer: Dancer, be
   claim chosen_cue(cues, dancer, beat) == index
 
   if beat > cues[index].start { sole_instruction_is_chosen(cues, index, dancer, beat - 1) }
+}
+
+// Whoever begins a move still holds its number on each of its later beats.
+pub proof fn numbers_last_through_a_move(
+  frames: [Frame],
+  figure: Score,
+  held: Numbers,
+  index: Size,
+  beat: Size,
+) {
+  require follows_renumbers(frames, figure.renumbers, held), beat < frames.size
+  require index < figure.cues.size
+
+  spec cue = figure.cues[index]
+
+  require instructs(cue, cue.dancer, beat)
+
+  claim frames[beat].numbers == frames[cue.start].numbers
+
+  if beat > cue.start {
+    numbers_last_through_a_move(frames, figure, held, index, beat - 1)
+  }
+}
+
+proof fn performance_goes_on(frames: [Frame], next: Frame, cues: [Cue], opening: [Pose]) {
+  require is_performance(frames, cues, opening)
+  require every dancer: Dancer {
+    is_next_action(next.actions[dancer - 1], dancer, next.numbers, frames, cues, opening)
+  }
+
+  claim is_performance(frames + [next], cues, opening)
+
+  prove every beat in 0..=frames.size { (frames + [next])[..beat] == frames[..beat] }
 }
