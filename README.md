@@ -202,8 +202,8 @@ are about runs that finish, so they don't rule out a crash, or a file being wron
   none, or several.
 - **Numbers.** On every beat, each number is held by exactly one dancer. Everyone begins with her own,
   and numbers change only at a `renumber` that the music reaches, which is never in the middle of a
-  move. There everyone takes the number of her place, unless a place is empty. Just then a problem is
-  found, and nobody's number changes.
+  move. There everyone takes the number of her place, unless a place is empty. In just that case, a problem
+  is found, and nobody's number changes.
 - **Dancing.** A move that's a dancer's only instruction as it begins is danced, with its footfall,
   place and facing on each beat, until it or the phrase ends. With no overrun and no overlap, every
   move is danced whole, by whoever holds its number. Which place and facing a direction means, and
@@ -232,8 +232,8 @@ are about runs that finish, so they don't rule out a crash, or a file being wron
   together, and choosing by name.
 - Refusing a figure in which a line's dancers have no part, or a side's step or figure that nothing
   uses, and accepting every circle that's slow enough.
-- Which uses of `renumber` are refused, and with what line. It's proved that none is ever put together
-  with other parts, given to a role or mirrored by partners.
+- Which uses of `renumber` are refused, and with what line. It's proved that `together`, roles and
+  `partners mirror` are never handed one.
 - Where a direction takes a dancer. Generated moves, and runs of them, are compared with plain
   geometry, and which way `passing` swerves is tried on examples.
 - The wording of a mirrored note, its square brackets, and the labels of phrases.

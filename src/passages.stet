@@ -1,5 +1,5 @@
 // Sets a dance to its music. Each phrase begins on time, with the dancers wherever the one before
-// left them, and holding the numbers that it did.
+// left them, and with the numbers that they then held.
 import unicode { name_key }
 import ./book { Book, Dance, Phrase, Section, Side }
 import ./dancers { Dancer, everyone, home }
@@ -79,6 +79,7 @@ pub fn Passage.beats_in(self, bars: Bars) -> (Size, Size)? {
 
 pub fn set_to_music(book: Book, side: Side, dance: Dance) -> List<Passage> {
   claim if succeeds { keeps_time(result, dance.sections) }
+  claim if succeeds { numbers_carry_on(result) }
   claim if succeeds {
     every index in 0..result.size { follows_on(result[index], result[..index]) }
   }
@@ -87,6 +88,7 @@ pub fn set_to_music(book: Book, side: Side, dance: Dance) -> List<Passage> {
   var opening = everyone.map(poses.opening), bar = 1
   for index, label in labels(dance.sections) {
     invariant keeps_time(passages, dance.sections[..index])
+    invariant numbers_carry_on(passages)
     invariant bar == 1 + bars_in(dance.sections[..index])
     invariant every done in 0..index { follows_on(passages[done], passages[..done]) }
     invariant opening.size == 6
@@ -107,6 +109,7 @@ pub fn set_to_music(book: Book, side: Side, dance: Dance) -> List<Passage> {
       )
     }
 
+    proof each_follows_on(passages, passage)
     opening = passage.frames[passage.frames.size - 1].actions.map(action => action.after)
     bar += section.phrase.bars
     passages.push(passage)
@@ -127,8 +130,22 @@ spec fn bars_in(sections: [Section]) -> Int { sections.sum(section => section.ph
 spec fn follows_on(passage: Passage, earlier: [Passage]) -> Bool {
   every dancer: Dancer {
     passage.frames[0].actions[dancer - 1].before == pose_after(earlier, dancer)
-      and passage.numbers_before.held_by(dancer)
-        == (earlier.last()?.numbers_after.held_by(dancer) else dancer)
+  }
+}
+
+proof fn each_follows_on(earlier: [Passage], next: Passage) {
+  require every done in 0..earlier.size { follows_on(earlier[done], earlier[..done]) }
+  require follows_on(next, earlier)
+
+  spec all = earlier + [next]
+  claim every done in 0..all.size { follows_on(all[done], all[..done]) }
+}
+
+// Before any music, everyone holds her own number.
+spec fn numbers_carry_on(passages: [Passage]) -> Bool {
+  every index, passage in passages {
+    passage.numbers_before
+      == if index == 0 { Numbers.own() } else { passages[index - 1].numbers_after }
   }
 }
 
@@ -147,6 +164,12 @@ fn Passage.new(
   opening: [Pose],
   numbers_before: Numbers,
 ) -> Passage {
+  claim if succeeds {
+    every dancer: Dancer {
+      result.frames[0].actions[dancer - 1].before == opening[dancer - 1]
+    }
+  }
+
   frames = perform(score.cues, score.renumbers, section.phrase.beats(), opening, numbers_before)
   last = frames[frames.size - 1]
   numbers_after = if score.renumbers.has(frames.size) {

@@ -39,13 +39,6 @@ proof fn emptiness_mirrors(spots: [Point], images: [Point], held: Numbers, image
 
   prove every place: Number, dancer: Dancer {
     if is_empty_place(place, images) { not is_at(spots[dancer - 1], partner(place)) }
-  } by {
-    prove images[twin(dancer, held, image_held) - 1] == spots[dancer - 1].mirrored()
-    nearness_mirrors(spots[dancer - 1], images[twin(dancer, held, image_held) - 1], partner(place))
-  }
-
-  prove every place: Number {
-    if is_empty_place(place, images) { is_empty_place(partner(place), spots) }
   }
 }
 
@@ -64,8 +57,6 @@ pub proof fn taken_numbers_mirror(
 
   places_are_apart(images)
   nearness_mirrors(spots[dancer - 1], images[other - 1], taken.held_by(dancer))
-  prove is_at(spots[dancer - 1], taken.held_by(dancer))
-  prove is_at(images[other - 1], partner(taken.held_by(dancer)))
   prove is_at(images[other - 1], image_taken.held_by(other))
 }
 

@@ -80,6 +80,4 @@ proof fn performance_goes_on(frames: [Frame], next: Frame, cues: [Cue], opening:
   }
 
   claim is_performance(frames + [next], cues, opening)
-
-  prove every beat in 0..=frames.size { (frames + [next])[..beat] == frames[..beat] }
 }

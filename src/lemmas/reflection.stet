@@ -143,9 +143,9 @@ proof fn spots_reflect(original: Danced, image: Danced, beat: Int, dancer: Dance
   claim image.frames[beat].spots_before()[other - 1]
     == original.frames[beat].spots_before()[dancer - 1].mirrored()
 
+  // Both begin the beat where the one before left them, as each other's reflections.
   beats_follow_on(original.frames, original.cues, original.opening, beat, dancer)
   beats_follow_on(image.frames, image.cues, image.opening, beat, other)
-  prove is_reflected_at(original, image, beat, dancer)
 }
 
 proof fn next_beat_is_reflected(original: Danced, image: Danced, beat: Int, dancer: Dancer) {
@@ -157,7 +157,6 @@ proof fn next_beat_is_reflected(original: Danced, image: Danced, beat: Int, danc
   (held, image_held) = (original.frames[beat].numbers, image.frames[beat].numbers)
   other = twin(dancer, original.held, image.held)
   number = held.held_by(dancer)
-  prove keeps_twin(original, image, beat, dancer)
   prove image_held.held_by(other) == partner(number)
 
   action = original.frames[beat].actions[dancer - 1]
