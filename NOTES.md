@@ -1,7 +1,11 @@
 # Notes
 
 ## Open questions about the spec
-None.
+- Should a `stand` with a direction or a note be part of a wait? A wait's row has no room for either,
+  so the sheet would lose a turn or a note, or when it comes, against rule 7. For now it isn't: it
+  keeps its own rows, and the standing on either side of it makes two waits.
+- Should a wait run on through a change of her number? For now it's split there, so that
+  `now dancing as` comes when it happens (rules 7 and 9).
 
 ## Rules that must always hold
 1. On every beat, each number is held by exactly one dancer, and she has exactly one instruction,
@@ -20,6 +24,9 @@ None.
    sheet follows her from start to end.
 10. A `renumber` that the music reaches gives everyone the number of the place that she's at, or
     else changes nobody's, and I'm told the bar and beat. Nothing else changes a number.
+11. Under each heading of a crib sheet, the lengths of the waits and the footfalls of the other rows
+    add up to the phrase's length.
+12. Each row's bar and beat is where the music has got to after the rows before it.
 
 ## Other rules that a user would notice
 - A dancer who isn't mentioned on a beat is flagged, and stands through it.
@@ -44,7 +51,10 @@ None.
 - A figure may be nothing but `renumber`. It has no moves, so no heading names it.
 - A crib sheet's heading also names moves that are cut off. Those that never begin go by the numbers
   held once the phrase is over.
-- On a crib sheet, standing for want of an instruction is split in two where her number changes.
+- Standing for want of an instruction isn't part of a wait. It reads `stand (see the problems)`, with
+  a dot for each beat. Like a wait, it's split by a `renumber` only if her own number changes.
+- A wait counts only the beats that the music has. If the phrase ends partway through its last
+  `stand`, its length is followed by `(cut off)`.
 - The refusal of a move that leaves the floor names the person, without any `as 6`.
 - Places are checked and printed to the nearest hundredth of a pace. That rounding isn't carried into
   the next move, so a circle or a diagonal ends in the same place however it's divided up.
