@@ -167,6 +167,20 @@ number that each began with. A crib sheet follows one person, with a row such as
 where her number changes, and in `beats` and problems she's then `Ann (1) as 6`. Places and facings are
 described by the number held on that beat, so the crossing ends at `place 6`, which afterward is `home`.
 
+### Waits
+A wait is an unbroken run of one person's standing within one phrase, whichever lines or figures it
+comes from, `others stand` included. Her crib sheet gives it one row, with the bar and beat where it
+begins, its length, a single `.`, and her place and facing at its end:
+
+    13.1      stand for 4 bars  .  place 6, facing down and out
+
+The length is as many whole bars as its beats make, in that phrase's metre, and then any beats left
+over, wherever the bar lines fall: `stand for 3 beats`, or `stand for 2 bars and 1 beat`. A new phrase
+begins a new wait, and so does a change of her number.
+
+A step that you've defined is never part of a wait, even if its footfalls are all `stand`. Nor is a
+`stand` with a direction or a note. Those keep their own rows.
+
 ### Tunes and dances
 A tune gives each phrase's length, as `A: 8 bars` (of four beats) or `Slows: 6 bars of 3 beats`. A
 dance names its tune, and then has a block for each phrase that's played. The music doesn't wait: a

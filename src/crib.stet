@@ -2,6 +2,7 @@
 import unicode
 import ./dancers { Dancer, everyone, home }
 import ./directions { write_distance }
+import ./figures { Count }
 import ./floor { Point, centre }
 import ./numbers { Number, Numbers }
 import ./passages { Passage }
@@ -31,20 +32,31 @@ pub fn write(passages: [Passage], dancer: Dancer) -> Text {
   sheet
 }
 
+// What a dancer's beat is part of. A gap is where she stands for want of a cue.
+type Activity = wait | move(cue: Size) | gap
+
+fn activity_on(passage: Passage, dancer: Dancer, beat: Size) -> Activity {
+  index = passage.frames[beat].action(dancer).cue else return :gap
+  if passage.score.cues[index].move.is_plain_stand() { :wait } else { :move(index) }
+}
+
 fn add_rows(edit rows: List<List<Text>>, passage: Passage, dancer: Dancer) {
   add_new_number(edit rows, dancer, passage.numbers_before, passage.numbers_on(0))
 
-  // Standing for want of a cue can last through a `renumber`, which splits it if her number
-  // changes.
+  // A wait or a gap can last through a `renumber`, which splits it if her number changes.
   beats = List.filled_by(passage.frames.size, beat => beat)
-  moves = beats.chunks_by(beat => {
-    frame = passage.frames[beat]
-    (frame.action(dancer).cue, frame.numbers.held_by(dancer))
+  runs = beats.chunks_by(beat => {
+    (activity_on(passage, dancer, beat), passage.frames[beat].numbers.held_by(dancer))
   })
 
-  for of_one_move in moves {
-    rows.append(move_rows(passage, dancer, of_one_move))
-    last = of_one_move[of_one_move.size - 1]
+  for run in runs {
+    last = run[run.size - 1]
+    if activity_on(passage, dancer, last) is :wait {
+      rows.push(wait_row(passage, dancer, run))
+    } else {
+      rows.append(move_rows(passage, dancer, run))
+    }
+
     add_new_number(edit rows, dancer, passage.numbers_on(last), passage.numbers_on(last + 1))
   }
 }
@@ -52,6 +64,26 @@ fn add_rows(edit rows: List<List<Text>>, passage: Passage, dancer: Dancer) {
 fn add_new_number(edit rows: List<List<Text>>, dancer: Dancer, before: Numbers, after: Numbers) {
   number = after.held_by(dancer)
   if number != before.held_by(dancer) { rows.push(["", "now dancing as {number}"]) }
+}
+
+fn wait_row(passage: Passage, dancer: Dancer, beats: [Int]) -> List<Text> {
+  ending = passage.frames[beats[beats.size - 1]]
+  index = ending.action(dancer).cue else panic("a beat with no cue is a gap")
+  length = describe_length(beats.size, passage.phrase.beats_per_bar)
+  [
+    passage.time_of(beats[0]).short(),
+    "stand for {length}{cut_off_mark(passage, passage.score.cues[index])}",
+    ".",
+    describe_pose(ending.numbers.held_by(dancer), ending.action(dancer).after),
+  ]
+}
+
+fn describe_length(beats: Size, beats_per_bar: Count) -> Text {
+  (bars, left_over) = (beats / beats_per_bar, beats % beats_per_bar)
+  var parts = List<Text>()
+  if bars > 0 { parts.push(bars.with_noun("bar")) }
+  if left_over > 0 { parts.push(left_over.with_noun("beat")) }
+  parts.join(" and ")
 }
 
 // A move has a row for each bar that it's in, and more if its notes need them.
@@ -76,10 +108,13 @@ fn move_rows(passage: Passage, dancer: Dancer, beats: [Int]) -> List<List<Text>>
 fn instructions(passage: Passage, action: Action) -> List<Text> {
   index = action.cue else return ["stand (see the problems)"]
   cue = passage.score.cues[index]
-  cut_off = if cue.end() > passage.frames.size { " (cut off)" } else { "" }
-  var lines: List<Text> = ["{describe_cue(cue)}{cut_off}"]
+  var lines: List<Text> = ["{describe_cue(cue)}{cut_off_mark(passage, cue)}"]
   for note in cue.move.notes { lines.push("  \"{note.text}\"") }
   lines
+}
+
+fn cut_off_mark(passage: Passage, cue: Cue) -> Text {
+  if cue.end() > passage.frames.size { " (cut off)" } else { "" }
 }
 
 fn describe_cue(cue: Cue) -> Text {

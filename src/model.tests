@@ -10,7 +10,9 @@ pub data Footing {
   instructions: Int,
   step: Text?,
   begins: Text?,  // the words of a move that begins on this beat
-  feet: Text,     // as on a crib sheet
+  is_waiting: Bool = false,
+  is_cut_off: Bool = false,  // whether the music ends before this beat's move does
+  feet: Text,                // as on a crib sheet
   free: Hand?,
   wrong_foot: Hand?,
 }
@@ -101,8 +103,10 @@ fn footing_at(number: Int, part: [Instruction], beat: Int, music: Int, free: Han
   kept = without_overlaps(part)
   move = kept.first_where(each => each.start <= beat < each.end()) else return footing
   footing.step = move.words.cut(',').0.cut(' ').0
+  footing.is_waiting = footing.step == "stand" and not move.words.has(',')
+  footing.is_cut_off = move.end() > music
   if move.start == beat {
-    footing.begins = if move.end() > music { "{move.words} (cut off)" } else { move.words }
+    footing.begins = if footing.is_cut_off { "{move.words} (cut off)" } else { move.words }
   }
 
   footfall = move.footfalls[beat - move.start]

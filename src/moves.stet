@@ -74,6 +74,11 @@ pub fn stand(beats: Size) -> Move {
   Move { step: "stand", count: beats, footfalls: List.filled(beats, Footfall.stand), lead: :left }
 }
 
+// Whether this is the ready-made `stand`, with no direction or note. No other step has that name.
+pub fn Move.is_plain_stand(self) -> Bool {
+  @step == "stand" and @manner == Manner {} and @notes.is_empty()
+}
+
 // This carries the proofs about mirrored footfalls and manners over to a whole move.
 pub spec fn Move.mirrors(self, other: Move) -> Bool {
   @manner == other.manner.mirrored()

@@ -62,8 +62,10 @@ fn expect_pose(place: Str, facing: Str, dancer: Int, pose: Pose) {
   expect read_facing(facing, dancer, pose.at) == (pose.facing.x.sign(), pose.facing.y.sign())
 }
 
-// One move on a crib sheet. `times` has the time of each row, by how many footfalls come before it.
+// One move or wait on a crib sheet. `times` has the time of each row, by how many footfalls come
+// before it.
 data CribMove {
+  phrase: Int,  // which heading it's under, from 0
   number: Int,
   words: Text,
   times: Map<Int, Text>,
@@ -78,8 +80,9 @@ fn read_crib(sheet: Str, dancer: Int) -> List<CribMove> {
     lines[0].find_bytes(name) else panic("no column for {name}")
   })
 
-  var moves = List<CribMove>(), number = dancer
+  var moves = List<CribMove>(), number = dancer, phrase = -1
   for above, line in lines[1..] {
+    if line.starts_with("P") { phrase += 1 }
     if not line.starts_with("  ") { continue }
 
     if line[edges[1]..].strip_prefix("now dancing as ")?.to_int() is some(next) {
@@ -92,7 +95,7 @@ fn read_crib(sheet: Str, dancer: Int) -> List<CribMove> {
     padded = line.pad_end(edges[3])
     cells = List.filled_by(3, column => "{padded[edges[column]..edges[column + 1]].trim()}")
     if cells[1] != "" {
-      moves.push(CribMove { number, words: cells[1], times: Map(), feet: [], ending: "" })
+      moves.push(CribMove { phrase, number, words: cells[1], times: Map(), feet: [], ending: "" })
     }
 
     edit move = moves[moves.size - 1]
@@ -104,30 +107,78 @@ fn read_crib(sheet: Str, dancer: Int) -> List<CribMove> {
   moves
 }
 
+// Returns how many beats a wait lasts, or none for the words of any other row.
+fn read_wait(words: Str, beats_per_bar: Int) -> Int? {
+  length = try words.trim_suffix(" (cut off)").strip_prefix("stand for ")
+  (bars, beats) = match length.words().list() {
+    [count, "bar" | "bars"] => (read_count(count), 0)
+    [count, "beat" | "beats"] => (0, read_count(count))
+    [whole, "bar" | "bars", "and", rest, "beat" | "beats"] => (read_count(whole), read_count(rest))
+    else => panic("'{length}' isn't a length")
+  }
+
+  expect beats < beats_per_bar
+  bars * beats_per_bar + beats
+}
+
+fn read_count(digits: Str) -> Int {
+  count = digits.replace(",", "").to_int() else panic("'{digits}' isn't a number")
+  expect count > 0
+  count
+}
+
+fn expect_wait(wait: CribMove, covered: [Beat], later: [Beat], dancer: Int) {
+  expect wait.feet == ["."] and wait.times.values() == [time_of(covered[0])]
+  expect wait.words.ends_with(" (cut off)")
+    == covered[covered.size - 1].dancers[dancer - 1].is_cut_off
+
+  // Only a new phrase, a new number or something else to do ends it.
+  if later.first() is some(next) and next.phrase == wait.phrase and wait.becomes is none {
+    expect not next.dancers[dancer - 1].is_waiting
+  }
+}
+
+fn expect_move(move: CribMove, covered: [Beat], dancer: Int) {
+  for index, beat in covered {
+    footing = beat.dancers[dancer - 1]
+    expect move.feet[index] == footing.feet
+    if index == 0 {
+      expect move.words == (footing.begins else "stand (see the problems)")
+    } else {
+      expect footing.begins is none
+    }
+
+    if index == 0 or beat.beat == 1 { expect move.times.get(index) == time_of(beat) }
+  }
+}
+
 test "each crib sheet has every beat of its dancer's part" (sample: Sample) {
   (beats, frames) = (model.dance(sample), frames_of(sample))
   text = sample.report(:crib(none)).text
   sheets = text.split_text("crib sheet for ").list()
   expect sheets.size == 7
+  metres = sample.sections().map(section => section.metre(sample.team))
   for dancer in 1..=6 {
     expect sheets[dancer].starts_with("{sample.team.label(dancer)}\n")
     var done = 0
     for move in read_crib(sheets[dancer], dancer) {
-      for index, feet in move.feet {
-        beat = beats[done + index]
+      (_, beats_per_bar) = metres[move.phrase]
+      wait = read_wait(move.words, beats_per_bar)
+      covered = beats[done..done + (wait else move.feet.size)]
+      for index, beat in covered {
         footing = beat.dancers[dancer - 1]
-        expect feet == footing.feet and move.number == footing.number
-        expect footing.becomes == if index == move.feet.size - 1 { move.becomes } else { none }
-        if index == 0 {
-          expect move.words == (footing.begins else "stand (see the problems)")
-        } else {
-          expect footing.begins is none
-        }
-
-        if index == 0 or beat.beat == 1 { expect move.times.get(index) == time_of(beat) }
+        expect move.phrase == beat.phrase and move.number == footing.number
+        expect footing.becomes == if index == covered.size - 1 { move.becomes } else { none }
+        expect footing.is_waiting == (wait is not none)
       }
 
-      done += move.feet.size
+      done += covered.size
+      if wait is none {
+        expect_move(move, covered, dancer)
+      } else {
+        expect_wait(move, covered, beats[done..], dancer)
+      }
+
       ending = move.ending.split_text(", ").list()
       expect_pose(
         ending[0],
