@@ -138,6 +138,14 @@ fn expect_wait(wait: CribMove, covered: [Beat], later: [Beat], dancer: Int) {
   }
 }
 
+// Someone who is only told to wait misses nothing of the dance that was checked.
+fn expect_still(frames: [Frame], dancer: Dancer) {
+  for frame in frames {
+    action = frame.action(dancer)
+    expect action.footfall == :stand and action.after == Pose { ..action.before, free: none }
+  }
+}
+
 fn expect_move(move: CribMove, covered: [Beat], dancer: Int) {
   for index, beat in covered {
     footing = beat.dancers[dancer - 1]
@@ -177,6 +185,7 @@ test "each crib sheet has every beat of its dancer's part" (sample: Sample) {
         expect_move(move, covered, dancer)
       } else {
         expect_wait(move, covered, beats[done..], dancer)
+        expect_still(frames[done - covered.size..done], dancer)
       }
 
       ending = move.ending.split_text(", ").list()

@@ -15,6 +15,9 @@ pub table Role  | text: Str       | members: Str {
 // `salute` is a figure, and the other names are steps.
 pub table Line | called: Str | count: Int | directions: Str {
   stand        | "stand"     | 1          | ""
+  rest         | "stand"     | 5          | ""
+  spin         | "stand"     | 2          | ", whole turn left"
+  pause        | "pause"     | 2          | ""
   cross        | "double"    | 1          | ", facing partner, to partner, passing right"
   corner       | "single"    | 3          | ", facing opposite, to opposite"
   aside        | "single"    | 1          | ", forward 1, left 0.7, eighth turn left"
@@ -133,7 +136,7 @@ pub fn Section.metre(self, team: Team) -> (Int, Int) {
 // `prefix` goes before each phrase's figure. Vale is the sample's team, and Hill has its own ways.
 pub fn Sample.file(self, prefix: Str = "") -> Text {
   var tune = "tune T:\n", dance = "dance D:\n tune: T\n", definitions = ""
-  for step in ["double", "single", "stamp", "slow"] {
+  for step in ["double", "single", "stamp", "slow", "pause"] {
     definitions.add("step {step}: {stepping(step, false)}\n")
   }
 

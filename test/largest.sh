@@ -81,3 +81,23 @@ code=0
 "$PROGRAM" check in --dance Astray > out || code=$?
 test "$code" = 1
 test "$(grep -c "can't renumber" out)" = 99999
+
+# The longest wait, with a line and a `renumber` for every beat, and then the most waits.
+cat > in <<'END'
+step spring: jump
+tune Endless: A: 25000 bars
+dance Still:
+  tune: Endless
+  A: 100000 times:
+    stand
+    renumber
+dance Fitful:
+  tune: Endless
+  A: 50000 times:
+    stand
+    spring
+END
+
+"$PROGRAM" crib in > out
+test "$(grep -c 'stand for 25,000 bars' out)" = 6
+test "$(grep -c 'stand for 1 beat' out)" = 300000
