@@ -237,6 +237,10 @@ are about runs that finish, so they don't rule out a crash, or a file being wron
   with the bar and beat where its problem starts, with bars counted through the whole dance. Two
   dancers who are apart as a beat begins get a new message if they meet in it. The rest of the
   wording, with its names, counts, places and line numbers, is only tested.
+- **Waits.** For a crib sheet, each phrase is divided into waits, moves and gaps with no instruction.
+  Each begins where the one before it ended, and their lengths add up to the phrase's. A wait runs on
+  until she does something else, her number changes or the phrase ends, and no further. Which
+  standing counts as waiting, and the rows that are printed, are only tested.
 - **The verdict.** Unless you name a dance, a side or a dancer, every dance is checked as every side
   dances it. If the file is understood and the output isn't lost, every message is printed, and the
   exit code is 1 if there's any and 0 if there's none.
@@ -259,7 +263,7 @@ either lead foot and its own steps, figure and names. The tests read their messa
 Times, moves, feet and numbers are compared with a plain model (src/model.tests), and places and
 facings with the dance that was checked. Each is also danced after the set is shuffled and renumbered,
 and has to come out the same. A script runs the longest dance through each command, with and without a
-`renumber` on every beat.
+`renumber` on every beat, and prints crib sheets with the longest wait and with 50,000 waits.
 
 ### Checked as it runs
 The limits on a dance's length, a figure's size and nesting, the size of all the figures together,

@@ -40,24 +40,61 @@ fn activity_on(passage: Passage, dancer: Dancer, beat: Size) -> Activity {
   if passage.score.cues[index].move.is_plain_stand() { :wait } else { :move(index) }
 }
 
+// The beats of one wait, move or gap, from `start` up to but not including `end`.
+data Run { start: Size, end: Size }
+
+// A wait or a gap can last through a `renumber`, which splits it if her number changes.
+fn runs_of(passage: Passage, dancer: Dancer) -> List<Run> {
+  // Each begins where the one before it ended, and together they fill the phrase.
+  claim follow_on(result) and result.last()?.end == passage.frames.size
+  claim result.sum(run => run.end - run.start) == passage.phrase.beats()
+
+  // None takes in anything else, or stops while it could go on.
+  claim every run in result {
+    every beat in run.start..run.end { are_alike(passage, dancer, run.start, beat) }
+  }
+
+  claim every run in result {
+    run.end == passage.frames.size or not are_alike(passage, dancer, run.start, run.end)
+  }
+
+  var runs = List<Run>(), start: Size = 0
+  for beat in 1..passage.frames.size {
+    if activity_on(passage, dancer, beat) != activity_on(passage, dancer, start)
+        or passage.numbers_on(beat).held_by(dancer) != passage.numbers_on(start).held_by(dancer) {
+      runs.push(Run { start, end: beat })
+      start = beat
+    }
+  }
+
+  runs.push(Run { start, end: passage.frames.size })
+  runs
+}
+
+spec fn follow_on(runs: [Run]) -> Bool {
+  every index, run in runs {
+    run.start < run.end and run.start == if index == 0 { 0 } else { runs[index - 1].end }
+  }
+}
+
+// Whether she does the same thing on both of these beats, and holds the same number.
+spec fn are_alike(passage: Passage, dancer: Dancer, first: Int, second: Int) -> Bool {
+  0 <= first <= second < passage.frames.size
+    and activity_on(passage, dancer, first) == activity_on(passage, dancer, second)
+    and passage.frames[first].numbers.held_by(dancer)
+      == passage.frames[second].numbers.held_by(dancer)
+}
+
 fn add_rows(edit rows: List<List<Text>>, passage: Passage, dancer: Dancer) {
   add_new_number(edit rows, dancer, passage.numbers_before, passage.numbers_on(0))
-
-  // A wait or a gap can last through a `renumber`, which splits it if her number changes.
-  beats = List.filled_by(passage.frames.size, beat => beat)
-  runs = beats.chunks_by(beat => {
-    (activity_on(passage, dancer, beat), passage.frames[beat].numbers.held_by(dancer))
-  })
-
-  for run in runs {
-    last = run[run.size - 1]
-    if activity_on(passage, dancer, last) is :wait {
+  for run in runs_of(passage, dancer) {
+    if activity_on(passage, dancer, run.start) is :wait {
       rows.push(wait_row(passage, dancer, run))
     } else {
       rows.append(move_rows(passage, dancer, run))
     }
 
-    add_new_number(edit rows, dancer, passage.numbers_on(last), passage.numbers_on(last + 1))
+    add_new_number(edit rows, dancer, passage.numbers_on(run.start), passage.numbers_on(run.end))
   }
 }
 
@@ -66,12 +103,12 @@ fn add_new_number(edit rows: List<List<Text>>, dancer: Dancer, before: Numbers, 
   if number != before.held_by(dancer) { rows.push(["", "now dancing as {number}"]) }
 }
 
-fn wait_row(passage: Passage, dancer: Dancer, beats: [Int]) -> List<Text> {
-  ending = passage.frames[beats[beats.size - 1]]
+fn wait_row(passage: Passage, dancer: Dancer, run: Run) -> List<Text> {
+  ending = passage.frames[run.end - 1]
   index = ending.action(dancer).cue else panic("a beat with no cue is a gap")
-  length = describe_length(beats.size, passage.phrase.beats_per_bar)
+  length = describe_length(run.end - run.start, passage.phrase.beats_per_bar)
   [
-    passage.time_of(beats[0]).short(),
+    passage.time_of(run.start).short(),
     "stand for {length}{cut_off_mark(passage, passage.score.cues[index])}",
     ".",
     describe_pose(ending.numbers.held_by(dancer), ending.action(dancer).after),
@@ -87,18 +124,19 @@ fn describe_length(beats: Size, beats_per_bar: Count) -> Text {
 }
 
 // A move has a row for each bar that it's in, and more if its notes need them.
-fn move_rows(passage: Passage, dancer: Dancer, beats: [Int]) -> List<List<Text>> {
+fn move_rows(passage: Passage, dancer: Dancer, run: Run) -> List<List<Text>> {
   var rows = List<List<Text>>()
+  beats = List.filled_by(run.end - run.start, index => run.start + index)
   for of_one_bar in beats.chunks_by(beat => passage.time_of(beat).bar) {
     feet = of_one_bar.map(beat => footwork(passage.frames[beat].action(dancer)))
     rows.push([passage.time_of(of_one_bar[0]).short(), "", feet.join(" ")])
   }
 
-  ending = passage.frames[beats[beats.size - 1]]
+  ending = passage.frames[run.end - 1]
   rows[rows.size - 1].push(
     describe_pose(ending.numbers.held_by(dancer), ending.action(dancer).after)
   )
-  for index, line in instructions(passage, passage.frames[beats[0]].action(dancer)) {
+  for index, line in instructions(passage, passage.frames[run.start].action(dancer)) {
     if index == rows.size { rows.push(["", line]) } else { rows[index][1] = line }
   }
 
