@@ -203,47 +203,47 @@ A dance can last 100,000 beats, and the floor reaches 10,000 paces from the set.
 ## What's proved, and what's tested
 
 ### Proved
-The proofs cover each way of combining moves, and the dancing and checking of what results. That the
-file's words are turned into the right moves, combined in the right ways, is only tested. The proofs
-are about runs that finish, so they don't rule out a crash, or a file being wrongly refused.
+The proofs cover how moves are combined, danced and checked. They're about runs that finish, so they
+don't rule out a crash, or a file being wrongly refused. They rely on three things that are only
+tested: reading your file as the right moves in the right order, working out a dancer's place and
+facing from a direction, and knowing which foot a footfall frees.
 
 - **Length.** Every figure ends just as its last move does. Parts in sequence add their lengths, a
   repeat multiplies, `together` takes the longest, and `mirrored` and `others stand` change nothing.
   A role, or `partners mirror`, leaves the moves that it keeps on their own beats.
 - **Overruns.** One is found just when some dancer's move goes past the end of the phrase.
-- **Instructions.** Every beat of a phrase has one action for each dancer. A dancer is found to have
-  no instruction, or several, on just those beats where the figure gives the number that they hold
-  none, or several.
+- **Instructions.** On every beat, each dancer does exactly one thing. A problem is found just when the
+  figure has no instruction for her number on that beat, or has several.
 - **Numbers.** On every beat, each number is held by exactly one dancer. Everyone begins with her own,
   and numbers change only at a `renumber` that the music reaches, which is never in the middle of a
-  move. There everyone takes the number of her place, unless a place is empty. In just that case, a problem
-  is found, and nobody's number changes.
-- **Dancing.** A move that's a dancer's only instruction as it begins is danced, with its footfall,
-  place and facing on each beat, until it or the phrase ends. With no overrun and no overlap, every
-  move is danced whole, by whoever holds its number. Which place and facing a direction means, and
-  which foot a footfall frees, are only tested.
+  move. There everyone takes the number of her place, unless a place is empty. Then, and only then, a
+  problem is found and nobody's number changes.
+- **Dancing.** If a move is a dancer's only instruction as it begins, she dances it beat by beat until
+  it or the phrase ends. With no overrun and no overlap, every move is danced whole, by whoever holds
+  its number.
 - **Following on.** Each beat begins with the places, facings and free feet that the one before ended
   with, across phrases and renumberings too. The first begins at home, facing up, on both feet.
 - **One spot.** Two dancers are found on one spot just when they come within half a pace at some
   moment of a beat, going in straight lines from their places before it to their places after it.
   Those places are to the nearest hundredth of a pace.
-- **Circles.** No circle is danced that goes more than an eighth in a beat.
+- **Circles.** No circle goes more than an eighth in a beat. It's proved that its line has a beat for
+  each eighth, and only tested that the circle is spread evenly over those beats.
 - **Feet.** A wrong foot is found just when a dancer steps onto the foot that they're standing on.
-- **Mirrors.** Mirroring a figure twice gives back the original, notes, renumberings and all. On
-  every beat of a mirrored figure, the place, facing and free foot of each number's holder reflect
-  those of its partner's holder in the original, if they all did as it began, wherever on the floor
-  that was and whoever held the numbers.
+- **Mirrors.** Mirroring a figure twice gives back the original, notes, renumberings and all. If the
+  set begins a mirrored figure as the mirror image of how it began the original, it stays the mirror
+  image on every beat: places, facings, free feet and numbers.
 - **Messages.** Everything that's found is covered by a message, and nothing else is. A message opens
   with the bar and beat where its problem starts, with bars counted through the whole dance. Two
   dancers who are apart as a beat begins get a new message if they meet in it. The rest of the
   wording, with its names, counts, places and line numbers, is only tested.
 - **Waits.** For a crib sheet, each phrase is divided into waits, moves and gaps with no instruction.
-  Each begins where the one before it ended, and their lengths add up to the phrase's. A wait runs on
-  until she does something else, her number changes or the phrase ends, and no further. Which
-  standing counts as waiting, and the rows that are printed, are only tested.
+  Each begins where the one before it ended, and their lengths add up to the phrase's. A wait ends
+  just when the dancer stops waiting, her number changes or the phrase ends. Telling whether a beat
+  belongs to a wait, a move or a gap is only tested, and so are the times and lengths that are printed.
 - **The verdict.** Unless you name a dance, a side or a dancer, every dance is checked as every side
   dances it. If the file is understood and the output isn't lost, every message is printed, and the
-  exit code is 1 if there's any and 0 if there's none.
+  exit code is 1 if there's any and 0 if there's none. That each message is listed under the right
+  dance and side is only tested.
 
 ### Only tested
 - Reading the file, looking up roles, steps and a side's own ways, putting a figure's blocks
@@ -255,8 +255,7 @@ are about runs that finish, so they don't rule out a crash, or a file being wron
 - Where a direction takes a dancer. Generated moves, and runs of them, are compared with plain
   geometry, and which way `passing` swerves is tried on examples.
 - The wording of a mirrored note, its square brackets, and the labels of phrases.
-- The crib sheets, diagrams and tables. It's proved that they're handed the dance that was checked,
-  but not what they print of it.
+- That the crib sheets, diagrams and tables show the dance that was checked.
 
 Generated dances have up to four phrases of different metres, which may renumber, and a side with
 either lead foot and its own steps, figure and names. The tests read their messages and pages back.
@@ -267,4 +266,5 @@ and has to come out the same. A script runs the longest dance through each comma
 
 ### Checked as it runs
 The limits on a dance's length, a figure's size and nesting, the size of all the figures together,
-and the floor's reach.
+and the floor's reach. Notes don't count toward a size, so a long one that's repeated many thousands of
+times can take gigabytes of memory.
