@@ -1,10 +1,16 @@
+import ./helpers { danced }
 import ./moves { Turn }
 import ./numbers { Numbers }
 import ./performance { perform }
 import ./score { Cue }
 
 fn at_home(dancer: Dancer) -> Outset {
-  Stance { dancer, at: home(dancer), facing: :up, partner_at: home(partner(dancer)) }.outset()
+  Outset {
+    dancer,
+    at: home(dancer).in_grains(),
+    facing: opening(dancer).facing,
+    partner_at: home(partner(dancer)).in_grains(),
+  }
 }
 
 // Returns the place and facing after each of four beats.
@@ -87,21 +93,22 @@ fn Precise.angle_to(self, other: Precise) -> F64 {
 
 fn Precise.distance_to(self, other: Precise) -> F64 { (other.x - @x).hypot(other.y - @y) }
 
-// How things look as a move begins, to a hundredth of a pace.
-data Stance { dancer: Dancer, at: Point, facing: Facing, partner_at: Point }
+// How things look as a move begins. The places are in grains.
+data Stance { dancer: Dancer, at: Point, facing: F64, partner_at: Point }
 
-fn model_place(stance: Stance, place: Place) -> Precise {
-  precise(match place {
-    :home => home(stance.dancer)
-    :opposite => centre.minus(home(stance.dancer))
-    :numbered(dancer) => home(dancer)
+fn model_place(stance: Stance, place: Place) -> Point {
+  match place {
+    :home => home(stance.dancer).in_grains()
+    :opposite => centre.minus(home(stance.dancer)).in_grains()
+    :numbered(dancer) => home(dancer).in_grains()
     :partner => stance.partner_at
     :centre => centre
-  })
+  }
 }
 
 fn model_inward(stance: Stance) -> F64 {
-  if stance.at.x < 0 or (stance.at.x == 0 and stance.dancer % 2 == 1) { 2.0 } else { -2.0 }
+  x = stance.at.rounded().x
+  if x < 0 or (x == 0 and stance.dancer % 2 == 1) { 2.0 } else { -2.0 }
 }
 
 fn model_facing(stance: Stance, aim: Aim?) -> F64 {
@@ -110,9 +117,9 @@ fn model_facing(stance: Stance, aim: Aim?) -> F64 {
     some(:down) => 4.0
     some(:inward) => model_inward(stance)
     some(:outward) => -model_inward(stance)
-    some(:toward(place)) if model_place(stance, place) != precise(stance.at) =>
-      precise(stance.at).angle_to(model_place(stance, place)).round()
-    else => F64(Int(stance.facing))
+    some(:toward(place)) if model_place(stance, place).rounded() != stance.at.rounded() =>
+      from_grains(stance.at).angle_to(from_grains(model_place(stance, place)))
+    else => stance.facing
   }
 }
 
@@ -120,7 +127,15 @@ fn model_turn(turn: Turn) -> Int {
   (Int(turn.amount) + 1) * if turn.hand == :right { 1 } else { -1 }
 }
 
-// `start` and `other` are the dancer's and the partner's places, without the stance's rounding.
+fn model_eighths(manner: Manner) -> Int {
+  own = manner.turn.map(model_turn) else 0
+  if manner.travel is some(:round(_, turn)) { own + model_turn(turn) } else { own }
+}
+
+// The smaller of the two angles between these directions.
+fn angle_between(a: F64, b: F64) -> F64 { (a - b - 8.0 * ((a - b) / 8.0).round()).abs() }
+
+// `start` and `other` are the dancer's and the partner's places, as the model has them.
 fn model_travel(
   stance: Stance,
   start: Precise,
@@ -136,7 +151,7 @@ fn model_travel(
       .moved(0.0, F64(shift.up) * share)
       .moved(model_inward(stance), F64(shift.inward) * share)
     :to(place) => {
-      end = if place is :partner { other } else { model_place(stance, place) }
+      end = if place is :partner { other } else { from_grains(model_place(stance, place)) }
       start.moved(start.angle_to(end), start.distance_to(end) * share)
     }
     :round(hub, turn) => {
@@ -150,23 +165,7 @@ fn model_travel(
 data Spot { x: i16, y: i16 }
 data Start { dancer: Dancer, at: Spot, facing: Facing, partner_at: Spot }
 
-fn Stance.outset(self) -> Outset {
-  Outset {
-    dancer: @dancer,
-    at: @at.in_grains(),
-    facing: @facing,
-    partner_at: @partner_at.in_grains(),
-  }
-}
-
-fn Start.stance(self) -> Stance {
-  Stance {
-    dancer: @dancer,
-    at: Point { x: @at.x, y: @at.y },
-    facing: @facing,
-    partner_at: Point { x: @partner_at.x, y: @partner_at.y },
-  }
-}
+fn Spot.in_grains(self) -> Point { Point { x: @x, y: @y }.in_grains() }
 
 test "any move goes where plain geometry says" (
   start: Start,
@@ -174,8 +173,9 @@ test "any move goes where plain geometry says" (
   before: u8,
   after: u8,
 ) {
-  stance = start.stance()
-  outset = stance.outset()
+  (dancer, at, partner_at) = (start.dancer, start.at.in_grains(), start.partner_at.in_grains())
+  outset = Outset { dancer, at, facing: start.facing, partner_at }
+  stance = Stance { dancer, at, facing: F64(Int(start.facing)), partner_at }
   progress = Progress { done: Int(before) + 1, beats: Int(before) + 1 + after }
   share = F64(progress.done) / F64(progress.beats)
 
@@ -187,15 +187,13 @@ test "any move goes where plain geometry says" (
   }
 
   direct = from_grains(outset.place_after(Manner { ..manner, passing: none }, progress))
-  expected = model_travel(stance, precise(stance.at), precise(stance.partner_at), manner, share)
+  expected = model_travel(stance, from_grains(at), from_grains(partner_at), manner, share)
   expect direct.distance_to(expected) < (4.5 + 0.31 * F64(paced)) / 1e6
   expect direct.distance_to(from_grains(outset.place_after(manner, progress))) <= 100.0 / 3.0
 
-  var eighths = manner.turn.map(model_turn) else 0
-  if manner.travel is some(:round(_, turn)) { eighths += model_turn(turn) }
-  faced = model_facing(stance, manner.facing).to_int() else panic("a facing is a small number")
-  expect Int(outset.facing_after(manner, progress))
-    == (faced + eighths * progress.done / progress.beats).floor_mod(8)
+  eighths = model_eighths(manner) * progress.done / progress.beats
+  faced = model_facing(stance, manner.facing) + F64(eighths)
+  expect angle_between(F64(Int(outset.facing_after(manner, progress))), faced) < 0.5
 }
 
 // What No. 1 and No. 2 do on each of several beats.
@@ -222,7 +220,7 @@ test "after any run of moves, a place is plain geometry's to the nearest hundred
     cues += [one_beat(1, beat, first), one_beat(2, beat, second)]
   }
 
-  var places: List<Precise> = [precise(home(1)), precise(home(2))]
+  var places: List<Precise> = [precise(home(1)), precise(home(2))], facings = [0.0, 0.0]
   frames = perform(cues, Map(), duet.size, dancers.everyone.map(opening), Numbers.own())
   for beat, frame in frames {
     before = copy places
@@ -230,9 +228,9 @@ test "after any run of moves, a place is plain geometry's to the nearest hundred
       (own, other) = (frame.action(dancer), frame.action(3 - dancer))
       stance = Stance {
         dancer,
-        at: own.before.at,
-        facing: own.before.facing,
-        partner_at: other.before.at,
+        at: own.before.exact,
+        facing: facings[dancer - 1],
+        partner_at: other.before.exact,
       }
 
       manner = cues[2 * beat + dancer - 1].move.manner
@@ -240,6 +238,46 @@ test "after any run of moves, a place is plain geometry's to the nearest hundred
       found = precise(own.after.at)
       expect (found.x - expected.x).abs() < 0.51 and (found.y - expected.y).abs() < 0.51
       places[dancer - 1] = expected
+      facings[dancer - 1] = model_facing(stance, manner.facing) + F64(model_eighths(manner))
     }
   }
+}
+
+// A way to go, in hundredths of a pace.
+type Stride = Int where -2000 <= it <= 2000
+
+fn paces(distance: Int, positive: Str, negative: Str) -> Text {
+  "{if distance < 0 { negative } else { positive }} {(F64(distance.abs()) / 100.0).to_fixed(2)}"
+}
+
+test "whoever faces a place and goes as far as it is ends on it, and can back away again" (
+  dancer: Dancer,
+  stroll: (Stride, Stride),
+  place: Dancer?,
+  is_in_one_line: Bool,
+) {
+  // The diagonal leaves her between the hundredths of a pace.
+  var lines: List<Text> = [
+    "A: stand, eighth turn left",
+    "A: double, {paces(stroll.0, "forward", "back")}, {paces(stroll.1, "up", "down")}",
+  ]
+
+  start = last_pose(lines, dancer)
+  target = place.map(home) else centre
+  far = from_grains(start.exact).distance_to(precise(target))
+  distance = (far / 100.0).to_fixed(2)
+  facing = "facing {place.map(number => "place {number}") else "centre"}"
+  if is_in_one_line {
+    lines.push("A: double, {facing}, forward {distance}")
+  } else {
+    lines += ["A: stand, {facing}", "A: double, whole turn right", "A: double, forward {distance}"]
+  }
+
+  if start.at != target { expect last_pose(lines, dancer).at == target }
+  expect last_pose(lines + ["A: double, back {distance}"], dancer).exact == start.exact
+}
+
+fn last_pose(lines: [Text], dancer: Dancer) -> Pose {
+  passages = danced(lines.map(line => line[..]))
+  passages[passages.size - 1].frames[3].action(dancer).after
 }
