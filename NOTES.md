@@ -27,6 +27,7 @@
 11. Under each heading of a crib sheet, the lengths of the waits and the footfalls of the other rows
     add up to the phrase's length.
 12. Each row's bar and beat is where the music has got to after the rows before it.
+13. A dancer who faces a place, and goes forward as far as it is from her, ends on it.
 
 ## Other rules that a user would notice
 - A dancer who isn't mentioned on a beat is flagged, and stands through it.
@@ -58,8 +59,7 @@
 - The refusal of a move that leaves the floor names the person, without any `as 6`.
 - Places are checked and printed to the nearest hundredth of a pace. That rounding isn't carried into
   the next move, so a circle or a diagonal ends in the same place however it's divided up.
-- There are eight facings, and `facing` a place picks the nearest. Facing the spot that you're on
-  changes nothing.
+- Facing the spot that you're on, to the nearest hundredth of a pace, changes nothing.
 - On the centre line, `in` is the way that's in from the home of the number that she holds.
 - `passing` swerves a third of a pace at the middle of the move, so a one-beat move can't swerve.
 - In a note, a mirror swaps the words `left` and `right`, also with the ending `ward`, `wards`,

@@ -92,6 +92,12 @@ first, and then travels and turns evenly over the whole line.
 | `half turn left` | also `eighth`, `quarter`, `three-eighths`, `five-eighths`, `three-quarter`, `seven-eighths`, `whole` |
 | `half round the set clockwise`, `whole round partner anticlockwise` | a circle about the centre, or about the point halfway to the partner, turning with it |
 
+A dancer who faces a place faces it exactly, from where she is as the move begins. She keeps that
+direction, across lines and phrases, until her next `facing`, and turns and circles turn her from it
+by eighths. `forward`, `back`, `left` and `right` go by the way that she really faces, so
+`facing opposite, forward 4.47` takes No. 1 to place 6. Crib sheets, `beats` and diagrams show the
+nearest of eight facings, and `passing` swerves by those.
+
 A circle can go at most an eighth of the way round in a beat, counting the whole line's beats as the
 side steps it. So a whole circle needs eight beats, and a half four, and a faster one is refused.
 Turns aren't limited. Dancers still go straight within a beat, so they cut inside the true circle: by
@@ -253,7 +259,8 @@ facing from a direction, and knowing which foot a footfall frees.
 - Which uses of `renumber` are refused, and with what line. It's proved that `together`, roles and
   `partners mirror` are never handed one.
 - Where a direction takes a dancer. Generated moves, and runs of them, are compared with plain
-  geometry, and which way `passing` swerves is tried on examples.
+  geometry, and which way `passing` swerves is tried on examples. Dancers on generated spots face a
+  place and go as far as it is, and have to end on it.
 - The wording of a mirrored note, its square brackets, and the labels of phrases.
 - That the crib sheets, diagrams and tables show the dance that was checked.
 

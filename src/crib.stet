@@ -191,12 +191,13 @@ pub fn describe_place(number: Number, at: Point) -> Text {
 }
 
 pub fn describe_facing(number: Number, pose: Pose) -> Text {
+  facing = pose.facing.nearest
   var words = List<Text>()
-  if pose.facing.y != 0 {
-    words.push(if pose.facing.y > 0 { "up" } else { "down" })
+  if facing.y != 0 {
+    words.push(if facing.y > 0 { "up" } else { "down" })
   }
 
-  across = pose.facing.x * inward(number, pose.at).x
+  across = facing.x * inward(number, pose.at).x
   if across != 0 {
     words.push(if across > 0 { "in" } else { "out" })
   }

@@ -106,12 +106,13 @@ pub fn Point.heading(self) -> Facing? {
   if self == centre { return none }
 
   // The tangent of a sixteenth of a turn is √2 - 1, and squaring compares with that exactly.
-  both = @x.abs() + @y.abs()
-  if both * both < 2 * @y * @y {
+  (x, y) = (i128(@x), i128(@y))
+  both = x.abs() + y.abs()
+  if both * both < 2 * y * y {
     return if @y > 0 { :up } else { :down }
   }
 
-  if both * both < 2 * @x * @x {
+  if both * both < 2 * x * x {
     return if @x > 0 { :right } else { :left }
   }
 
@@ -120,4 +121,41 @@ pub fn Point.heading(self) -> Facing? {
   }
 
   if @x > 0 { :down_right } else { :down_left }
+}
+
+// An eighth of a turn, in parts so fine that one of them is under a grain at the floor's reach.
+pub const eighth = 1_000_000_000_000
+
+pub type Veer = Int where -eighth / 2 <= it <= eighth / 2
+
+// The way that a dancer really faces: the nearest of the eight facings, which is the one that's
+// shown, and how far clockwise of that she is. Turns are by eighths, so they leave the veer alone.
+pub data Bearing { nearest: Facing, veer: Veer = 0 }
+
+pub fn Bearing.turned(self, eighths: Int) -> Bearing {
+  Bearing { ..self, nearest: @nearest.turned(eighths) }
+}
+
+pub fn Bearing.mirrored(self) -> Bearing { Bearing { nearest: @nearest.mirrored(), veer: -@veer } }
+
+// The distances are in hundredths of a pace, and the result in grains.
+pub fn Bearing.way(self, forward: Int, right: Int) -> Point {
+  unveered = @nearest.ahead(forward).plus(@nearest.turned(2).ahead(right))
+  if @veer == 0 { return unveered }
+  unveered.swung(if @veer > 0 { :right } else { :left }, @veer.abs(), eighth)
+}
+
+// Returns just this direction, or none if it has no length.
+pub fn Point.bearing(self) -> Bearing? {
+  nearest = try @heading()
+  forward = @x * nearest.x + @y * nearest.y
+  right = @x * nearest.y - @y * nearest.x
+  Bearing { nearest, veer: right.sign() * angle_of(forward, right.abs()) }
+}
+
+// Returns the angle of a way that goes this far forward and to one side, in parts of an `eighth`.
+fn angle_of(forward: Int, aside: Int) -> Veer {
+  eighths = F64(aside).atan2(F64(forward)) / (pi / 4.0)
+  (eighths * F64(eighth)).round().to_int(0, eighth / 2)
+    else panic("the nearest facing is within half an eighth")
 }

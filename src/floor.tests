@@ -21,3 +21,21 @@ test "quarter turns about the centre are exact" (x: i16, y: i16) {
   expect point.swung(:left, 6, 3) == Point { x: -point.y, y: x }
   expect point.swung(:left, 56, 7) == point
 }
+
+expect centre.bearing() is none
+
+test "a bearing has no veer in the eight directions, however far" {
+  (facing, distance) = (each(Facing.all), each(1, 2 * reach))
+  expect facing.ahead(distance).bearing() == Bearing { nearest: facing }
+}
+
+// The ratios of Pell's numbers come ever closer to the line between two facings.
+test "a bearing can be as near as it likes to halfway between two facings" {
+  var way = Point { x: 1, y: 2 }
+  while way.y <= 2 * reach * grains {
+    bearing = way.bearing() else panic("the way has a length")
+    expect bearing.nearest == if bearing.veer > 0 { :up } else { :up_right }
+    expect way.mirrored().bearing() == bearing.mirrored()
+    way = Point { x: way.y, y: 2 * way.y + way.x }
+  }
+}

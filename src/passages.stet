@@ -4,7 +4,7 @@ import unicode { name_key }
 import ./book { Book, Dance, Phrase, Section, Side }
 import ./dancers { Dancer, everyone, home }
 import ./expand { Expander }
-import ./floor { pace, reach }
+import ./floor { Bearing, pace, reach }
 import ./numbers { Numbers }
 import ./outline { Mistake }
 import ./performance { Frame, follows_renumbers, has_every_cue, is_performance, perform }
@@ -151,8 +151,13 @@ spec fn numbers_carry_on(passages: [Passage]) -> Bool {
 
 // Before any music, a dancer is at home, facing up, on both feet.
 spec fn pose_after(passages: [Passage], dancer: Dancer) -> Pose {
-  last = passages.last()
-    else return Pose { at: home(dancer), exact: home(dancer).in_grains(), facing: :up, free: none }
+  last = passages.last() else return Pose {
+    at: home(dancer),
+    exact: home(dancer).in_grains(),
+    facing: Bearing { nearest: :up },
+    free: none,
+  }
+
   last.frames[last.frames.size - 1].actions[dancer - 1].after
 }
 

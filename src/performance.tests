@@ -1,4 +1,4 @@
-import ./floor { Point }
+import ./floor { Bearing, Point }
 import ./moves { Manner, Move, Shift }
 
 fn walk(dancer: Dancer, start: Size, beats: Size, manner: Manner) -> Cue {
@@ -36,7 +36,8 @@ test "a dancer heads for where their partner was as the move began" {
     walk(4, 2, 2, Manner { facing: :toward(:partner), travel: :to(:partner) }),
   ]
   at = Point { x: -100, y: 200 }
-  expect track(4, 4, cues)[3] == Pose { at, exact: at.in_grains(), facing: :up_left, free: :left }
+  facing = Bearing { nearest: :up_left }
+  expect track(4, 4, cues)[3] == Pose { at, exact: at.in_grains(), facing, free: :left }
 }
 
 expect track(1, 1, [walk(1, 0, 1, up(floor.reach))]) fails OffTheFloor { dancer: 1, line: 7 }

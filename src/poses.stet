@@ -2,13 +2,13 @@
 part lemmas/poses
 
 import ./dancers { Dancer, home, opposite, partner }
-import ./floor { Facing, Hand, Point, centre, pace }
+import ./floor { Bearing, Facing, Hand, Point, centre, pace }
 import ./moves { Aim, Hub, Manner, Place, Shift, Travel }
 
 pub data Pose {
   at: Point,     // the place that's checked and printed
   exact: Point,  // the same in grains, which the next move starts from
-  facing: Facing,
+  facing: Bearing,
   free: Hand?,  // none when the weight is on both feet
 } where at.is_on_floor() and at == exact.rounded()
 
@@ -18,21 +18,27 @@ pub spec fn Pose.reflects(self, other: Pose) -> Bool {
     and @at.y == other.at.y
     and @exact.x == -other.exact.x
     and @exact.y == other.exact.y
-    and @facing.x == -other.facing.x
-    and @facing.y == other.facing.y
+    and @facing.nearest.x == -other.facing.nearest.x
+    and @facing.nearest.y == other.facing.nearest.y
+    and @facing.veer == -other.facing.veer
     and (@free, other.free) is (none, none)
       | (some(:left), some(:right))
       | (some(:right), some(:left))
 }
 
 pub fn opening(dancer: Dancer) -> Pose {
-  Pose { at: home(dancer), exact: home(dancer).in_grains(), facing: :up, free: none }
+  Pose {
+    at: home(dancer),
+    exact: home(dancer).in_grains(),
+    facing: Bearing { nearest: :up },
+    free: none,
+  }
 }
 
 // How things stand for one dancer as a move begins. Places here, and those worked out from them,
-// are in grains. Which way to face is decided by rounded places, where a stray grain can't tip it.
-// `dancer` is the number that she holds.
-pub data Outset { dancer: Dancer, at: Point, facing: Facing, partner_at: Point }
+// are in grains. Whether she's on a spot or on the centre line is decided by rounded places, where
+// a stray grain can't tip it. `dancer` is the number that she holds.
+pub data Outset { dancer: Dancer, at: Point, facing: Bearing, partner_at: Point }
 
 // How much of a move has been danced.
 pub data Progress { done: Int, beats: Int }
@@ -48,7 +54,7 @@ pub spec fn Outset.reaches(self, pose: Pose, manner: Manner, progress: Progress)
     and pose.facing == @facing_after(manner, progress)
 }
 
-pub fn Outset.facing_after(self, manner: Manner, progress: Progress) -> Facing {
+pub fn Outset.facing_after(self, manner: Manner, progress: Progress) -> Bearing {
   @faced(manner.facing).turned(eighths_turned(manner) * progress.done / progress.beats)
 }
 
@@ -69,12 +75,12 @@ fn Outset.travelled(
   self,
   travel: Travel,
   passing: Hand?,
-  facing: Facing,
+  facing: Bearing,
   progress: Progress,
 ) -> Point {
   match travel {
-    :by(shift) => @at.plus(along(@way_of(shift, facing), passing, facing, progress))
-    :to(place) => @at.plus(along(@locate(place).minus(@at), passing, facing, progress))
+    :by(shift) => @at.plus(along(@way_of(shift, facing), passing, facing.nearest, progress))
+    :to(place) => @at.plus(along(@locate(place).minus(@at), passing, facing.nearest, progress))
     :round(hub, turn) => {
       pivot = @pivot(hub)
       swing = turn.amount.eighths * progress.done
@@ -113,21 +119,21 @@ fn swerve_width(progress: Progress) -> Int {
     / (3 * progress.beats * progress.beats)
 }
 
-fn Outset.way_of(self, shift: Shift, facing: Facing) -> Point {
-  facing.ahead(shift.forward)
-    .plus(facing.turned(2).ahead(shift.right))
+fn Outset.way_of(self, shift: Shift, facing: Bearing) -> Point {
+  facing.way(shift.forward, shift.right)
     .plus(@inward().ahead(shift.inward))
     .plus(Facing.up.ahead(shift.up))
 }
 
 // A dancer who is told to face the spot that they're on keeps the facing that they had.
-fn Outset.faced(self, aim: Aim?) -> Facing {
+fn Outset.faced(self, aim: Aim?) -> Bearing {
   match aim else return @facing {
-    :up => :up
-    :down => :down
-    :inward => @inward()
-    :outward => @inward().turned(4)
-    :toward(place) => @locate(place).rounded().minus(@at.rounded()).heading() else @facing
+    :up => Bearing { nearest: :up }
+    :down => Bearing { nearest: :down }
+    :inward => Bearing { nearest: @inward() }
+    :outward => Bearing { nearest: @inward().turned(4) }
+    :toward(place) if @locate(place).rounded() == @at.rounded() => @facing
+    :toward(place) => @locate(place).minus(@at).bearing() else panic("she isn't on that spot")
   }
 }
 

@@ -8,7 +8,7 @@ fn at_home(dancer: Dancer) -> Outset {
   Outset {
     dancer,
     at: home(dancer).in_grains(),
-    facing: opening(dancer).facing,
+    facing: Bearing { nearest: :up },
     partner_at: home(partner(dancer)).in_grains(),
   }
 }
@@ -19,7 +19,7 @@ fn track(outset: Outset, manner: Manner) -> Text {
     .map(done => {
       progress = Progress { done, beats: 4 }
       at = outset.place_after(manner, progress).rounded()
-      "{at.x},{at.y}{outset.facing_after(manner, progress).arrow}"
+      "{at.x},{at.y}{outset.facing_after(manner, progress).nearest.arrow}"
     })
     .join(" ")
 }
@@ -81,6 +81,10 @@ data Precise { x: F64, y: F64 }
 fn precise(point: Point) -> Precise { Precise { x: F64(point.x), y: F64(point.y) } }
 
 fn from_grains(exact: Point) -> Precise { Precise { x: F64(exact.x) / 1e6, y: F64(exact.y) / 1e6 } }
+
+fn in_eighths(facing: Bearing) -> F64 {
+  F64(Int(facing.nearest)) + F64(facing.veer) / F64(floor.eighth)
+}
 
 fn Precise.moved(self, angle: F64, distance: F64) -> Precise {
   radians = (angle * 45.0).to_radians()
@@ -163,7 +167,7 @@ fn model_travel(
 }
 
 data Spot { x: i16, y: i16 }
-data Start { dancer: Dancer, at: Spot, facing: Facing, partner_at: Spot }
+data Start { dancer: Dancer, at: Spot, facing: Bearing, partner_at: Spot }
 
 fn Spot.in_grains(self) -> Point { Point { x: @x, y: @y }.in_grains() }
 
@@ -175,7 +179,7 @@ test "any move goes where plain geometry says" (
 ) {
   (dancer, at, partner_at) = (start.dancer, start.at.in_grains(), start.partner_at.in_grains())
   outset = Outset { dancer, at, facing: start.facing, partner_at }
-  stance = Stance { dancer, at, facing: F64(Int(start.facing)), partner_at }
+  stance = Stance { dancer, at, facing: in_eighths(start.facing), partner_at }
   progress = Progress { done: Int(before) + 1, beats: Int(before) + 1 + after }
   share = F64(progress.done) / F64(progress.beats)
 
@@ -193,7 +197,7 @@ test "any move goes where plain geometry says" (
 
   eighths = model_eighths(manner) * progress.done / progress.beats
   faced = model_facing(stance, manner.facing) + F64(eighths)
-  expect angle_between(F64(Int(outset.facing_after(manner, progress))), faced) < 0.5
+  expect angle_between(in_eighths(outset.facing_after(manner, progress)), faced) < 1e-12
 }
 
 // What No. 1 and No. 2 do on each of several beats.

@@ -55,7 +55,7 @@ proof fn share_mirrors(eighths: Int, progress: Progress) {
   claim -16 <= eighths * progress.done / progress.beats <= 16
 }
 
-proof fn turning_mirrors(facing: Facing, eighths: Int) {
+proof fn turning_mirrors(facing: Bearing, eighths: Int) {
   require -16 <= eighths <= 16
 
   claim facing.mirrored().turned(-eighths) == facing.turned(eighths).mirrored()
@@ -73,7 +73,7 @@ proof fn travel_mirrors(
   outset: Outset,
   travel: Travel,
   passing: Hand?,
-  facing: Facing,
+  facing: Bearing,
   progress: Progress,
 ) {
   require outset.is_on_floor()
@@ -91,14 +91,15 @@ proof fn travel_mirrors(
   match travel {
     :by(shift) => {
       way_mirrors(outset, shift, facing)
-      along_mirrors(outset.way_of(shift, facing), passing, facing, progress)
+      along_mirrors(outset.way_of(shift, facing), passing, facing.nearest, progress)
     }
-    :to(place) => along_mirrors(outset.locate(place).minus(outset.at), passing, facing, progress)
+    :to(place) =>
+      along_mirrors(outset.locate(place).minus(outset.at), passing, facing.nearest, progress)
     :round(hub, _) => prove outset.mirrored().pivot(hub) == outset.pivot(hub).mirrored()
   }
 }
 
-proof fn way_mirrors(outset: Outset, shift: Shift, facing: Facing) {
+proof fn way_mirrors(outset: Outset, shift: Shift, facing: Bearing) {
   require outset.is_on_floor()
 
   claim is_short(outset.way_of(shift, facing))
