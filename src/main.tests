@@ -901,3 +901,76 @@ test "a dancer keeps the way that she really faces, and turns from it" with scen
     }
   })
 }
+
+test "each of a step's notes is beside its own bar, every time" with scenarios {
+  source = """
+    step two bars:
+      step step step hop "hands down"
+      step step step hop "hands up"
+    tune T: A: 4 bars
+    dance D:
+      tune: T
+      A: two bars x2, forward 1 "look up"
+    """
+
+  with_tool(() => {
+    write_file("d", source)
+    expect run_command("crib --dancer 1 d") == CommandResult {
+      stdout: """
+        D: crib sheet for No. 1
+        =======================
+          bar.beat  dance                   feet       ending
+
+        A: two bars
+          1.1       two bars x2, forward 1  L R L hop
+                      "hands down"
+                      "look up"
+          2.1         "hands up"            R L R hop
+          3.1         "hands down"          L R L hop
+          4.1         "hands up"            R L R hop  up 1 from home, facing up, left free
+
+        D: no problems
+
+        """,
+    }
+  })
+}
+
+test "a step's notes begin rows within a bar, as far as the music goes" with scenarios {
+  source = """
+    step show:
+      step hop "left hand up"
+      step hop
+      jump hold "clap"
+    tune T: A: 2 bars
+    dance D:
+      tune: T
+      A:
+        stand
+        mirrored: show x2
+    """
+
+  with_tool(() => {
+    write_file("d", source)
+    expect run_command("crib --dancer 2 d") == CommandResult {
+      exit_code: 1,
+      stdout: """
+        D: crib sheet for No. 2
+        =======================
+          bar.beat  dance              feet     ending
+
+        A: show (mirrored)
+          1.1       stand for 1 beat   .        home, facing up
+          1.2       show x2 (cut off)  R hop L
+                      "right hand up"
+          2.1                          hop
+          2.2         "clap"           jump -
+          2.4         "right hand up"  R        home, facing up, left free
+
+        D: 1 problem
+          bar 2, beat 4 (A): the phrase is overrun by 5 beats, cutting off show (mirrored): 13 are written, and the music has 8 (line 8)
+
+        """,
+    }
+  })
+}
