@@ -28,6 +28,8 @@
     add up to the phrase's length.
 12. Each row's bar and beat is where the music has got to after the rows before it.
 13. A dancer who faces a place, and goes forward as far as it is from her, ends on it.
+14. On a crib sheet, the note on each line of a step of several lines is at the bar and beat where
+    that line begins, every time that it's danced.
 
 ## Other rules that a user would notice
 - A dancer who isn't mentioned on a beat is flagged, and stands through it.
@@ -50,6 +52,8 @@
 - `renumber` with a count (even `x1`), directions or a note, or as a name, is refused anywhere in the
   file, whichever dance or side is asked for.
 - A figure may be nothing but `renumber`. It has no moves, so no heading names it.
+- If a step has one line, or no notes of its own, the notes of a move go below its name, beside its
+  later bars while there are any. They're about the whole move, whichever bar they're beside.
 - A crib sheet's heading also names moves that are cut off. Those that never begin go by the numbers
   held once the phrase is over.
 - Standing for want of an instruction isn't part of a wait. It reads `stand (see the problems)`, with

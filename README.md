@@ -76,6 +76,22 @@ A mirror leaves whatever a note has in square brackets, and the brackets aren't 
 `"go [right] round, left hand up"` mirrors to "go right round, right hand up". The first `]` closes a
 `[`, and any other `]` is plain text. A `[` that isn't closed is refused.
 
+In a step of several lines, a line with a note begins a new row of the sheet each time that it's
+danced, with its bar and beat. A line that the music doesn't reach shows no note. The move's first row
+keeps its name, so a note for that beat goes just below it, and then any note from the line that uses
+the step. So with this step, `two bars x2, forward 1 "look up"` has these rows:
+
+    step two bars:
+      step step step hop "hands down"
+      step step step hop "hands up"
+
+    1.1       two bars x2, forward 1  L R L hop
+                "hands down"
+                "look up"
+    2.1         "hands up"            R L R hop
+    3.1         "hands down"          L R L hop
+    4.1         "hands up"            R L R hop  up 1 from home, facing up, left free
+
 ### Figures
 A figure's lines are danced in order. Each names a step or another figure, and `x2` does it twice.
 `stand` is a ready-made step of one beat. A step may have directions after commas: the dancer faces
@@ -262,6 +278,7 @@ facing from a direction, and knowing which foot a footfall frees.
   geometry, and which way `passing` swerves is tried on examples. Dancers on generated spots face a
   place and go as far as it is, and have to end on it.
 - The wording of a mirrored note, its square brackets, and the labels of phrases.
+- Which row a note is on. Steps of several lines are generated, and their rows are read back.
 - That the crib sheets, diagrams and tables show the dance that was checked.
 
 Generated dances have up to four phrases of different metres, which may renumber, and a side with
@@ -269,7 +286,8 @@ either lead foot and its own steps, figure and names. The tests read their messa
 Times, moves, feet and numbers are compared with a plain model (src/model.tests), and places and
 facings with the dance that was checked. Each is also danced after the set is shuffled and renumbered,
 and has to come out the same. A script runs the longest dance through each command, with and without a
-`renumber` on every beat, and prints crib sheets with the longest wait and with 50,000 waits.
+`renumber` on every beat, and prints crib sheets with the longest wait, with 50,000 waits and with a
+note on every beat.
 
 ### Checked as it runs
 The limits on a dance's length, a figure's size and nesting, the size of all the figures together,

@@ -4,6 +4,7 @@ import ./dancers { Dancer, everyone, home }
 import ./directions { write_distance }
 import ./figures { Count }
 import ./floor { Point, centre }
+import ./moves { Note }
 import ./numbers { Number, Numbers }
 import ./passages { Passage }
 import ./performance { Action }
@@ -125,31 +126,56 @@ fn describe_length(beats: Size, beats_per_bar: Count) -> Text {
 
 // A move has a row for each bar that it's in, and more if its notes need them.
 fn move_rows(passage: Passage, dancer: Dancer, run: Run) -> List<List<Text>> {
+  index = passage.frames[run.start].action(dancer).cue else {
+    var rows = footfall_rows(passage, dancer, run, _ => none)
+    rows[0][1] = "stand (see the problems)"
+    return rows
+  }
+
+  cue = passage.score.cues[index]
+  var rows = footfall_rows(passage, dancer, run, beat => cue.move.line_note(beat - cue.start))
+  rows[0][1] = "{describe_cue(cue)}{cut_off_mark(passage, cue)}"
+
+  // These go below the name. They can share the later bars' rows only if no line has a note.
+  var notes = copy cue.move.notes
+  if cue.move.line_note(0) is some(first) { notes.insert(0, first) }
+  for above, note in notes {
+    if above + 1 == rows.size or not cue.move.line_notes.is_empty() {
+      rows.insert(above + 1, ["", ""])
+    }
+
+    rows[above + 1][1] = quoted(note)
+  }
+
+  rows
+}
+
+// A row begins at each bar, and at each beat that has a note. The last has the ending.
+fn footfall_rows(
+  passage: Passage,
+  dancer: Dancer,
+  run: Run,
+  note_on: fn(Size) -> Note?,
+) -> List<List<Text>> {
   var rows = List<List<Text>>()
-  beats = List.filled_by(run.end - run.start, index => run.start + index)
-  for of_one_bar in beats.chunks_by(beat => passage.time_of(beat).bar) {
-    feet = of_one_bar.map(beat => footwork(passage.frames[beat].action(dancer)))
-    rows.push([passage.time_of(of_one_bar[0]).short(), "", feet.join(" ")])
+  for beat in run.start..run.end {
+    (time, note) = (passage.time_of(beat), note_on(beat))
+    feet = footwork(passage.frames[beat].action(dancer))
+    if beat == run.start or time.beat == 1 or note is not none {
+      rows.push([time.short(), note.map(quoted) else "", feet])
+    } else {
+      rows[rows.size - 1][2].add(" {feet}")
+    }
   }
 
   ending = passage.frames[run.end - 1]
   rows[rows.size - 1].push(
     describe_pose(ending.numbers.held_by(dancer), ending.action(dancer).after)
   )
-  for index, line in instructions(passage, passage.frames[run.start].action(dancer)) {
-    if index == rows.size { rows.push(["", line]) } else { rows[index][1] = line }
-  }
-
   rows
 }
 
-fn instructions(passage: Passage, action: Action) -> List<Text> {
-  index = action.cue else return ["stand (see the problems)"]
-  cue = passage.score.cues[index]
-  var lines: List<Text> = ["{describe_cue(cue)}{cut_off_mark(passage, cue)}"]
-  for note in cue.move.notes { lines.push("  \"{note.text}\"") }
-  lines
-}
+fn quoted(note: Note) -> Text { "  \"{note.text}\"" }
 
 fn cut_off_mark(passage: Passage, cue: Cue) -> Text {
   if cue.end() > passage.frames.size { " (cut off)" } else { "" }

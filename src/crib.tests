@@ -47,6 +47,15 @@ test "every note has a row, even if the move has too few bars" {
     """)
 }
 
+test "the notes of a step of one line, and of the line that uses it, go beside its later bars" {
+  expect write(danced(["B: wave x8 \"smile\""]), 1).ends_with("""
+      1.1       wave x8      - - - -
+      2.1         "hankies"  - - - -  home, facing up
+                  "smile"
+
+    """)
+}
+
 expect describe_place(1, Point { x: floor.reach, y: -floor.reach })
   == "down 10002 and in 10001 from home"
 
@@ -200,7 +209,7 @@ fn read_rows(sheet: Str) -> List<Row> {
     lines[0].find_bytes(name) else panic("no column for {name}")
   })
 
-  lines[3..].filter(line => not line.contains("stand") and not line.contains(" . ")).map(line => {
+  lines[3..].filter(line => line.get(edges[2]) != '.').map(line => {
     padded = line.pad_end(edges[3])
     Row {
       time: padded[edges[0]..edges[1]].trim(),

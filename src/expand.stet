@@ -117,7 +117,7 @@ fn Expander.combine(edit self, parts: [Part], joining: Joining, line: Int) -> Sc
 fn Expander.call(edit self, call: Call, line: Int) -> Score {
   key = name_key(call.name)
   if key == "stand" {
-    return @step("stand", Step { footfalls: [:stand], notes: [] }, call, line)
+    return @step("stand", Step { footfalls: [:stand] }, call, line)
   }
 
   definition = @find(key) else fail Mistake(line, "there's no step or figure called '{call.name}'")
@@ -162,6 +162,7 @@ fn Expander.step(edit self, name: Str, step: Step, call: Call, line: Int) -> Sco
     lead: @side.lead,
     manner: call.manner,
     notes: step.notes + call.notes,
+    line_notes: step.line_notes,
   }
 
   Score.of(move, line)

@@ -3,13 +3,17 @@ import unicode { name_key }
 import ./dancers { Dancer, everyone, odds, partner }
 import ./directions
 import ./feet { Footfall }
-import ./moves { Manner, Note, max_beats }
+import ./moves { LineNotes, Manner, Note, max_beats }
 import ./outline { Entry }
 
 pub type Count = Int where 1 <= it <= max_beats
 
 // A step of no beats could be repeated without limit, since the limits on a figure count beats.
-pub data Step { footfalls: List<Footfall>, notes: List<Note> } where not footfalls.is_empty()
+pub data Step {
+  footfalls: List<Footfall>,
+  notes: List<Note> = [],  // only if it has one line
+  line_notes: LineNotes = [],
+} where not footfalls.is_empty()
 
 // A line such as `double x2, forward 1`, which names a step or a figure.
 pub data Call {
@@ -44,10 +48,11 @@ pub fn Part.names(self) -> List<Text> {
 }
 
 pub fn read_step(heading: Entry) -> Step {
-  var footfalls = List<Footfall>(), notes = List<Note>()
+  var footfalls = List<Footfall>(), notes: LineNotes = []
   for entry in heading.children {
     if not entry.children.is_empty() { fail entry.mistake("a step holds only footfalls") }
 
+    first_beat = footfalls.size
     for word in entry.key().words() {
       footfall = Footfall.from_name(word) else {
         known = Footfall.all.map(each => each.name).join(", ")
@@ -57,10 +62,13 @@ pub fn read_step(heading: Entry) -> Step {
       footfalls.push(footfall)
     }
 
-    notes.append(notes_of(entry))
+    notes.grow_to(footfalls.size, none)
+    notes[first_beat] = notes_of(entry).first()
   }
 
-  Step { footfalls, notes }
+  if notes.all(note => note is none) { return Step { footfalls } }
+  if heading.children is [line] { return Step { footfalls, notes: notes_of(line) } }
+  Step { footfalls, line_notes: notes }
 }
 
 pub fn read_figure(heading: Entry) -> Part { read_sequence(heading, everyone) }

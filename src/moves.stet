@@ -42,6 +42,12 @@ pub type Travel = by(Shift) | to(Place) | round(Hub, Turn)
 // The teacher's own words for the crib sheet, and how they read in a mirror.
 pub data Note { text: Text, in_mirror: Text }
 
+fn Note.mirrored(self) -> Note { Note { text: @in_mirror, in_mirror: @text } }
+
+// For each footfall of a step of several lines, the note of the line that begins with it. This is
+// empty if the step has one line, or no notes.
+pub type LineNotes = List<Note?>
+
 // How a step is danced. The dancer faces first, and then travels and turns evenly over its beats.
 pub data Manner {
   facing: Aim? = none,
@@ -56,10 +62,16 @@ pub data Move {
   footfalls: List<Footfall>,  // one for each beat of the whole move
   lead: Hand,
   manner: Manner = Manner {},
-  notes: List<Note> = [],
+  notes: List<Note> = [],  // on the move as a whole
+  line_notes: LineNotes = [],
 }
 
 pub fn Move.beats(self) -> Size { @footfalls.size }
+
+// Returns the note of the step's line that begins on this beat of the move, counting from 0.
+pub fn Move.line_note(self, beat: Size) -> Note? {
+  if @line_notes.is_empty() { none } else { @line_notes[beat % @line_notes.size] }
+}
 
 // Dancers go straight within a beat, so a faster circle would cut past whoever is in its way.
 pub spec fn Move.circles_at_most_an_eighth_a_beat(self) -> Bool {
@@ -95,7 +107,8 @@ pub fn Move.mirrored(self) -> Move {
     footfalls: @footfalls.map(footfall => footfall.mirrored()),
     lead: @lead.other(),
     manner: @manner.mirrored(),
-    notes: @notes.map(note => Note { text: note.in_mirror, in_mirror: note.text }),
+    notes: @notes.map(note => note.mirrored()),
+    line_notes: @line_notes.map(note => note?.mirrored()),
   }
 }
 

@@ -101,3 +101,16 @@ END
 "$PROGRAM" crib in > out
 test "$(grep -c 'stand for 25,000 bars' out)" = 6
 test "$(grep -c 'stand for 1 beat' out)" = 300000
+
+# A note on every beat, from the longest step and from a short one that's danced again and again.
+{
+  echo 'step long:'
+  yes '  step "left"' | head -n 100000
+  printf 'step short:\n  step "left"\n  hop "left"\n'
+  echo 'tune Endless: A: 25000 bars'
+  printf 'dance Once:\n tune: Endless\n A: partners mirror: long\n'
+  printf 'dance Often:\n tune: Endless\n A: partners mirror: short x50000\n'
+} > in
+"$PROGRAM" crib in > out
+test "$(grep -c '"left"' out)" = 600000
+test "$(grep -c '"right"' out)" = 600000
