@@ -974,3 +974,32 @@ test "a step's notes begin rows within a bar, as far as the music goes" with sce
     }
   })
 }
+
+test "a mirror reverses 'anti' and 'clockwise' with several spaces or dashes between"
+    with scenarios {
+  source = """
+    step walk: step
+    tune T: A: 1 bar
+    dance D:
+      tune: T
+      A: partners mirror: walk x4 "anti  clockwise, anti - clockwise, counter—clockwise, [anti  clockwise]"
+    """
+
+  with_tool(() => {
+    write_file("d", source)
+    expect run_command("crib --dancer 2 d") == CommandResult {
+      stdout: """
+        D: crib sheet for No. 2
+        =======================
+          bar.beat  dance                                                 feet     ending
+
+        A: walk (mirrored)
+          1.1       walk x4                                               R L R L  home, facing up, right free
+                      "clockwise, clockwise, clockwise, anti  clockwise"
+
+        D: no problems
+
+        """,
+    }
+  })
+}
