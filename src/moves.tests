@@ -5,13 +5,21 @@ type Prefix = anti | counter
 type Unsided = upright | bright | leftover | counterpoint | clock | wave
 type Case = lower | title | upper
 
-table Joint       | mark: Str {
-  closed          | ""
+type Joint = List<Mark>
+
+table Mark        | text: Str {
   space           | " "
   hyphen          | "-"
+  soft_hyphen     | "\u{ad}"
   typeset_hyphen  | "\u{2010}"
   unbroken_hyphen | "\u{2011}"
-  dash            | "–"
+  figure_dash     | "\u{2012}"
+  en_dash         | "–"
+  em_dash         | "—"
+  quotation_dash  | "\u{2015}"
+  minus           | "\u{2212}"
+  two_em_dash     | "\u{2e3a}"
+  wide_hyphen     | "\u{ff0d}"
 }
 
 fn Word.spelled(self, case: Case) -> Text {
@@ -19,8 +27,11 @@ fn Word.spelled(self, case: Case) -> Text {
     :sided(hand, :bare) => [hand.name]
     :sided(hand, ending) => [hand.name + ending.name]
     :clockwise => ["clockwise"]
-    :anticlockwise(prefix, :closed) => ["{prefix.name}clockwise"]
-    :anticlockwise(prefix, joint) => [prefix.name + joint.mark, "clockwise"]
+    :anticlockwise(prefix, joint) if joint.is_empty() => ["{prefix.name}clockwise"]
+    :anticlockwise(prefix, joint) => [
+      prefix.name + joint.map(mark => mark.text).join(""),
+      "clockwise",
+    ]
     :unsided(word) => [word.name]
   }
 
@@ -34,7 +45,7 @@ fn Word.spelled(self, case: Case) -> Text {
 fn Word.opposite(self) -> Word {
   match self {
     :sided(hand, ending) => :sided(hand.other(), ending)
-    :clockwise => :anticlockwise(:anti, :closed)
+    :clockwise => :anticlockwise(:anti, [])
     :anticlockwise(_, _) => :clockwise
     :unsided(_) => self
   }
@@ -78,4 +89,9 @@ test "a mirror reverses only what's outside brackets, which aren't printed" (
 test "a bracket ends a word" {
   expect Note("round the [counter] clockwise").in_mirror == "round the counter anticlockwise"
   expect Note("right[hand]").in_mirror == "lefthand"
+}
+
+test "any other mark ends 'anti' or 'counter' as a word of its own" {
+  before = "{each("anti", "counter")}{each(", ", ". ", " / ", " - 2 - ")}"
+  expect Note("{before}clockwise").in_mirror == "{before}anticlockwise"
 }
