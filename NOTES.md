@@ -68,7 +68,8 @@
 - `passing` swerves a third of a pace at the middle of the move, so a one-beat move can't swerve.
 - In a note, a mirror swaps the words `left` and `right`, also with the ending `ward`, `wards`,
   `hand`, `handed`, `foot`, `footed` or `most`. It swaps `clockwise` with `anticlockwise`, which may
-  be spelled with `counter`, a hyphen or a space. A square bracket ends a word.
+  be spelled as `anti` or `counter`, then any run of spaces, hyphens or dashes, then `clockwise`. A
+  minus sign counts as a dash. A square bracket ends a word.
 - A `[` inside a note's square brackets is printed, like anything else there. One that isn't closed
   is refused anywhere in the file, whichever side is asked for.
 - A step that's all `stand` can turn but not travel. Any other step travels on all of its beats, even

@@ -1,4 +1,5 @@
 // One instruction to one dancer: a step, and where to go with it.
+import unicode
 import ./dancers { Dancer, partner }
 import ./feet { Footfall }
 import ./floor { Distance, Hand }
@@ -206,7 +207,12 @@ fn opposite_word(word: Str) -> Text? {
   if prefix == "" { return "anticlockwise" }
 
   joint = prefix.strip_prefix("anti") else prefix.strip_prefix("counter") else return none
-  if joint is "" | " " | "-" | "\u{2010}" | "\u{2011}" | "–" { "clockwise" } else { none }
+  if joint.char_list().all(is_space_or_dash) { "clockwise" } else { none }
+}
+
+// Unicode doesn't put the soft hyphen or the minus sign among its dashes.
+fn is_space_or_dash(c: Char) -> Bool {
+  c is ' ' | '\u{ad}' | '\u{2212}' or unicode.category(c) is :dash_punctuation
 }
 
 expect Note("Right hand up – upright, then left").in_mirror == "Left hand up – upright, then right"
