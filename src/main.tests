@@ -1003,3 +1003,46 @@ test "a mirror reverses 'anti' and 'clockwise' with several spaces or dashes bet
     }
   })
 }
+
+test "a second --dance doesn't hide the first one's problems" with scenarios {
+  source = """
+    step walk: step
+    tune T: A: 1 bar
+    dance Bad:
+      tune: T
+      A: walk x5
+    dance Good:
+      tune: T
+      A: walk x4
+    """
+
+  with_tool(() => {
+    write_file("d", source)
+    expect run_command("check d --dance Bad --dance Good")
+      == refusal("--dance was given twice (see --help)")
+  })
+}
+
+test "each option with a value is refused a second time, wherever it is" with scenarios {
+  (command, option, first, other) = each(
+    ("check", "--dance", "Practice", "'Vale Corners'"),
+    ("crib", "--side", "'Upper Vale'", "'Nether Vale'"),
+    ("crib", "--dancer", "1", "2"),
+    ("diagram", "--every", "bar", "beat"),
+    ("diagram", "--from", "1", "2"),
+    ("diagram", "--to", "1", "2"),
+    ("beats", "--from", "1", "2"),
+    ("beats", "--to", "1", "2"),
+  )
+
+  with_tool(() => {
+    refused = refusal("{option} was given twice (see --help)")
+    for second in [first, other] {
+      expect run_command("{command} vale {option} {first} {option} {second}") == refused
+      expect run_command("{command} {option}={first} vale {option}={second}") == refused
+      if option is "--dance" | "--side" {
+        expect run_command("{option} {first} {command} vale {option} {second}") == refused
+      }
+    }
+  })
+}
