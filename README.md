@@ -16,7 +16,8 @@ A command covers every dance, as every side dances it, unless you name one. Afte
 lists that dance's problems: a figure that overruns its phrase, a dancer with no instruction or with
 several, two dancers on one spot, a step onto a foot that isn't free, or a `renumber` that finds a
 place empty. The exit code is 0 for no problems, 1 for some, 2 if the file or the command can't be
-understood, and 3 if the output was lost, or 141 if that's because a pipe was closed.
+understood, and 3 if the output was lost, or 141 if that's because a pipe was closed. An option
+that takes a value is refused if it's given twice, even with the same value.
 
 ## A first dance
 

@@ -80,7 +80,7 @@ fn main() -> u8 {
   // Once the command line is understood, a run that makes no report exits with 2.
   claim report.write returned _ or cli.report called or result == 2
 
-  options = cli.read<Options>("morris") catch e { return cli.report(e) }
+  options = cli.read<Options>("morris", reject_repeats: true) catch e { return cli.report(e) }
   written = run(options) catch failure {
     return report_error(2, match failure {
       io.Error(e) => "{e}"
