@@ -1046,3 +1046,26 @@ test "each option with a value is refused a second time, wherever it is" with sc
     }
   })
 }
+
+test "a side with no lines dances the shared way" with scenarios {
+  source = """
+    step walk: step
+    tune T: A: 1 bar
+    dance D:
+      tune: T
+      A: walk x4
+    side Upper Vale:
+    side Nether Vale: lead: right
+    """
+
+  with_tool(() => {
+    write_file("d", source)
+    expect run_command("check d") == CommandResult {
+      stdout: """
+        D (Upper Vale): no problems
+        D (Nether Vale): no problems
+
+        """,
+    }
+  })
+}
