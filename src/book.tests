@@ -50,3 +50,42 @@ test "mistakes in a side" {
   expect mistake_in("side a:\n lead: left\n lead: right") == "3: 'lead' is defined twice"
   expect mistake_in("side a: fool: Tom") == "1: expected 'dancers', 'lead', 'step' or 'figure'"
 }
+
+test "a side may have any of its lines, or none, wherever it is in the file" {
+  (has_names, has_lead, has_step) = (each(false, true), each(false, true), each(false, true))
+  var source = "{each("", tune)}{each("side", "SIDE")} Upper Vale:{each("", " # why")}\n"
+  if has_names { source.add("  dancers: A, B, C, D, E, F\n") }
+  if has_lead { source.add("  lead: right\n") }
+  if has_step { source.add("  step a: hop\n") }
+
+  side = read(source + each("", "\n  # later\n", "step b: hop", "side Nether Vale:")).sides[0]
+  expect side.name == "Upper Vale" and side.label(1) == if has_names { "A (1)" } else { "No. 1" }
+  expect side.lead == if has_lead { :right } else { :left }
+  expect side.definitions.size == if has_step { 1 } else { 0 }
+}
+
+test "a side needs its name and its colon, and no other block can be empty" {
+  expect mistake_in(each("side a", "side a \"note\"", "side: lead: left"))
+    == "1: expected a name and a colon after 'side'"
+  expect mistake_in("side a:\nside A:") == "2: 'A' is defined twice"
+
+  empty = each(
+    "step a:",
+    "figure a:",
+    "tune a:",
+    "dance a:",
+    "side:",
+    "sidestep a:",
+    "figure side a:",
+    "tune a: side b:",
+    "side a: side b:",
+    "side a: lead:",
+    "side a: step b:",
+    "figure a: twice:",
+  )
+
+  expect mistake_in(empty + each("", "\nside c:"))
+    == "1: nothing follows this colon, or is indented below it"
+  expect mistake_in("dance a:\n side b:")
+    == "2: nothing follows this colon, or is indented below it"
+}
