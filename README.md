@@ -218,6 +218,8 @@ is optional, and the lead foot is otherwise the left.
       lead: right
       step double: step hop step hop
 
+`side Upper Vale:` alone, with its colon, dances the shared way. No other block can be empty.
+
 To catch misspellings, a side's own step or figure is refused if it replaces no shared one, and no
 dance, shared figure or figure of that side names it. Shared ones may go unused.
 

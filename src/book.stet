@@ -94,7 +94,7 @@ pub fn read(source: Str) -> Book {
 fn kind_of(heading: Entry) -> Text { heading.text.cut(' ').0.lower_ascii() }
 
 fn name_of(heading: Entry) -> Text {
-  if heading.text.cut(' ').1 is some(name) and not heading.children.is_empty() { return name }
+  if heading.text.cut(' ').1 is some(name) and heading.has_colon { return name }
   fail heading.mistake("expected a name and a colon after '{kind_of(heading)}'")
 }
 

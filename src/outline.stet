@@ -11,6 +11,7 @@ pub data Entry {
   line: Int,
   text: Text,          // with single spaces between its words
   note: Text? = none,  // what's in quotes after the text
+  has_colon: Bool = false,
   children: List<Entry> = [],
 }
 
@@ -106,11 +107,14 @@ fn read_entry(edit lines: Deque<Line>, line: Line, piece: Size, depth: Int) -> E
   }
 
   var entry = Entry { line: line.number, text: line.pieces[piece] }
+  entry.has_colon = piece + 1 < line.pieces.size or line.opens_block
   if piece + 1 < line.pieces.size {
     entry.children.push(read_entry(edit lines, line, piece + 1, depth + 1))
   } else if line.opens_block {
     indent: Text = lines.first()?.indent else ""
     if indent == line.indent or not indent.starts_with(line.indent) {
+      // Only a side's block may be empty.
+      if depth == 0 and entry.text.lower_ascii().starts_with("side ") { return entry }
       fail entry.mistake("nothing follows this colon, or is indented below it")
     }
 
