@@ -1,11 +1,7 @@
 # Notes
 
 ## Open questions about the spec
-- Should a `stand` with a direction or a note be part of a wait? A wait's row has no room for either,
-  so the sheet would lose a turn or a note, or when it comes, against rule 7. For now it isn't: it
-  keeps its own rows, and the standing on either side of it makes two waits.
-- Should a wait run on through a change of her number? For now it's split there, so that
-  `now dancing as` comes when it happens (rules 7 and 9).
+None.
 
 ## Rules that must always hold
 1. On every beat, each number is held by exactly one dancer, and she has exactly one instruction,
@@ -34,6 +30,7 @@
 ## Other rules that a user would notice
 - A dancer who isn't mentioned on a beat is flagged, and stands through it.
 - `round partner` circles the halfway point even if the partner stands, so the two can meet.
+- A `stand` with a direction or a note makes two waits of the standing on either side of it.
 - A mirror is only ever from left to right. Partners who mirror each other on the same foot aren't
   flagged.
 - If two moves overlap, the one that begins first (or else is written first) is danced whole, and
@@ -62,7 +59,8 @@
   `stand`, its length is followed by `(cut off)`.
 - The refusal of a move that leaves the floor names the person, without any `as 6`.
 - Places are checked and printed to the nearest hundredth of a pace. That rounding isn't carried into
-  the next move, so a circle or a diagonal ends in the same place however it's divided up.
+  the next move, so a diagonal, or a circle round the set, ends in the same place however it's
+  divided up.
 - Facing the spot that you're on, to the nearest hundredth of a pace, changes nothing.
 - On the centre line, `in` is the way that's in from the home of the number that she holds.
 - `passing` swerves a third of a pace at the middle of the move, so a one-beat move can't swerve.
@@ -78,7 +76,8 @@
 - Every kind of space counts as one plain space, except that a tab in an indent only lines up with a
   tab. A line ends with LF or CR LF, and any other kind of line break is refused, even in a comment.
 - Every figure is checked for unknown names, fast circles and roles with no part, for each side
-  that's asked for, even if no dance uses it. Only the first mistake in a file is reported.
+  that's asked for, even if no dance uses it. But a shared figure that a side replaces isn't checked
+  for that side. Only the first mistake in a file is reported.
 - For a side's own step or figure to count as named, any dance or shared figure will do: even a dance
   that isn't asked for, or a figure that's unused or that the side replaces. Only the sides that are
   asked for are checked.

@@ -120,6 +120,9 @@ side steps it. So a whole circle needs eight beats, and a half four, and a faste
 Turns aren't limited. Dancers still go straight within a beat, so they cut inside the true circle: by
 about a sixth of a pace for a corner who goes round the set at the limit, and more on a wider circle.
 
+Each line of `round partner` takes its own halfway point, as it begins. So if the partner stands, two
+quarter circles don't end where one half circle does.
+
 | Block | Meaning |
 |-|-|
 | `together:` | its lines begin on the same beat; `others stand` covers whoever has no part in them |
@@ -221,7 +224,8 @@ is optional, and the lead foot is otherwise the left.
 `side Upper Vale:` alone, with its colon, dances the shared way. No other block can be empty.
 
 To catch misspellings, a side's own step or figure is refused if it replaces no shared one, and no
-dance, shared figure or figure of that side names it. Shared ones may go unused.
+dance, shared figure or figure of that side names it. Shared ones may go unused, and a shared figure
+that a side replaces isn't checked for that side.
 
 A dance can last 100,000 beats, and the floor reaches 10,000 paces from the set.
 
