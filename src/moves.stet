@@ -136,7 +136,7 @@ pub fn Aim.mirrored(self) -> Aim {
   if self is :toward(place) { :toward(place.mirrored()) } else { self }
 }
 
-fn Place.mirrored(self) -> Place {
+pub fn Place.mirrored(self) -> Place {
   if self is :numbered(dancer) { :numbered(partner(dancer)) } else { self }
 }
 

@@ -5,14 +5,18 @@ part of poses
 pub proof fn facings_mirror(outset: Outset, manner: Manner, progress: Progress) {
   require outset.is_on_floor()
 
-  claim outset.mirrored().facing_after(manner.mirrored(), progress)
-    == outset.facing_after(manner, progress).mirrored()
+  claim if outset.facing_after(manner, progress) returns facing
+      and outset.mirrored().facing_after(manner.mirrored(), progress) returns image {
+    image == facing.mirrored()
+  }
 
   eighths = eighths_turned(manner)
   faced_mirrors(outset, manner.facing)
   prove eighths_turned(manner.mirrored()) == -eighths
   share_mirrors(eighths, progress)
-  turning_mirrors(outset.faced(manner.facing), eighths * progress.done / progress.beats)
+  if outset.faced(manner.facing) returns faced {
+    turning_mirrors(faced, eighths * progress.done / progress.beats)
+  }
 }
 
 // On every beat, a mirrored move is at the mirror image of the original's place.
@@ -25,8 +29,8 @@ pub proof fn places_mirror(outset: Outset, manner: Manner, progress: Progress) {
   }
 
   faced_mirrors(outset, manner.facing)
-  if manner.travel is some(travel) {
-    travel_mirrors(outset, travel, manner.passing, outset.faced(manner.facing), progress)
+  if manner.travel is some(travel) and outset.faced(manner.facing) returns faced {
+    travel_mirrors(outset, travel, manner.passing, faced, progress)
   }
 }
 
@@ -61,12 +65,29 @@ proof fn turning_mirrors(facing: Bearing, eighths: Int) {
   claim facing.mirrored().turned(-eighths) == facing.turned(eighths).mirrored()
 }
 
-spec fn is_short(way: Point) -> Bool { is_within(way, 4 * floor.reach) }
-
 proof fn faced_mirrors(outset: Outset, aim: Aim?) {
   require outset.is_on_floor()
 
-  claim outset.mirrored().faced(aim.map(each => each.mirrored())) == outset.faced(aim).mirrored()
+  claim if outset.faced(aim) returns facing
+      and outset.mirrored().faced(aim.map(each => each.mirrored())) returns image {
+    image == facing.mirrored()
+  }
+
+  if aim is some(:toward(place)) {
+    way = outset.locate(place).minus(outset.at)
+    prove outset.mirrored().locate(place.mirrored()).minus(outset.mirrored().at) == way.mirrored()
+    bearing_mirrors(way)
+  }
+}
+
+proof fn bearing_mirrors(way: Point) {
+  require is_within(way, 3 * floor.reach)
+
+  claim if way.bearing() returns bearing and way.mirrored().bearing() returns image {
+    image == bearing.map(each => each.mirrored())
+  }
+
+  prove way.mirrored().heading() == way.heading().map(each => each.mirrored())
 }
 
 proof fn travel_mirrors(
@@ -91,7 +112,9 @@ proof fn travel_mirrors(
   match travel {
     :by(shift) => {
       way_mirrors(outset, shift, facing)
-      along_mirrors(outset.way_of(shift, facing), passing, facing.nearest, progress)
+      if outset.way_of(shift, facing) returns way {
+        along_mirrors(way, passing, facing.nearest, progress)
+      }
     }
     :to(place) =>
       along_mirrors(outset.locate(place).minus(outset.at), passing, facing.nearest, progress)
@@ -102,28 +125,47 @@ proof fn travel_mirrors(
 proof fn way_mirrors(outset: Outset, shift: Shift, facing: Bearing) {
   require outset.is_on_floor()
 
-  claim is_short(outset.way_of(shift, facing))
-  claim outset.mirrored().way_of(Shift { ..shift, right: -shift.right }, facing.mirrored())
-    == outset.way_of(shift, facing).mirrored()
+  claim if outset.way_of(shift, facing) returns way
+      and outset.mirrored()
+        .way_of(Shift { ..shift, right: -shift.right }, facing.mirrored()) returns image {
+    image == way.mirrored()
+  }
+
+  veering_mirrors(facing, shift.forward, shift.right)
+}
+
+proof fn veering_mirrors(facing: Bearing, forward: floor.Distance, right: floor.Distance) {
+  claim if facing.way(forward, right) returns way
+      and facing.mirrored().way(forward, -right) returns image {
+    image == way.mirrored()
+  }
 }
 
 proof fn along_mirrors(way: Point, passing: Hand?, facing: Facing, progress: Progress) {
-  require is_short(way)
-
-  claim along(way.mirrored(), passing.map(hand => hand.other()), facing.mirrored(), progress)
-    == along(way, passing, facing, progress).mirrored()
+  claim if along(way, passing, facing, progress) returns gone
+      and way.mirrored() returns reflected
+      and along(
+        reflected,
+        passing.map(hand => hand.other()),
+        facing.mirrored(),
+        progress,
+      ) returns image {
+    image == gone.mirrored()
+  }
 
   scaling_mirrors(way, progress)
-  if passing is some(shoulder) and way.rounded().heading() is some(heading) {
+  if passing is some(shoulder)
+      and way.rounded().heading() returns found
+      and found is some(heading) {
     side_mirrors(heading, facing, shoulder)
   }
 }
 
 proof fn scaling_mirrors(way: Point, progress: Progress) {
-  require is_short(way)
-
-  claim way.mirrored().scaled(progress.done, progress.beats)
-    == way.scaled(progress.done, progress.beats).mirrored()
+  claim if way.scaled(progress.done, progress.beats) returns gone
+      and way.mirrored().scaled(progress.done, progress.beats) returns image {
+    image == gone.mirrored()
+  }
 }
 
 proof fn side_mirrors(heading: Facing, facing: Facing, shoulder: Hand) {
