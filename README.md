@@ -136,7 +136,8 @@ A role's block, and `partners mirror`, end with the last move that they keep, an
 begins then. A wait before or between those moves stays, and standing counts as a move.
 
 A `step` takes the free foot even in a mirror. So partners who mirror each other are on opposite feet
-if they begin on both feet, but on the same foot if they begin with the same one free.
+if they begin on both feet, but on the same foot if they begin with the same one free, which
+isn't flagged.
 
 The roles are `all` (or `everyone`, `partners`), `odds`, `evens`, `tops`, `middles`, `bottoms` (or
 `top partners` and so on), `ends`, `first corners` (1 and 6), `second corners` (2 and 5),
