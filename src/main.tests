@@ -1069,3 +1069,256 @@ test "a side with no lines dances the shared way" with scenarios {
     }
   })
 }
+
+test "a diagram that begins partway through starts from how the set then stood" with scenarios {
+  source = """
+    tune T: A: 2 bars
+    dance D:
+      tune: T
+      A:
+        double, facing in
+        together:
+          1: double, facing up, forward 1
+          others stand
+    """
+
+  with_tool(() => {
+    expect run_on("diagram --from 2", source) == CommandResult {
+      stdout: """
+        D: diagrams
+        ===========
+        The music is at the top. 1↑ is a dancer and their facing, + an empty place, and · the
+        path since the last picture. Each picture is of the end of its bar.beat.
+
+        A: double
+        ┌ start ─────┐ ┌ 2.4 ───────┐
+        │            │ │ 1↑         │
+        │            │ │ ·          │
+        │ 1→      2← │ │ +       2← │
+        │            │ │            │
+        │            │ │            │
+        │            │ │            │
+        │ 3→      4← │ │ 3→      4← │
+        │            │ │            │
+        │            │ │            │
+        │            │ │            │
+        │ 5→      6← │ │ 5→      6← │
+        └────────────┘ └────────────┘
+
+        D: no problems
+
+        """,
+    }
+  })
+}
+
+test "the table has a side's own names, lead and steps" with scenarios {
+  source = """
+    step single: step hop
+    tune T: A: 3 bars of 2 beats
+    dance D:
+      tune: T
+      A: partners mirror:
+        single x2, facing out, forward 1
+        single, to home
+    side Upper Vale:
+    side Nether Vale:
+      dancers: Ann, Bea, Cat, Dot, Eve, Fay
+      lead: right
+      step single: caper hold
+    """
+
+  with_tool(() => {
+    write_file("d", source)
+    expect run_command("beats --side 'nether vale' --from 2 --to 2 d") == CommandResult {
+      stdout: """
+        D (Nether Vale): beat by beat
+        =============================
+
+        A: single, single (mirrored)
+        bar.beat  dancer   step    feet     free   facing  place
+        2.1       Ann (1)  single  caper-L  right  out     out 0.75 from home
+                  Bea (2)  single  caper-R  left   out     out 0.75 from home
+                  Cat (3)  single  caper-L  right  out     out 0.75 from home
+                  Dot (4)  single  caper-R  left   out     out 0.75 from home
+                  Eve (5)  single  caper-L  right  out     out 0.75 from home
+                  Fay (6)  single  caper-R  left   out     out 0.75 from home
+        2.2       Ann (1)  single  -        right  out     out 1 from home
+                  Bea (2)  single  -        left   out     out 1 from home
+                  Cat (3)  single  -        right  out     out 1 from home
+                  Dot (4)  single  -        left   out     out 1 from home
+                  Eve (5)  single  -        right  out     out 1 from home
+                  Fay (6)  single  -        left   out     out 1 from home
+
+        D (Nether Vale): no problems
+
+        """,
+    }
+  })
+}
+
+test "an overlap's leftover beats are a gap on the sheet" with scenarios {
+  source = """
+    step single: step hop
+    tune T: A: 2 bars
+    dance D:
+      tune: T
+      A:
+        together:
+          tops: single
+          first corners: double
+          others stand
+        double
+    """
+
+  with_tool(() => {
+    expect run_on("crib --dancer 1", source) == CommandResult {
+      exit_code: 1,
+      stdout: """
+        D: crib sheet for No. 1
+        =======================
+          bar.beat  dance                     feet       ending
+
+        A: single, double
+          1.1       single                    L hop      home, facing up, right free
+          1.3       stand (see the problems)  . .        home, facing up
+          2.1       double                    L R L hop  home, facing up, right free
+
+        D: 2 problems
+          bar 1, beat 1 (A): No. 1 has 2 instructions at once for 2 beats (lines 8 and 9)
+          bar 1, beat 3 (A): No. 2 has no instruction for 2 beats (line 6)
+
+        """,
+    }
+  })
+}
+
+test "the notes of a step of one line go beside its later bars, and a 'stand' with a note has its own row"
+    with scenarios {
+  source = """
+    step double: step step step hop "left hand up"
+    tune T: A: 4 bars
+    dance D:
+      tune: T
+      A: partners mirror:
+        double x3, up 1 "look [left]"
+        stand
+        stand "shout"
+        stand x2
+    """
+
+  with_tool(() => {
+    write_file("d", source)
+    expect run_command("crib --dancer 4 d") == CommandResult {
+      stdout: """
+        D: crib sheet for No. 4
+        =======================
+          bar.beat  dance              feet       ending
+
+        A: double (mirrored)
+          1.1       double x3, up 1    R L R hop
+          2.1         "right hand up"  L R L hop
+          3.1         "look left"      R L R hop  up 1 from home, facing up, left free
+          4.1       stand for 1 beat   .          up 1 from home, facing up
+          4.2       stand              .          up 1 from home, facing up
+                      "shout"
+          4.3       stand for 2 beats  .          up 1 from home, facing up
+
+        D: no problems
+
+        """,
+    }
+  })
+}
+
+test "a label that would be another phrase's name has a # in it" with scenarios {
+  source = """
+    tune T:
+      A: 1 bar
+      A2: 1 bar
+    dance D:
+      tune: T
+      A: double
+      A: stand x4
+      A2: double
+    """
+
+  with_tool(() => {
+    expect run_on("crib --dancer 6", source) == CommandResult {
+      stdout: """
+        D: crib sheet for No. 6
+        =======================
+          bar.beat  dance            feet       ending
+
+        A #1: double
+          1.1       double           L R L hop  home, facing up, right free
+
+        A #2: stand
+          2.1       stand for 1 bar  .          home, facing up
+
+        A2: double
+          3.1       double           L R L hop  home, facing up, right free
+
+        D: no problems
+
+        """,
+    }
+  })
+}
+
+test "a range of bars may begin after the dance ends" with scenarios {
+  source = """
+    tune T: A: 1 bar
+    dance D:
+      tune: T
+      A: double
+    """
+
+  with_tool(() => {
+    expect run_on("beats --from 2", source) == CommandResult {
+      stdout: """
+        D: beat by beat
+        ===============
+
+        The dance ends before these bars.
+
+        D: no problems
+
+        """,
+    }
+  })
+}
+
+test "an empty block is the first mistake, even after a wrong footfall and an empty side"
+    with scenarios {
+  source = """
+    step double: step skip
+    side Vale:
+    tune T: A: 1 bar
+    dance D:
+    """
+
+  with_tool(() => {
+    write_file("d", source)
+    expect run_command("check d")
+      == refusal("line 4: nothing follows this colon, or is indented below it")
+  })
+}
+
+test "a side's own step can't be called 'stand'" with scenarios {
+  source = """
+    tune T: A: 1 bar
+    dance D:
+      tune: T
+      A: stand x4
+    side Vale:
+      step Stand: jump
+    """
+
+  with_tool(() => {
+    write_file("d", source)
+    expect run_command("check d") == refusal(
+      "line 6: a name can't be 'stand' or 'others stand', hold a comma, or end like 'x2'"
+    )
+  })
+}
