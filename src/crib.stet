@@ -11,19 +11,27 @@ import ./performance { Action }
 import ./poses { Pose, inward }
 import ./score { Cue }
 
+// One line of a sheet. A cell that has nothing in it is left blank.
+data Row { time: Text = "", dance: Text = "", feet: Text = "", ending: Text = "" }
+
+fn Row.cells(take self) -> List<Text> {
+  Row { time, dance, feet, ending } = take self
+  [time, dance, feet, ending]
+}
+
 pub fn write(passages: [Passage], dancer: Dancer) -> Text {
-  var rows: List<List<Text>> = [["bar.beat", "dance", "feet", "ending"]]
+  var cells: List<List<Text>> = [["bar.beat", "dance", "feet", "ending"]]
 
   // Headings go above their rows afterwards, so that a long one doesn't widen a column.
   var headings = Map<Int, Text>()
   for passage in passages {
     own_cues =
       passage.score.cues.filter(cue => passage.numbers_on(cue.start).holder(cue.dancer) == dancer)
-    headings[rows.size] = passage.heading(own_cues)
-    add_rows(edit rows, passage, dancer)
+    headings[cells.size] = passage.heading(own_cues)
+    for row in take rows_of(passage, dancer) { cells.push(row.cells()) }
   }
 
-  aligned = unicode.format_table(rows, [])
+  aligned = unicode.format_table(cells, [])
   var sheet = ""
   for index, line in aligned.lines() {
     if headings.get(index) is some(heading) { sheet.add("\n{heading}\n") }
@@ -86,7 +94,8 @@ spec fn are_alike(passage: Passage, dancer: Dancer, first: Int, second: Int) -> 
       == passage.frames[second].numbers.held_by(dancer)
 }
 
-fn add_rows(edit rows: List<List<Text>>, passage: Passage, dancer: Dancer) {
+fn rows_of(passage: Passage, dancer: Dancer) -> List<Row> {
+  var rows = List<Row>()
   add_new_number(edit rows, dancer, passage.numbers_before, passage.numbers_on(0))
   for run in runs_of(passage, dancer) {
     if activity_on(passage, dancer, run.start) is :wait {
@@ -97,23 +106,24 @@ fn add_rows(edit rows: List<List<Text>>, passage: Passage, dancer: Dancer) {
 
     add_new_number(edit rows, dancer, passage.numbers_on(run.start), passage.numbers_on(run.end))
   }
+
+  rows
 }
 
-fn add_new_number(edit rows: List<List<Text>>, dancer: Dancer, before: Numbers, after: Numbers) {
+fn add_new_number(edit rows: List<Row>, dancer: Dancer, before: Numbers, after: Numbers) {
   number = after.held_by(dancer)
-  if number != before.held_by(dancer) { rows.push(["", "now dancing as {number}"]) }
+  if number != before.held_by(dancer) { rows.push(Row { dance: "now dancing as {number}" }) }
 }
 
-fn wait_row(passage: Passage, dancer: Dancer, run: Run) -> List<Text> {
-  ending = passage.frames[run.end - 1]
-  index = ending.action(dancer).cue else panic("a beat with no cue is a gap")
+fn wait_row(passage: Passage, dancer: Dancer, run: Run) -> Row {
+  index = passage.frames[run.end - 1].action(dancer).cue else panic("a beat with no cue is a gap")
   length = describe_length(run.end - run.start, passage.phrase.beats_per_bar)
-  [
-    passage.time_of(run.start).short(),
-    "stand for {length}{cut_off_mark(passage, passage.score.cues[index])}",
-    ".",
-    describe_pose(ending.numbers.held_by(dancer), ending.action(dancer).after),
-  ]
+  Row {
+    time: passage.time_of(run.start).short(),
+    dance: "stand for {length}{cut_off_mark(passage, passage.score.cues[index])}",
+    feet: ".",
+    ending: describe_ending(passage, dancer, run),
+  }
 }
 
 fn describe_length(beats: Size, beats_per_bar: Count) -> Text {
@@ -125,28 +135,29 @@ fn describe_length(beats: Size, beats_per_bar: Count) -> Text {
 }
 
 // A move has a row for each bar that it's in, and more if its notes need them.
-fn move_rows(passage: Passage, dancer: Dancer, run: Run) -> List<List<Text>> {
-  index = passage.frames[run.start].action(dancer).cue else {
-    var rows = footfall_rows(passage, dancer, run, _ => none)
-    rows[0][1] = "stand (see the problems)"
-    return rows
-  }
+fn move_rows(passage: Passage, dancer: Dancer, run: Run) -> List<Row> {
+  index = passage.frames[run.start].action(dancer).cue
+    else return headed(["stand (see the problems)"], footfall_rows(passage, dancer, run, _ => none))
 
   cue = passage.score.cues[index]
-  var rows = footfall_rows(passage, dancer, run, beat => cue.move.line_note(beat - cue.start))
-  rows[0][1] = "{describe_cue(cue)}{cut_off_mark(passage, cue)}"
-
-  // These go below the name. They can share the later bars' rows only if no line has a note.
-  var notes = copy cue.move.notes
-  if cue.move.line_note(0) is some(first) { notes.insert(0, first) }
-  for above, note in notes {
-    if above + 1 == rows.size or not cue.move.line_notes.is_empty() {
-      rows.insert(above + 1, ["", ""])
-    }
-
-    rows[above + 1][1] = quoted(note)
+  var head: List<Text> = ["{describe_cue(cue)}{cut_off_mark(passage, cue)}"]
+  for note in cue.move.notes {
+    if note.about is :whole_move | :line(0) { head.push(quoted(note)) }
   }
 
+  var rows =
+    footfall_rows(passage, dancer, run, beat => cue.move.line_note(beat - cue.start).map(quoted))
+  if cue.move.notes.all(note => note.about is :whole_move) { return headed(head, rows) }
+
+  // Here a note beside a later row is about that row, so the head can share only the first.
+  later = rows.split_off(1)
+  headed(head, rows) + later
+}
+
+// Writes the head down the dance column, from the first row, and adds rows if there are too few.
+fn headed(take head: List<Text>, take rows: List<Row>) -> List<Row> {
+  rows.grow_to(head.size, Row {})
+  for index, words in take head { rows[index].dance = words }
   rows
 }
 
@@ -155,23 +166,21 @@ fn footfall_rows(
   passage: Passage,
   dancer: Dancer,
   run: Run,
-  note_on: fn(Size) -> Note?,
-) -> List<List<Text>> {
-  var rows = List<List<Text>>()
+  note_on: fn(Size) -> Text?,
+) -> List<Row> {
+  var rows = List<Row>()
   for beat in run.start..run.end {
-    (time, note) = (passage.time_of(beat), note_on(beat))
+    time = passage.time_of(beat)
+    note = note_on(beat)
     feet = footwork(passage.frames[beat].action(dancer))
     if beat == run.start or time.beat == 1 or note is not none {
-      rows.push([time.short(), note.map(quoted) else "", feet])
+      rows.push(Row { time: time.short(), dance: note else "", feet })
     } else {
-      rows[rows.size - 1][2].add(" {feet}")
+      rows[rows.size - 1].feet.add(" {feet}")
     }
   }
 
-  ending = passage.frames[run.end - 1]
-  rows[rows.size - 1].push(
-    describe_pose(ending.numbers.held_by(dancer), ending.action(dancer).after)
-  )
+  rows[rows.size - 1].ending = describe_ending(passage, dancer, run)
   rows
 }
 
@@ -199,7 +208,9 @@ pub fn footwork(action: Action) -> Text {
   }
 }
 
-fn describe_pose(number: Number, pose: Pose) -> Text {
+fn describe_ending(passage: Passage, dancer: Dancer, run: Run) -> Text {
+  frame = passage.frames[run.end - 1]
+  (number, pose) = (frame.numbers.held_by(dancer), frame.action(dancer).after)
   var words = "{describe_place(number, pose.at)}, facing {describe_facing(number, pose)}"
   if pose.free is some(foot) { words.add(", {foot.name} free") }
   words

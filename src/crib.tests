@@ -200,10 +200,10 @@ fn Lesson.sheet(self) -> Text {
   write(passages.set_to_music(written, written.sides[0], written.dances[0]), 1)
 }
 
-data Row { time: Text, dance: Text, beats: Int, has_ending: Bool = false }
+data StepRow { time: Text, dance: Text, beats: Int, has_ending: Bool = false }
 
 // Returns the rows of the step, without those of the wait before it or the gap after it.
-fn read_rows(sheet: Str) -> List<Row> {
+fn read_rows(sheet: Str) -> List<StepRow> {
   lines = sheet.lines()
   edges = ["bar.beat", "dance", "feet", "ending"].map(name => {
     lines[0].find_bytes(name) else panic("no column for {name}")
@@ -211,7 +211,7 @@ fn read_rows(sheet: Str) -> List<Row> {
 
   lines[3..].filter(line => line.get(edges[2]) != '.').map(line => {
     padded = line.pad_end(edges[3])
-    Row {
+    StepRow {
       time: padded[edges[0]..edges[1]].trim(),
       dance: padded[edges[1]..edges[2]].trim().trim_suffix(" (cut off)"),
       beats: padded[edges[2]..edges[3]].count("jump"),
@@ -237,12 +237,12 @@ fn Lesson.notes_by_beat(self) -> List<Text?> {
 test "each note of a step of several lines is on the beat where its line begins" (lesson: Lesson) {
   (start, per_bar) = (lesson.wait else 0, lesson.beats_per_bar)
   notes = lesson.notes_by_beat().first_items(max(lesson.bars * per_bar - start, 0))
-  var expected = List<Row>()
+  var expected = List<StepRow>()
   for done, note in notes {
     beat = start + done
     if done == 0 or note is not none or beat % per_bar == 0 {
       time = "{beat / per_bar + 1}.{beat % per_bar + 1}"
-      expected.push(Row { time, dance: note else "", beats: 0 })
+      expected.push(StepRow { time, dance: note else "", beats: 0 })
     }
 
     expected[expected.size - 1].beats += 1
@@ -253,13 +253,15 @@ test "each note of a step of several lines is on the beat where its line begins"
     expected[expected.size - 1].has_ending = true
     if lesson.has_own_note {
       if expected.size == 1 or lesson.lines().any(line => line.has_note) {
-        expected.insert(1, Row { time: "", dance: "", beats: 0 })
+        expected.insert(1, StepRow { time: "", dance: "", beats: 0 })
       }
 
       expected[1].dance = "\"own\""
     }
 
-    if notes[0] is some(note) { expected.insert(1, Row { time: "", dance: note, beats: 0 }) }
+    if notes[0] is some(note) {
+      expected.insert(1, StepRow { time: "", dance: note, beats: 0 })
+    }
   }
 
   expect read_rows(lesson.sheet()) == expected

@@ -162,7 +162,6 @@ fn Expander.step(edit self, name: Str, step: Step, call: Call, line: Int) -> Sco
     lead: @side.lead,
     manner: call.manner,
     notes: step.notes + call.notes,
-    line_notes: step.line_notes,
   }
 
   Score.of(move, line)

@@ -3,17 +3,13 @@ import unicode { name_key }
 import ./dancers { Dancer, everyone, odds, partner }
 import ./directions
 import ./feet { Footfall }
-import ./moves { LineNotes, Manner, Note, max_beats }
+import ./moves { Manner, Note, Subject, max_beats }
 import ./outline { Entry }
 
 pub type Count = Int where 1 <= it <= max_beats
 
 // A step of no beats could be repeated without limit, since the limits on a figure count beats.
-pub data Step {
-  footfalls: List<Footfall>,
-  notes: List<Note> = [],  // only if it has one line
-  line_notes: LineNotes = [],
-} where not footfalls.is_empty()
+pub data Step { footfalls: List<Footfall>, notes: List<Note> = [] } where not footfalls.is_empty()
 
 // A line such as `double x2, forward 1`, which names a step or a figure.
 pub data Call {
@@ -48,11 +44,11 @@ pub fn Part.names(self) -> List<Text> {
 }
 
 pub fn read_step(heading: Entry) -> Step {
-  var footfalls = List<Footfall>(), notes: LineNotes = []
+  var footfalls = List<Footfall>(), notes = List<Note>()
   for entry in heading.children {
     if not entry.children.is_empty() { fail entry.mistake("a step holds only footfalls") }
 
-    first_beat = footfalls.size
+    about: Subject = if heading.children.size == 1 { :whole_move } else { :line(footfalls.size) }
     for word in entry.key().words() {
       footfall = Footfall.from_name(word) else {
         known = Footfall.all.map(each => each.name).join(", ")
@@ -62,13 +58,10 @@ pub fn read_step(heading: Entry) -> Step {
       footfalls.push(footfall)
     }
 
-    notes.grow_to(footfalls.size, none)
-    notes[first_beat] = notes_of(entry).first()
+    notes.append(notes_of(entry, about))
   }
 
-  if notes.all(note => note is none) { return Step { footfalls } }
-  if heading.children is [line] { return Step { footfalls, notes: notes_of(line) } }
-  Step { footfalls, line_notes: notes }
+  Step { footfalls, notes }
 }
 
 pub fn read_figure(heading: Entry) -> Part { read_sequence(heading, everyone) }
@@ -162,7 +155,7 @@ fn read_line(entry: Entry, cast: [Dancer]) -> Form {
     name,
     count: if count is some(digits) { read_count(entry, digits) } else { 1 },
     manner: directions.read(clauses[1..], entry.line),
-    notes: notes_of(entry),
+    notes: notes_of(entry, :whole_move),
     cast,
   })
 }
@@ -187,9 +180,9 @@ pub fn read_count(entry: Entry, digits: Str) -> Count {
   fail entry.mistake("expected a number from 1 to {max_beats}, but found '{digits}'")
 }
 
-fn notes_of(entry: Entry) -> List<Note> {
+fn notes_of(entry: Entry, about: Subject) -> List<Note> {
   typed = entry.note else return []
-  note = Note(typed) catch _ {
+  note = Note(typed, about) catch _ {
     fail entry.mistake("this note has a '[' with no ']' to close it")
   }
 

@@ -7,8 +7,11 @@ fn mistake_in(body: Str) -> Text {
 
 test "a step may take several lines, each with its note" {
   step = read_step(outline.read("step slow:\n  Left hold \"down\"\n  jump \"up\"")[0])
-  expect step
-    == Step { footfalls: [:left, :hold, :jump], line_notes: [Note("down"), none, Note("up")] }
+  expect step == Step {
+    footfalls: [:left, :hold, :jump],
+    notes: [Note("down", :line(0)), Note("up", :line(2))],
+  }
+
   expect read_step(outline.read("step odd:\n  hop\n  skip")[0]) fails outline.Mistake {
     line: 3,
     ..,

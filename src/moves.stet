@@ -40,14 +40,13 @@ pub type Hub = set | partner
 
 pub type Travel = by(Shift) | to(Place) | round(Hub, Turn)
 
+// What a note is about. A line is one of a step's several, and begins `start` beats into the step.
+pub type Subject = whole_move | line(start: Size)
+
 // The teacher's own words for the crib sheet, and how they read in a mirror.
-pub data Note { text: Text, in_mirror: Text }
+pub data Note { text: Text, in_mirror: Text, about: Subject = :whole_move }
 
-fn Note.mirrored(self) -> Note { Note { text: @in_mirror, in_mirror: @text } }
-
-// For each footfall of a step of several lines, the note of the line that begins with it. This is
-// empty if the step has one line, or no notes.
-pub type LineNotes = List<Note?>
+fn Note.mirrored(self) -> Note { Note { text: @in_mirror, in_mirror: @text, about: @about } }
 
 // How a step is danced. The dancer faces first, and then travels and turns evenly over its beats.
 pub data Manner {
@@ -63,15 +62,17 @@ pub data Move {
   footfalls: List<Footfall>,  // one for each beat of the whole move
   lead: Hand,
   manner: Manner = Manner {},
-  notes: List<Note> = [],  // on the move as a whole
-  line_notes: LineNotes = [],
+  notes: List<Note> = [],  // the step's, line by line, and then that of the line that uses it
 }
 
 pub fn Move.beats(self) -> Size { @footfalls.size }
 
 // Returns the note of the step's line that begins on this beat of the move, counting from 0.
-pub fn Move.line_note(self, beat: Size) -> Note? {
-  if @line_notes.is_empty() { none } else { @line_notes[beat % @line_notes.size] }
+pub fn Move.line_note(self, beat: Size) -> read Note? {
+  start = beat % (@beats() / @count)
+  index = @notes.partition_point(note => note.about is :line(earlier) and earlier < start)
+  note = try @notes.get(index)
+  if note.about == :line(start) { note } else { none }
 }
 
 // Dancers go straight within a beat, so a faster circle would cut past whoever is in its way.
@@ -109,7 +110,6 @@ pub fn Move.mirrored(self) -> Move {
     lead: @lead.other(),
     manner: @manner.mirrored(),
     notes: @notes.map(note => note.mirrored()),
-    line_notes: @line_notes.map(note => note?.mirrored()),
   }
 }
 
@@ -145,14 +145,14 @@ fn Turn.mirrored(self) -> Turn { Turn { ..self, hand: @hand.other() } }
 pub data UnclosedBracket {}
 
 // A mirror leaves what's in square brackets, and the brackets themselves aren't printed.
-pub fn Note.new(typed: Str) -> Note {
+pub fn Note.new(typed: Str, about: Subject = :whole_move) -> Note {
   var text = "", in_mirror = "", rest = typed
   loop {
     (outside, opened) = rest.cut('[')
     text.add(outside)
     in_mirror.add(mirrored_words(outside))
 
-    bracketed = opened else return Note { text, in_mirror }
+    bracketed = opened else return Note { text, in_mirror, about }
     (inside, some(after)) = bracketed.cut(']') else fail UnclosedBracket {}
     text.add(inside)
     in_mirror.add(inside)
