@@ -50,7 +50,7 @@ fn activity_on(passage: Passage, dancer: Dancer, beat: Size) -> Activity {
 }
 
 // The beats of one wait, move or gap, from `start` up to but not including `end`.
-data Run { start: Size, end: Size }
+data Run { activity: Activity, start: Size, end: Size }
 
 // A wait or a gap can last through a `renumber`, which splits it if her number changes.
 fn runs_of(passage: Passage, dancer: Dancer) -> List<Run> {
@@ -58,7 +58,8 @@ fn runs_of(passage: Passage, dancer: Dancer) -> List<Run> {
   claim follow_on(result) and result.last()?.end == passage.frames.size
   claim result.sum(run => run.end - run.start) == passage.phrase.beats()
 
-  // None takes in anything else, or stops while it could go on.
+  // Each says what she's doing, and none takes in anything else, or stops while it could go on.
+  claim every run in result { run.activity == activity_on(passage, dancer, run.start) }
   claim every run in result {
     every beat in run.start..run.end { are_alike(passage, dancer, run.start, beat) }
   }
@@ -67,16 +68,17 @@ fn runs_of(passage: Passage, dancer: Dancer) -> List<Run> {
     run.end == passage.frames.size or not are_alike(passage, dancer, run.start, run.end)
   }
 
-  var runs = List<Run>(), start: Size = 0
+  var runs = List<Run>(), start: Size = 0, activity = activity_on(passage, dancer, 0)
   for beat in 1..passage.frames.size {
-    if activity_on(passage, dancer, beat) != activity_on(passage, dancer, start)
+    next = activity_on(passage, dancer, beat)
+    if next != activity
         or passage.numbers_on(beat).held_by(dancer) != passage.numbers_on(start).held_by(dancer) {
-      runs.push(Run { start, end: beat })
-      start = beat
+      runs.push(Run { activity, start, end: beat })
+      (activity, start) = (next, beat)
     }
   }
 
-  runs.push(Run { start, end: passage.frames.size })
+  runs.push(Run { activity, start, end: passage.frames.size })
   runs
 }
 
@@ -98,10 +100,10 @@ fn rows_of(passage: Passage, dancer: Dancer) -> List<Row> {
   var rows = List<Row>()
   add_new_number(edit rows, dancer, passage.numbers_before, passage.numbers_on(0))
   for run in runs_of(passage, dancer) {
-    if activity_on(passage, dancer, run.start) is :wait {
-      rows.push(wait_row(passage, dancer, run))
-    } else {
-      rows.append(move_rows(passage, dancer, run))
+    match run.activity {
+      :wait => rows.push(wait_row(passage, dancer, run))
+      :move(cue) => rows.append(move_rows(passage, dancer, run, passage.score.cues[cue]))
+      :gap => rows.append(gap_rows(passage, dancer, run))
     }
 
     add_new_number(edit rows, dancer, passage.numbers_on(run.start), passage.numbers_on(run.end))
@@ -116,11 +118,10 @@ fn add_new_number(edit rows: List<Row>, dancer: Dancer, before: Numbers, after: 
 }
 
 fn wait_row(passage: Passage, dancer: Dancer, run: Run) -> Row {
-  index = passage.frames[run.end - 1].action(dancer).cue else panic("a beat with no cue is a gap")
   length = describe_length(run.end - run.start, passage.phrase.beats_per_bar)
   Row {
     time: passage.time_of(run.start).short(),
-    dance: "stand for {length}{cut_off_mark(passage, passage.score.cues[index])}",
+    dance: "stand for {length}{cut_off_mark(passage, dancer, run)}",
     feet: ".",
     ending: describe_ending(passage, dancer, run),
   }
@@ -134,13 +135,14 @@ fn describe_length(beats: Size, beats_per_bar: Count) -> Text {
   parts.join(" and ")
 }
 
-// A move has a row for each bar that it's in, and more if its notes need them.
-fn move_rows(passage: Passage, dancer: Dancer, run: Run) -> List<Row> {
-  index = passage.frames[run.start].action(dancer).cue
-    else return headed(["stand (see the problems)"], footfall_rows(passage, dancer, run, _ => none))
+fn gap_rows(passage: Passage, dancer: Dancer, run: Run) -> List<Row> {
+  headed(["stand (see the problems)"], footfall_rows(passage, dancer, run, _ => none))
+}
 
-  cue = passage.score.cues[index]
-  var head: List<Text> = ["{describe_cue(cue)}{cut_off_mark(passage, cue)}"]
+// A move has a row for each bar that it's in, and more if its notes need them.
+fn move_rows(passage: Passage, dancer: Dancer, run: Run, cue: Cue) -> List<Row> {
+  // The head is the move's name, and the notes that go just below it.
+  var head: List<Text> = ["{describe_cue(cue)}{cut_off_mark(passage, dancer, run)}"]
   for note in cue.move.notes {
     if note.about is :whole_move | :line(0) { head.push(quoted(note)) }
   }
@@ -186,8 +188,14 @@ fn footfall_rows(
 
 fn quoted(note: Note) -> Text { "  \"{note.text}\"" }
 
-fn cut_off_mark(passage: Passage, cue: Cue) -> Text {
-  if cue.end() > passage.frames.size { " (cut off)" } else { "" }
+// A wait can take in several moves, of which only the last can be cut off.
+fn cut_off_mark(passage: Passage, dancer: Dancer, run: Run) -> Text {
+  last_cue = passage.frames[run.end - 1].action(dancer).cue
+  if last_cue is some(index) and passage.score.cues[index].end() > passage.frames.size {
+    " (cut off)"
+  } else {
+    ""
+  }
 }
 
 fn describe_cue(cue: Cue) -> Text {
