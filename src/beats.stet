@@ -1,9 +1,9 @@
 // A table of every dancer on every beat.
 import unicode
 import ./book { Side }
-import ./crib { describe_facing, describe_place, footwork }
 import ./dancers { everyone }
 import ./passages { Bars, Passage }
+import ./wording { describe_facing, describe_place, footwork }
 
 pub fn write(passages: [Passage], side: Side, bars: Bars) -> Text {
   var sheet = ""

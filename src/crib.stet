@@ -1,15 +1,13 @@
 // One dancer's crib sheet: what to do, on which feet, and where that leaves them.
 import unicode
-import ./dancers { Dancer, everyone, home }
-import ./directions { write_distance }
+import ./dancers { Dancer }
+import ./directions
 import ./figures { Count }
-import ./floor { Point, centre }
 import ./moves { Note }
-import ./numbers { Number, Numbers }
+import ./numbers { Numbers }
 import ./passages { Passage }
-import ./performance { Action }
-import ./poses { Pose, inward }
 import ./score { Cue }
+import ./wording { describe_facing, describe_place, footwork }
 
 // One line of a sheet. A cell that has nothing in it is left blank.
 data Row { time: Text = "", dance: Text = "", feet: Text = "", ending: Text = "" }
@@ -205,47 +203,10 @@ fn describe_cue(cue: Cue) -> Text {
   words
 }
 
-pub fn footwork(action: Action) -> Text {
-  standing_foot = if action.after.free == :left { "R" } else { "L" }
-  match action.footfall {
-    :step | :left | :right => standing_foot
-    :caper => "caper-{standing_foot}"
-    :hold => "-"
-    :stand => "."
-    :hop | :jump | :together => action.footfall.name
-  }
-}
-
 fn describe_ending(passage: Passage, dancer: Dancer, run: Run) -> Text {
   frame = passage.frames[run.end - 1]
   (number, pose) = (frame.numbers.held_by(dancer), frame.action(dancer).after)
   var words = "{describe_place(number, pose.at)}, facing {describe_facing(number, pose)}"
   if pose.free is some(foot) { words.add(", {foot.name} free") }
   words
-}
-
-pub fn describe_place(number: Number, at: Point) -> Text {
-  if at == home(number) { return "home" }
-  if at == centre { return "centre" }
-  if everyone.first_where(other => home(other) == at) is some(other) { return "place {other}" }
-
-  way = at.minus(home(number))
-  across = way.x * inward(number, home(number)).x.sign()
-  parts = write_distance(way.y, "up", "down") + write_distance(across, "in", "out")
-  "{parts.join(" and ")} from home"
-}
-
-pub fn describe_facing(number: Number, pose: Pose) -> Text {
-  facing = pose.facing.nearest
-  var words = List<Text>()
-  if facing.y != 0 {
-    words.push(if facing.y > 0 { "up" } else { "down" })
-  }
-
-  across = facing.x * inward(number, pose.at).x
-  if across != 0 {
-    words.push(if across > 0 { "in" } else { "out" })
-  }
-
-  words.join(" and ")
 }

@@ -56,9 +56,6 @@ test "the notes of a step of one line, and of the line that uses it, go beside i
     """)
 }
 
-expect describe_place(1, Point { x: floor.reach, y: -floor.reach })
-  == "down 10002 and in 10001 from home"
-
 test "a mirrored note sends the dancer the other way, however that's spelled" {
   (note, expected) = each(
     ("circle anti-clockwise", "circle clockwise"),
