@@ -44,7 +44,8 @@ pub fn Side.label_as(self, dancer: Dancer, numbers: Numbers) -> Text {
 }
 
 pub fn Side.find_dancer(self, name_or_number: Str) -> Dancer? {
-  if dancers.numbered(name_or_number) is some(dancer) { return dancer }
+  // A dancer is asked for by the number that she begins with.
+  if dancers.numbered(name_or_number) is some(own) { return own }
   names = try @dancer_names
   everyone.first_where(dancer => name_key(names[dancer - 1]) == name_key(name_or_number))
 }

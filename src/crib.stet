@@ -24,7 +24,7 @@ pub fn write(passages: [Passage], dancer: Dancer) -> Text {
   var headings = Map<Int, Text>()
   for passage in passages {
     own_cues =
-      passage.score.cues.filter(cue => passage.numbers_on(cue.start).holder(cue.dancer) == dancer)
+      passage.score.cues.filter(cue => passage.numbers_on(cue.start).holder(cue.number) == dancer)
     headings[cells.size] = passage.heading(own_cues)
     for row in take rows_of(passage, dancer) { cells.push(row.cells()) }
   }

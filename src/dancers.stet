@@ -1,4 +1,4 @@
-// The six dancers, their home places and the roles that name them.
+// The six dancers, and the numbers that they hold, with their home places and roles.
 //
 //      music
 //     1     2
@@ -6,28 +6,34 @@
 //     5     6
 import ./floor { Point, pace }
 
+// A person, known by the number that she began the dance with.
 pub type Dancer = Int where 1 <= it <= 6
 
+// A place in the set, and the part in a figure that goes with it. A dancer holds her own number
+// until the set renumbers.
+pub type Number = Dancer
+
+// All six dancers, which is also all six numbers.
 pub const everyone: List<Dancer> = [1, 2, 3, 4, 5, 6]
-pub const odds: List<Dancer> = [1, 3, 5]
+pub const odds: List<Number> = [1, 3, 5]
 
-pub fn partner(dancer: Dancer) -> Dancer {
+pub fn partner(number: Number) -> Number {
   // Partners are each other's mirror image.
-  claim home(result) == home(dancer).mirrored()
+  claim home(result) == home(number).mirrored()
 
-  if dancer % 2 == 1 { dancer + 1 } else { dancer - 1 }
+  if number % 2 == 1 { number + 1 } else { number - 1 }
 }
 
-// Returns the dancer whose place is straight through the centre of the set.
-pub fn opposite(dancer: Dancer) -> Dancer { 7 - dancer }
+// Returns the number whose place is straight through the centre of the set.
+pub fn opposite(number: Number) -> Number { 7 - number }
 
 // Neighbouring places are two paces apart, both across the set and along it.
-pub fn home(dancer: Dancer) -> Point {
-  row = (dancer - 1) / 2
-  Point { x: if dancer % 2 == 1 { -pace } else { pace }, y: (1 - row) * 2 * pace }
+pub fn home(number: Number) -> Point {
+  row = (number - 1) / 2
+  Point { x: if number % 2 == 1 { -pace } else { pace }, y: (1 - row) * 2 * pace }
 }
 
-pub fn role(name: Str) -> List<Dancer>? {
+pub fn role(name: Str) -> List<Number>? {
   match name {
     "all" | "everyone" | "partners" => everyone
     "odds" => odds
@@ -42,7 +48,7 @@ pub fn role(name: Str) -> List<Dancer>? {
   }
 }
 
-pub fn numbered(text: Str) -> Dancer? { Dancer.of(try text.parse_digits(10)) }
+pub fn numbered(text: Str) -> Number? { Number.of(try text.parse_digits(10)) }
 
 expect home(1) == Point { x: -100, y: 200 } and home(4) == Point { x: 100, y: 0 }
 expect role("first corners") == [1, opposite(1)] and role("4") == [4]

@@ -148,7 +148,7 @@ fn write_place(place: Place) -> Text {
     :opposite => "opposite"
     :partner => "partner"
     :centre => "centre"
-    :numbered(dancer) => "place {dancer}"
+    :numbered(number) => "place {number}"
   }
 }
 

@@ -130,7 +130,7 @@ fn Expander.call(edit self, call: Call, line: Int) -> Score {
 
       // Everyone has a part in a `renumber`.
       once = @figure(definition.name, body, line)
-      if once.renumbers.is_empty() and not once.cues.any(cue => call.cast.has(cue.dancer)) {
+      if once.renumbers.is_empty() and not once.cues.any(cue => call.cast.has(cue.number)) {
         fail Mistake(line, "'{call.name}' has a part for {nobody_in(call.cast)}")
       }
 

@@ -1,4 +1,4 @@
-import ./dancers { Dancer }
+import ./dancers { Number }
 import ./report
 import ./samples { Role }
 
@@ -18,7 +18,7 @@ fn mistake_in(source: Str) -> Text {
 
 test "a count makes one long move of a step, and repeats a figure" {
   cues = score_of("figure it: inner x2\nfigure inner: 3: Single x3").cues
-  expect cues.map(cue => "{cue.dancer} {cue.figure} {cue.start}..{cue.end()}")
+  expect cues.map(cue => "{cue.number} {cue.figure} {cue.start}..{cue.end()}")
     == ["3 it 0..6", "3 it 6..12"]
 }
 
@@ -42,7 +42,7 @@ test "each role gives its part to the dancers that README.md lists" {
   )
 
   for role in roles.split(',') {
-    expect score_of("figure it: {role}: single").cues.map(cue => "{cue.dancer}").join("")
+    expect score_of("figure it: {role}: single").cues.map(cue => "{cue.number}").join("")
       == expected
   }
 }
@@ -171,23 +171,23 @@ fn nested(line: Str, blocks: [Block]) -> Text {
   "\n{text}".replace("\n", "\n ")
 }
 
-// Whether anyone is left dancing this dancer's part, once it has been through the blocks.
-fn survives(dancer: Int, blocks: [Block]) -> Bool {
+// Whether anyone is left dancing this number's part, once it has been through the blocks.
+fn survives(number: Int, blocks: [Block]) -> Bool {
   block = blocks.first() else return true
-  partner = [2, 1, 4, 3, 6, 5][dancer - 1]
+  partner = [2, 1, 4, 3, 6, 5][number - 1]
   match block {
-    :role(role) => role.members.contains("{dancer}") and survives(dancer, blocks[1..])
+    :role(role) => role.members.contains("{number}") and survives(number, blocks[1..])
     :mirrored => survives(partner, blocks[1..])
     :partners_mirror =>
-      dancer % 2 == 1 and (survives(dancer, blocks[1..]) or survives(partner, blocks[1..]))
-    :twice | :others_stand => survives(dancer, blocks[1..])
+      number % 2 == 1 and (survives(number, blocks[1..]) or survives(partner, blocks[1..]))
+    :twice | :others_stand => survives(number, blocks[1..])
   }
 }
 
 test "a line that names a figure is refused just when nobody would dance any of it" (
   blocks: Blocks,
-  first: Dancer,
-  second: Dancer,
+  first: Number,
+  second: Number,
   is_sides_own: Bool,
   is_danced: Bool,
 ) {
@@ -199,7 +199,7 @@ test "a line that names a figure is refused just when nobody would dance any of 
   outcome = mistake_in(source)
   if survives(first, blocks) or survives(second, blocks) {
     expect outcome == "none"
-  } else if dancers.everyone.any(dancer => survives(dancer, blocks)) {
+  } else if dancers.everyone.any(number => survives(number, blocks)) {
     expect outcome.starts_with("{blocks.size + 2}: 'salute' has a part for nobody here")
   } else {
     expect outcome.contains("' names nobody here")
@@ -208,7 +208,7 @@ test "a line that names a figure is refused just when nobody would dance any of 
 
 test "a role may leave out all of a figure that's named further in" {
   source = "figure it: tops: both\nfigure both:\n 1: single\n low\nfigure low: bottoms: single"
-  expect score_of(source).cues.map(cue => Int(cue.dancer)) == [1]
+  expect score_of(source).cues.map(cue => Int(cue.number)) == [1]
 }
 
 test "a role keeps the waits before and between its moves, and its standing, but no wait after" {
@@ -274,7 +274,7 @@ fn outcome_for(side: Str, source: Str) -> Text {
 
 test "a side's own step or figure has to replace a shared one, or be named" (blocks: Blocks) {
   // Blocks that leave nobody in are refused for that.
-  is_for_someone = dancers.everyone.any(dancer => survives(dancer, blocks))
+  is_for_someone = dancers.everyone.any(number => survives(number, blocks))
   for own in ["step Galley: hop", "figure Galley: stand"] {
     for mention in Mention.all {
       source = file_with(own, mention, if is_for_someone { blocks } else { [] })
@@ -322,7 +322,7 @@ test "'renumber' is refused just when a block around it isn't for the whole set"
     return
   }
 
-  if dancers.everyone.any(dancer => survives(dancer, blocks)) {
+  if dancers.everyone.any(number => survives(number, blocks)) {
     line = if is_named { 1 } else { blocks.size + 3 }
     expect outcome.starts_with("{line}: 'renumber' is for the whole set")
     expect outcome.ends_with("(line {blocks.size + 2 - innermost})")

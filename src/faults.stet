@@ -86,7 +86,7 @@ pub proof fn no_move_is_lost_unnoticed(passage: Passage, index: Size, beat: Size
 
   require cue.start <= beat < cue.start + cue.move.footfalls.size
 
-  spec dancer = passage.numbers_on(cue.start).holder(cue.dancer)
+  spec dancer = passage.numbers_on(cue.start).holder(cue.number)
   claim beat < passage.frames.size and passage.frames[beat].actions[dancer - 1].cue == index
 
   prove not is_real(passage, passage.frames.size - 1, :overrun)

@@ -1,6 +1,6 @@
 // Steps and figures as they're written, before any name in them is looked up.
 import unicode { name_key }
-import ./dancers { Dancer, everyone, odds, partner }
+import ./dancers { Number, everyone, odds, partner }
 import ./directions
 import ./feet { Footfall }
 import ./moves { Manner, Note, Subject, max_beats }
@@ -17,7 +17,7 @@ pub data Call {
   count: Count,
   manner: Manner,
   notes: List<Note>,
-  cast: List<Dancer>,  // those whose parts of it are kept by the blocks around the line
+  cast: List<Number>,  // those whose parts of it are kept by the blocks around the line
 }
 
 pub data Part { line: Int, form: Form }
@@ -28,7 +28,7 @@ pub type Form =
   | sequence(List<Part>)
   | together(parts: List<Part>, others_stand_line: Int?)
   | repeated(Count, Part)
-  | only(List<Dancer>, Part)
+  | only(List<Number>, Part)
   | mirrored(Part)
   | partners_mirror(Part)
 
@@ -66,20 +66,20 @@ pub fn read_step(heading: Entry) -> Step {
 
 pub fn read_figure(heading: Entry) -> Part { read_sequence(heading, everyone) }
 
-// `cast` is the dancers whom the blocks around this one leave in.
-fn read_sequence(heading: Entry, cast: [Dancer]) -> Part {
+// `cast` is the numbers that the blocks around this one leave in.
+fn read_sequence(heading: Entry, cast: [Number]) -> Part {
   Part {
     line: heading.line,
     form: :sequence(heading.children.map(entry => read_part(entry, cast))),
   }
 }
 
-fn read_part(entry: Entry, cast: [Dancer]) -> Part {
+fn read_part(entry: Entry, cast: [Number]) -> Part {
   form = if entry.children.is_empty() { read_line(entry, cast) } else { read_block(entry, cast) }
   Part { line: entry.line, form }
 }
 
-fn read_block(heading: Entry, cast: [Dancer]) -> Form {
+fn read_block(heading: Entry, cast: [Number]) -> Form {
   key = heading.key()
   match key.words().list() {
     ["in", "sequence"] => read_sequence(heading, cast).form
@@ -92,7 +92,7 @@ fn read_block(heading: Entry, cast: [Dancer]) -> Form {
       :partners_mirror(read_sequence(heading, leaders))
     }
     else => {
-      chosen = read_roles(heading).filter(dancer => cast.has(dancer))
+      chosen = read_roles(heading).filter(number => cast.has(number))
       if chosen.is_empty() {
         fail heading.mistake("'{heading.text}' names {nobody_in(cast)}")
       }
@@ -102,11 +102,11 @@ fn read_block(heading: Entry, cast: [Dancer]) -> Form {
   }
 }
 
-pub fn nobody_in(cast: [Dancer]) -> Text {
-  "nobody here, in a block that's for {cast.map(dancer => "{dancer}").join(", ")}"
+pub fn nobody_in(cast: [Number]) -> Text {
+  "nobody here, in a block that's for {cast.map(number => "{number}").join(", ")}"
 }
 
-fn read_together(heading: Entry, cast: [Dancer]) -> Form {
+fn read_together(heading: Entry, cast: [Number]) -> Form {
   var parts = List<Part>(), others_stand_line: Int? = none
   for entry in heading.children {
     if entry.key() == "others stand" and entry.children.is_empty() and entry.note is none {
@@ -124,8 +124,8 @@ fn read_together(heading: Entry, cast: [Dancer]) -> Form {
 }
 
 // Reads a list such as `tops, 3 and first corners`.
-fn read_roles(heading: Entry) -> List<Dancer> {
-  var named = List<Dancer>()
+fn read_roles(heading: Entry) -> List<Number> {
+  var named = List<Number>()
   names = heading.key().replace(", and ", ",").replace(" and ", ",")
   for name in names.split(',') {
     role = dancers.role(name.trim()) else fail heading.mistake(
@@ -135,10 +135,10 @@ fn read_roles(heading: Entry) -> List<Dancer> {
     named.append(role)
   }
 
-  everyone.filter(dancer => named.has(dancer))
+  everyone.filter(number => named.has(number))
 }
 
-fn read_line(entry: Entry, cast: [Dancer]) -> Form {
+fn read_line(entry: Entry, cast: [Number]) -> Form {
   if entry.key() == "renumber" and entry.note is none { return :renumber }
 
   if entry.key() == "others stand" {

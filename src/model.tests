@@ -26,7 +26,7 @@ pub data Beat {
   dancers: List<Footing>,
 }
 
-data Instruction { dancer: Int, start: Int, words: Text, footfalls: List<Text>, lead: Hand }
+data Instruction { number: Int, start: Int, words: Text, footfalls: List<Text>, lead: Hand }
 
 const everyone: List<Int> = [1, 2, 3, 4, 5, 6]
 
@@ -46,7 +46,7 @@ pub fn dance(sample: Sample) -> List<Beat> {
     (written, renumbers) = write_out(section.figure, sample.team)
     (bars, per_bar) = section.metre(sample.team)
     music = bars * per_bar
-    parts = everyone.map(dancer => written.filter(each => each.dancer == dancer))
+    parts = everyone.map(number => written.filter(each => each.number == number))
     for beat in 0..music {
       if beat % per_bar == 0 { bar += 1 }
       var empty_places = List<List<Int>>()
@@ -147,10 +147,10 @@ fn write_out(figure: Figure, team: Team) -> (List<Instruction>, List<Int>) {
       :renumber => renumbers.push(beats)
       :renumber_first => renumbers.push(0)
       :move_on => {
-        all += everyone.map(dancer => Instruction {
-          dancer,
+        all += everyone.map(number => Instruction {
+          number,
           start: beats,
-          words: "single, to place {next_places[dancer - 1]}",
+          words: "single, to place {next_places[number - 1]}",
           footfalls: ["step", "hop"],
           lead: team.lead,
         })
@@ -181,8 +181,8 @@ fn write_changes(figure: Figure, team: Team) -> List<Instruction> {
       :then(line) => all += for_everyone(line, team, beats)
       :beside(role, line) => all += only(for_everyone(line, team, 0), role.members)
       :only(role) => all = only(all, role.members)
-      :others_stand => for dancer in everyone {
-        if not all.any(each => each.dancer == dancer) { all.push(stand(dancer, beats)) }
+      :others_stand => for number in everyone {
+        if not all.any(each => each.number == number) { all.push(stand(number, beats)) }
       }
       :twice => all += delayed(all, beats)
       :mirrored => all = all.map(mirrored)
@@ -201,21 +201,21 @@ pub fn length(figure: Figure, team: Team) -> Int { last_end(write_out(figure, te
 
 fn for_everyone(line: Line, team: Team, start: Int) -> List<Instruction> {
   (words, footfalls) = (team.version_of(line).text(), team.footfalls(line))
-  everyone.map(dancer => Instruction { dancer, start, words, footfalls, lead: team.lead })
+  everyone.map(number => Instruction { number, start, words, footfalls, lead: team.lead })
 }
 
-fn stand(dancer: Int, beats: Int) -> Instruction {
+fn stand(number: Int, beats: Int) -> Instruction {
   words: Text = if beats == 1 { "stand" } else { "stand x{beats}" }
-  Instruction { dancer, start: 0, words, footfalls: List.filled(beats, "stand"), lead: :left }
+  Instruction { number, start: 0, words, footfalls: List.filled(beats, "stand"), lead: :left }
 }
 
 fn only(all: [Instruction], members: Str) -> List<Instruction> {
-  all.filter(each => members.contains("{each.dancer}"))
+  all.filter(each => members.contains("{each.number}"))
 }
 
 fn mirrored(each: Instruction) -> Instruction {
   Instruction {
-    dancer: [2, 1, 4, 3, 6, 5][each.dancer - 1],
+    number: [2, 1, 4, 3, 6, 5][each.number - 1],
     start: each.start,
     words: in_mirror(each.words),
     footfalls: each.footfalls.map(footfall => in_mirror(footfall)),

@@ -1,6 +1,6 @@
 // One instruction to one dancer: a step, and where to go with it.
 import unicode
-import ./dancers { Dancer, partner }
+import ./dancers { Number, partner }
 import ./feet { Footfall }
 import ./floor { Distance, Hand }
 
@@ -10,7 +10,7 @@ pub const max_beats = 100_000
 
 // `home`, `opposite` and `numbered` are fixed places in the set. `partner` is wherever the partner
 // is as the move begins.
-pub type Place = home | opposite | numbered(Dancer) | partner | centre
+pub type Place = home | opposite | numbered(Number) | partner | centre
 
 pub type Aim = up | down | inward | outward | toward(Place)
 
@@ -137,7 +137,7 @@ pub fn Aim.mirrored(self) -> Aim {
 }
 
 pub fn Place.mirrored(self) -> Place {
-  if self is :numbered(dancer) { :numbered(partner(dancer)) } else { self }
+  if self is :numbered(number) { :numbered(partner(number)) } else { self }
 }
 
 fn Turn.mirrored(self) -> Turn { Turn { ..self, hand: @hand.other() } }

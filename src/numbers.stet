@@ -2,11 +2,8 @@
 // figure goes by the numbers that are held as it's danced.
 part lemmas/numbers
 
-import ./dancers { Dancer, everyone, home, partner }
+import ./dancers { Dancer, Number, everyone, home, partner }
 import ./floor { Point, pace }
-
-// A place in the set, and the part in a figure that goes with it.
-pub type Number = Dancer
 
 pub type Numbers { holders: [Dancer; 6] }
   // Each number has one holder, and nobody holds two.

@@ -24,18 +24,18 @@ fn Excerpt.bars(self) -> Bars {
 
 fn Excerpt.has(self, beat: Beat) -> Bool { @skipped < beat.bar <= (@bars().last else beat.bar) }
 
-fn read_place(words: Str, dancer: Int) -> Point {
+fn read_place(words: Str, number: Int) -> Point {
   if words == "centre" { return Point { x: 0, y: 0 } }
-  if words.strip_prefix("place ") is some(number) { return homes[number[0] - '1'] }
+  if words.strip_prefix("place ") is some(place) { return homes[place[0] - '1'] }
 
-  home = homes[dancer - 1]
+  home = homes[number - 1]
   if words == "home" { return home }
 
   var at = home
   way = words.strip_suffix(" from home") else panic("'{words}' isn't a place")
   for clause in way.split_text(" and ") {
-    (direction, number) = clause.cut(' ')
-    paces = number?.to_float() else panic("no number in '{clause}'")
+    (direction, digits) = clause.cut(' ')
+    paces = digits?.to_float() else panic("no number in '{clause}'")
     distance = rounded(paces * 100.0)
     match direction {
       "up" => at.y += distance
@@ -52,14 +52,14 @@ fn read_place(words: Str, dancer: Int) -> Point {
 fn rounded(number: F64) -> Int { number.round().to_int() else panic("{number} is too large") }
 
 // Returns the signs of the facing's x and y.
-fn read_facing(words: Str, dancer: Int, at: Point) -> (Int, Int) {
-  outward = if at.x == 0 { homes[dancer - 1].x.sign() } else { at.x.sign() }
+fn read_facing(words: Str, number: Int, at: Point) -> (Int, Int) {
+  outward = if at.x == 0 { homes[number - 1].x.sign() } else { at.x.sign() }
   (outward * (words.count("out") - words.count("in")), words.count("up") - words.count("down"))
 }
 
-fn expect_pose(place: Str, facing: Str, dancer: Int, pose: Pose) {
-  expect read_place(place, dancer) == pose.at
-  expect read_facing(facing, dancer, pose.at)
+fn expect_pose(place: Str, facing: Str, number: Int, pose: Pose) {
+  expect read_place(place, number) == pose.at
+  expect read_facing(facing, number, pose.at)
     == (pose.facing.nearest.x.sign(), pose.facing.nearest.y.sign())
 }
 

@@ -1,11 +1,11 @@
 // Follows all six dancers through a score, one beat at a time.
 part lemmas/performance, lemmas/reflection
 
-import ./dancers { Dancer, everyone, partner }
+import ./dancers { Dancer, Number, everyone, partner }
 import ./feet { Footfall }
 import ./floor { Hand, Point }
 import ./moves { Move }
-import ./numbers { Number, Numbers, twin }
+import ./numbers { Numbers, twin }
 import ./poses { Outset, Pose, Progress }
 import ./score { Cue, Renumbers, Score, instruction_count, instructs, mirrors }
 
@@ -137,20 +137,21 @@ spec fn is_next_action(
     )
 }
 
-// The move that a dancer is in the middle of, or else the first of those that begin on this beat.
-spec fn chosen_cue(cues: [Cue], dancer: Dancer, beat: Int) -> Int? {
+// The move that this number's holder is in the middle of, or else the first of those that begin on
+// this beat.
+spec fn chosen_cue(cues: [Cue], number: Number, beat: Int) -> Int? {
   // Nobody dances a move that wasn't meant for them on this beat.
   claim if result is some(index) {
-    0 <= index < cues.size and instructs(cues[index], dancer, beat)
+    0 <= index < cues.size and instructs(cues[index], number, beat)
   }
 
   if beat > 0
-      and chosen_cue(cues, dancer, beat - 1) is some(begun)
-      and instructs(cues[begun], dancer, beat) {
+      and chosen_cue(cues, number, beat - 1) is some(begun)
+      and instructs(cues[begun], number, beat) {
     return begun
   }
 
-  cues.find_where(cue => cue.start == beat and instructs(cue, dancer, beat))
+  cues.find_where(cue => cue.start == beat and instructs(cue, number, beat))
 }
 
 // A dancer's pose once this many beats have been danced.
@@ -172,7 +173,7 @@ spec fn outset_at(
   own = pose_at(frames, opening, beat, dancer)
   number = numbers.held_by(dancer)
   partner_at = pose_at(frames, opening, beat, numbers.holder(partner(number))).exact
-  Outset { dancer: number, at: own.exact, facing: own.facing, partner_at }
+  Outset { number, at: own.exact, facing: own.facing, partner_at }
 }
 
 spec fn stands_still(action: Action) -> Bool {
@@ -189,24 +190,24 @@ spec fn dances(action: Action, move: Move, beat: Int, outset: Outset) -> Bool {
     and outset.reaches(action.after, move.manner, progress)
 }
 
-fn cues_by_beat(cues: [Cue], dancer: Dancer, beats: Size) -> List<List<Size>> {
+fn cues_by_beat(cues: [Cue], number: Number, beats: Size) -> List<List<Size>> {
   claim result.size == beats
-  claim every beat in 0..beats { result[beat].size == instruction_count(cues, dancer, beat) }
-  claim every beat in 0..beats { lists_cues(result[beat], cues, dancer, beat) }
+  claim every beat in 0..beats { result[beat].size == instruction_count(cues, number, beat) }
+  claim every beat in 0..beats { lists_cues(result[beat], cues, number, beat) }
 
   var given = List.filled(beats, List<Size>())
   for index, cue in cues {
-    if cue.dancer == dancer { add_cue(edit given, index, cue) }
+    if cue.number == number { add_cue(edit given, index, cue) }
   }
 
   given
 }
 
-// Whether `given` has the positions of just those cues that are for this dancer and beat, in order.
-spec fn lists_cues(given: [Size], cues: [Cue], dancer: Dancer, beat: Int) -> Bool {
-  (every index in given { index < cues.size and instructs(cues[index], dancer, beat) })
+// Whether `given` has the positions of just those cues that are for this number and beat, in order.
+spec fn lists_cues(given: [Size], cues: [Cue], number: Number, beat: Int) -> Bool {
+  (every index in given { index < cues.size and instructs(cues[index], number, beat) })
     and (every index, cue in cues {
-      if instructs(cue, dancer, beat) {
+      if instructs(cue, number, beat) {
         any listed in given { listed == index }
       }
     })
@@ -277,7 +278,7 @@ fn Past.next_action(self, dancer: Dancer, numbers: Numbers, cues: [Cue], given: 
   cue = cues[index]
   first = @pose_before(cue.start, dancer)
   partner_at = @pose_before(cue.start, numbers.holder(partner(number))).exact
-  outset = Outset { dancer: number, at: first.exact, facing: first.facing, partner_at }
+  outset = Outset { number, at: first.exact, facing: first.facing, partner_at }
   progress = Progress { done: @frames.size - cue.start + 1, beats: cue.move.beats() }
   footfall = cue.move.footfalls[progress.done - 1]
   exact = outset.place_after(cue.move.manner, progress)

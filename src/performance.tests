@@ -1,10 +1,10 @@
 import ./floor { Bearing, Point }
 import ./moves { Manner, Move, Shift }
 
-fn walk(dancer: Dancer, start: Size, beats: Size, manner: Manner) -> Cue {
+fn walk(number: Number, start: Size, beats: Size, manner: Manner) -> Cue {
   footfalls = List.filled(beats, Footfall.step)
   move = Move { step: "walk", count: 1, footfalls, lead: :left, manner }
-  Cue { dancer, start, move, line: 7, figure: "walk" }
+  Cue { number, start, move, line: 7, figure: "walk" }
 }
 
 fn up(distance: floor.Distance) -> Manner { Manner { travel: :by(Shift { up: distance }) } }

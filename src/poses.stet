@@ -1,7 +1,7 @@
 // Where a move takes a dancer, and which way it leaves them facing.
 part lemmas/poses
 
-import ./dancers { Dancer, home, opposite, partner }
+import ./dancers { Dancer, Number, home, opposite, partner }
 import ./floor { Bearing, Facing, Hand, Point, centre, pace }
 import ./moves { Aim, Hub, Manner, Place, Shift, Travel }
 
@@ -37,8 +37,8 @@ pub fn opening(dancer: Dancer) -> Pose {
 
 // How things stand for one dancer as a move begins. Places here, and those worked out from them,
 // are in grains. Whether she's on a spot or on the centre line is decided by rounded places, where
-// a stray grain can't tip it. `dancer` is the number that she holds.
-pub data Outset { dancer: Dancer, at: Point, facing: Bearing, partner_at: Point }
+// a stray grain can't tip it.
+pub data Outset { number: Number, at: Point, facing: Bearing, partner_at: Point }
 
 // How much of a move has been danced.
 pub data Progress { done: Int, beats: Int }
@@ -137,19 +137,19 @@ fn Outset.faced(self, aim: Aim?) -> Bearing {
   }
 }
 
-fn Outset.inward(self) -> Facing { inward(@dancer, @at.rounded()) }
+fn Outset.inward(self) -> Facing { inward(@number, @at.rounded()) }
 
 // Returns the way toward the set's centre line. On that line, it's the way that's in from home.
-pub fn inward(dancer: Dancer, at: Point) -> Facing {
-  x = if at.x == 0 { home(dancer).x } else { at.x }
+pub fn inward(number: Number, at: Point) -> Facing {
+  x = if at.x == 0 { home(number).x } else { at.x }
   if x < 0 { :right } else { :left }
 }
 
 fn Outset.locate(self, place: Place) -> Point {
   match place {
-    :home => home(@dancer).in_grains()
-    :opposite => home(opposite(@dancer)).in_grains()
-    :numbered(dancer) => home(dancer).in_grains()
+    :home => home(@number).in_grains()
+    :opposite => home(opposite(@number)).in_grains()
+    :numbered(number) => home(number).in_grains()
     :partner => @partner_at
     :centre => centre
   }

@@ -4,12 +4,12 @@ import ./numbers { Numbers }
 import ./performance { perform }
 import ./score { Cue }
 
-fn at_home(dancer: Dancer) -> Outset {
+fn at_home(number: Number) -> Outset {
   Outset {
-    dancer,
-    at: home(dancer).in_grains(),
+    number,
+    at: home(number).in_grains(),
     facing: Bearing { nearest: :up },
-    partner_at: home(partner(dancer)).in_grains(),
+    partner_at: home(partner(number)).in_grains(),
   }
 }
 
@@ -68,10 +68,10 @@ test "facing one's own spot changes nothing" {
   expect track(at_home(4), Manner { facing: :toward(:home) }) == "100,0↑ 100,0↑ 100,0↑ 100,0↑"
 }
 
-test "a move to a place ends exactly there" (dancer: Dancer, x: i16, y: i16, passing: Hand?) {
-  outset = Outset { ..at_home(dancer), at: Point { x, y }.in_grains() }
+test "a move to a place ends exactly there" (number: Number, x: i16, y: i16, passing: Hand?) {
+  outset = Outset { ..at_home(number), at: Point { x, y }.in_grains() }
   manner = Manner { travel: :to(:opposite), passing }
-  expect outset.place_after(manner, Progress { done: 7, beats: 7 }).rounded() == home(7 - dancer)
+  expect outset.place_after(manner, Progress { done: 7, beats: 7 }).rounded() == home(7 - number)
 }
 
 // The rest is a plain model of where a move goes, with no rounding. Angles are in eighths of a
@@ -98,13 +98,13 @@ fn Precise.angle_to(self, other: Precise) -> F64 {
 fn Precise.distance_to(self, other: Precise) -> F64 { (other.x - @x).hypot(other.y - @y) }
 
 // How things look as a move begins. The places are in grains.
-data Stance { dancer: Dancer, at: Point, facing: F64, partner_at: Point }
+data Stance { number: Number, at: Point, facing: F64, partner_at: Point }
 
 fn model_place(stance: Stance, place: Place) -> Point {
   match place {
-    :home => home(stance.dancer).in_grains()
-    :opposite => centre.minus(home(stance.dancer)).in_grains()
-    :numbered(dancer) => home(dancer).in_grains()
+    :home => home(stance.number).in_grains()
+    :opposite => centre.minus(home(stance.number)).in_grains()
+    :numbered(number) => home(number).in_grains()
     :partner => stance.partner_at
     :centre => centre
   }
@@ -112,7 +112,7 @@ fn model_place(stance: Stance, place: Place) -> Point {
 
 fn model_inward(stance: Stance) -> F64 {
   x = stance.at.rounded().x
-  if x < 0 or (x == 0 and stance.dancer % 2 == 1) { 2.0 } else { -2.0 }
+  if x < 0 or (x == 0 and stance.number % 2 == 1) { 2.0 } else { -2.0 }
 }
 
 fn model_facing(stance: Stance, aim: Aim?) -> F64 {
@@ -167,7 +167,7 @@ fn model_travel(
 }
 
 data Spot { x: i16, y: i16 }
-data Start { dancer: Dancer, at: Spot, facing: Bearing, partner_at: Spot }
+data Start { number: Number, at: Spot, facing: Bearing, partner_at: Spot }
 
 fn Spot.in_grains(self) -> Point { Point { x: @x, y: @y }.in_grains() }
 
@@ -177,9 +177,9 @@ test "any move goes where plain geometry says" (
   before: u8,
   after: u8,
 ) {
-  (dancer, at, partner_at) = (start.dancer, start.at.in_grains(), start.partner_at.in_grains())
-  outset = Outset { dancer, at, facing: start.facing, partner_at }
-  stance = Stance { dancer, at, facing: in_eighths(start.facing), partner_at }
+  (number, at, partner_at) = (start.number, start.at.in_grains(), start.partner_at.in_grains())
+  outset = Outset { number, at, facing: start.facing, partner_at }
+  stance = Stance { number, at, facing: in_eighths(start.facing), partner_at }
   progress = Progress { done: Int(before) + 1, beats: Int(before) + 1 + after }
   share = F64(progress.done) / F64(progress.beats)
 
@@ -204,7 +204,7 @@ test "any move goes where plain geometry says" (
 type Duet = List<(Manner, Manner)> where it.size <= 30
 
 // Distances are cut to under ten paces, so that nobody leaves the floor.
-fn one_beat(dancer: Dancer, start: Size, take manner: Manner) -> Cue {
+fn one_beat(number: Number, start: Size, take manner: Manner) -> Cue {
   if manner.travel is some(:by(shift)) {
     manner.travel = :by(Shift {
       forward: shift.forward % 1000,
@@ -215,7 +215,7 @@ fn one_beat(dancer: Dancer, start: Size, take manner: Manner) -> Cue {
   }
 
   move = moves.Move { step: "walk", count: 1, footfalls: [:step], lead: :left, manner }
-  Cue { dancer, start, move, line: 1, figure: "walk" }
+  Cue { number, start, move, line: 1, figure: "walk" }
 }
 
 test "after any run of moves, a place is plain geometry's to the nearest hundredth" (duet: Duet) {
@@ -231,7 +231,7 @@ test "after any run of moves, a place is plain geometry's to the nearest hundred
     for dancer in 1..=2 {
       (own, other) = (frame.action(dancer), frame.action(3 - dancer))
       stance = Stance {
-        dancer,
+        number: dancer,
         at: own.before.exact,
         facing: facings[dancer - 1],
         partner_at: other.before.exact,

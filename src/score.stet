@@ -1,10 +1,10 @@
 // A figure written out in full: who begins which move, on which beat. Scores combine in sequence,
 // together and mirrored.
-import ./dancers { Dancer, everyone, odds, partner }
+import ./dancers { Number, everyone, odds, partner }
 import ./moves { Move }
 
 pub data Cue {
-  dancer: Dancer,  // whoever holds this number
+  number: Number,  // the move is for whoever holds this
   start: Size,     // in beats, from 0
   move: Move,
   line: Int,                  // where the move is written
@@ -16,13 +16,13 @@ pub fn Cue.end(self) -> Int { @start + @move.beats() }
 pub fn Cue.covers(self, beat: Int) -> Bool { @start <= beat < @end() }
 
 fn Cue.mirrored(self) -> Cue {
-  Cue { ..self, dancer: partner(@dancer), move: @move.mirrored(), is_mirrored: not @is_mirrored }
+  Cue { ..self, number: partner(@number), move: @move.mirrored(), is_mirrored: not @is_mirrored }
 }
 
 // The line of each `renumber`, by how many beats come before it.
 pub type Renumbers = Map<Int, Int>
 
-// A score says only what was written, so it may give a dancer no cue on some beat, or several.
+// A score says only what was written, so it may give a number no cue on some beat, or several.
 pub type Score {
   pub readonly beats: Size,
   pub readonly cues: List<Cue>,
@@ -40,12 +40,12 @@ pub type Score {
 
 pub spec fn end_of(cue: Cue) -> Int { cue.start + cue.move.footfalls.size }
 
-pub spec fn instructs(cue: Cue, dancer: Int, beat: Int) -> Bool {
-  cue.dancer == dancer and cue.start <= beat < end_of(cue)
+pub spec fn instructs(cue: Cue, number: Int, beat: Int) -> Bool {
+  cue.number == number and cue.start <= beat < end_of(cue)
 }
 
-pub spec fn instruction_count(cues: [Cue], dancer: Int, beat: Int) -> Int {
-  cues.count(cue => instructs(cue, dancer, beat))
+pub spec fn instruction_count(cues: [Cue], number: Int, beat: Int) -> Int {
+  cues.count(cue => instructs(cue, number, beat))
 }
 
 pub fn Score.empty() -> Score {
@@ -67,13 +67,13 @@ pub fn Score.of(move: Move, line: Int) -> Score {
 
   claim result.beats == move.footfalls.size and result.renumbers.is_empty()
   claim every cue in result.cues { cue.start == 0 and cue.move == move }
-  claim every dancer: Dancer, beat: Size {
-    instruction_count(result.cues, dancer, beat) == if beat < result.beats { 1 } else { 0 }
+  claim every number: Number, beat: Size {
+    instruction_count(result.cues, number, beat) == if beat < result.beats { 1 } else { 0 }
   }
 
   Score {
     beats: move.beats(),
-    cues: everyone.map(dancer => Cue { dancer, start: 0, move, line, figure: move.step }),
+    cues: everyone.map(number => Cue { number, start: 0, move, line, figure: move.step }),
   }
 }
 
@@ -134,23 +134,23 @@ pub fn Score.repeated(self, times: Int) -> Score {
   whole
 }
 
-// Keeps just these dancers' parts, on the beats that they had, and ends with the last of those.
-pub fn Score.only(self, cast: [Dancer]) -> Score {
+// Keeps just these numbers' parts, on the beats that they had, and ends with the last of those.
+pub fn Score.only(self, cast: [Number]) -> Score {
   proved require @renumbers.is_empty()
 
   claim result.beats <= @beats and result.renumbers.is_empty()
   claim every cue in result.cues { @cues.has(cue) }
-  claim every dancer: Dancer, beat: Size {
-    instruction_count(result.cues, dancer, beat)
-      == if cast.has(dancer) { instruction_count(@cues, dancer, beat) } else { 0 }
+  claim every number: Number, beat: Size {
+    instruction_count(result.cues, number, beat)
+      == if cast.has(number) { instruction_count(@cues, number, beat) } else { 0 }
   }
 
-  cues = @cues.filter(cue => cast.has(cue.dancer))
+  cues = @cues.filter(cue => cast.has(cue.number))
   Score { beats: cues.map(cue => cue.end()).max() else 0, cues }
 }
 
-// Reflects the score in the set's centre line, so that each dancer does the mirror image of what
-// their partner did.
+// Reflects the score in the set's centre line, so that each number does the mirror image of what
+// its partner did.
 pub fn Score.mirrored(self) -> Score {
   claim result.beats == @beats and result.renumbers == @renumbers
   claim mirrors(result.cues, @cues)
@@ -161,7 +161,7 @@ pub fn Score.mirrored(self) -> Score {
 pub spec fn mirrors(images: [Cue], cues: [Cue]) -> Bool {
   images.size == cues.size and every index, cue in cues {
     image = images[index]
-    image.dancer == partner(cue.dancer)
+    image.number == partner(cue.number)
       and image.start == cue.start
       and image.move.mirrors(cue.move)
   }
@@ -195,10 +195,10 @@ pub fn Score.stand_others(edit self, line: Int) {
   claim @beats == old @beats
 
   // Whoever had no part has one instruction on each beat, and nobody else is given any more.
-  claim every dancer: Dancer, beat: Size {
-    is_idle = not (old @cues).any(cue => cue.dancer == dancer)
-    instruction_count(@cues, dancer, beat)
-      == if is_idle and beat < @beats { 1 } else { instruction_count(old @cues, dancer, beat) }
+  claim every number: Number, beat: Size {
+    is_idle = not (old @cues).any(cue => cue.number == number)
+    instruction_count(@cues, number, beat)
+      == if is_idle and beat < @beats { 1 } else { instruction_count(old @cues, number, beat) }
   }
 
   // Every move is kept, and the new ones only stand.
@@ -208,7 +208,7 @@ pub fn Score.stand_others(edit self, line: Int) {
       and every footfall in cue.move.footfalls { footfall is :stand }
   }
 
-  others = everyone.filter(dancer => not @cues.any(cue => cue.dancer == dancer))
+  others = everyone.filter(number => not @cues.any(cue => cue.number == number))
   @add_alongside(Score.of(moves.stand(@beats), line).only(others))
 }
 
@@ -217,7 +217,7 @@ pub fn Score.name_as(edit self, figure: Str) {
   claim @beats == old @beats and @cues.size == old @cues.size and @renumbers == old @renumbers
   claim every index, cue in old @cues {
     named = @cues[index]
-    named.dancer == cue.dancer and named.start == cue.start and named.move == cue.move
+    named.number == cue.number and named.start == cue.start and named.move == cue.move
   }
 
   for edit cue in @cues {

@@ -8,7 +8,7 @@ fn walk(beats: Size) -> Score {
 // Lists each cue's dancer, lead foot, step and beats.
 fn summary(score: Score) -> Text {
   score.cues
-    .map(cue => "{cue.dancer} {cue.move.lead.name} {cue.move.step} {cue.start}..{cue.end()}")
+    .map(cue => "{cue.number} {cue.move.lead.name} {cue.move.step} {cue.start}..{cue.end()}")
     .join(", ")
 }
 

@@ -1,8 +1,7 @@
 // The words for a dancer's feet, place and facing, on crib sheets and in the table of beats.
-import ./dancers { everyone, home }
+import ./dancers { Number, everyone, home }
 import ./directions { write_distance }
 import ./floor { Point, centre }
-import ./numbers { Number }
 import ./performance { Action }
 import ./poses { Pose, inward }
 

@@ -27,9 +27,9 @@ pub proof fn sole_instruction_is_danced(
 
   spec cue = cues[index]
 
-  require instructs(cue, cue.dancer, beat), instruction_count(cues, cue.dancer, cue.start) == 1
+  require instructs(cue, cue.number, beat), instruction_count(cues, cue.number, cue.start) == 1
 
-  spec dancer = frames[beat].numbers.holder(cue.dancer)
+  spec dancer = frames[beat].numbers.holder(cue.number)
   spec action = frames[beat].actions[dancer - 1]
   claim action.cue == index
   claim dances(
@@ -39,16 +39,16 @@ pub proof fn sole_instruction_is_danced(
     outset_at(frames, opening, cue.start, dancer, frames[beat].numbers),
   )
 
-  sole_instruction_is_chosen(cues, index, cue.dancer, beat)
+  sole_instruction_is_chosen(cues, index, cue.number, beat)
 }
 
-proof fn sole_instruction_is_chosen(cues: [Cue], index: Size, dancer: Dancer, beat: Int) {
-  require index < cues.size, instructs(cues[index], dancer, beat)
-  require instruction_count(cues, dancer, cues[index].start) == 1
+proof fn sole_instruction_is_chosen(cues: [Cue], index: Size, number: Number, beat: Int) {
+  require index < cues.size, instructs(cues[index], number, beat)
+  require instruction_count(cues, number, cues[index].start) == 1
 
-  claim chosen_cue(cues, dancer, beat) == index
+  claim chosen_cue(cues, number, beat) == index
 
-  if beat > cues[index].start { sole_instruction_is_chosen(cues, index, dancer, beat - 1) }
+  if beat > cues[index].start { sole_instruction_is_chosen(cues, index, number, beat - 1) }
 }
 
 // Whoever begins a move still holds its number on each of its later beats.
@@ -64,7 +64,7 @@ pub proof fn numbers_last_through_a_move(
 
   spec cue = figure.cues[index]
 
-  require instructs(cue, cue.dancer, beat)
+  require instructs(cue, cue.number, beat)
 
   claim frames[beat].numbers == frames[cue.start].numbers
 

@@ -45,7 +45,7 @@ spec fn is_within(exact: Point, distance: Int) -> Bool {
 
 pub fn Outset.mirrored(self) -> Outset {
   Outset {
-    dancer: partner(@dancer),
+    number: partner(@number),
     at: @at.mirrored(),
     facing: @facing.mirrored(),
     partner_at: @partner_at.mirrored(),

@@ -193,12 +193,12 @@ proof fn next_beat_is_reflected(original: Danced, image: Danced, beat: Int, danc
   }
 }
 
-proof fn partners_choose_alike(cues: [Cue], images: [Cue], dancer: Dancer, beat: Int) {
+proof fn partners_choose_alike(cues: [Cue], images: [Cue], number: Number, beat: Int) {
   require mirrors(images, cues)
 
-  claim chosen_cue(images, partner(dancer), beat) == chosen_cue(cues, dancer, beat)
+  claim chosen_cue(images, partner(number), beat) == chosen_cue(cues, number, beat)
 
-  if beat > 0 { partners_choose_alike(cues, images, dancer, beat - 1) }
+  if beat > 0 { partners_choose_alike(cues, images, number, beat - 1) }
 }
 
 proof fn actions_reflect(
