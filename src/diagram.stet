@@ -116,7 +116,7 @@ fn Grid.draw_dancers(self, edit canvas: Canvas, poses: [Pose]) {
     first_free[row] = column + 2
     canvas[row].grow_to(column + 2, ' ')
     canvas[row][column] = Char('0' + u8(dancer))
-    canvas[row][column + 1] = pose.facing.nearest.arrow
+    canvas[row][column + 1] = pose.bearing.nearest.arrow
   }
 }
 

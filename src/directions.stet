@@ -34,7 +34,7 @@ pub fn read(clauses: [Str], line: Int) -> Manner {
 // Returns none if the manner already has a direction of that kind.
 fn with_direction(take manner: Manner, direction: Direction) -> Manner? {
   match direction {
-    :facing(aim) if manner.facing is none => manner.facing = aim
+    :facing(aim) if manner.aim is none => manner.aim = aim
     :travel(travel) if manner.travel is none => manner.travel = travel
     :travel(:by(more)) if manner.travel is some(:by(shift)) =>
       manner.travel = :by(try joined(shift, more))
@@ -117,7 +117,7 @@ fn read_paces(text: Str) -> Distance? {
 
 pub fn write(manner: Manner) -> List<Text> {
   var clauses = List<Text>()
-  if manner.facing is some(aim) { clauses.push("facing {write_aim(aim)}") }
+  if manner.aim is some(aim) { clauses.push("facing {write_aim(aim)}") }
   if manner.travel is some(travel) { clauses.append(write_travel(travel)) }
   if manner.passing is some(hand) { clauses.push("passing {hand.name}") }
   if manner.turn is some(turn) { clauses.push("{turn.amount.word} turn {turn.hand.name}") }

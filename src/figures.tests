@@ -30,7 +30,7 @@ test "a call has a name, a count and directions" {
   expect form_of("Side Step x3, facing in") == :call(Call {
     name: "Side Step",
     count: 3,
-    manner: Manner { facing: :inward },
+    manner: Manner { aim: :inward },
     notes: [],
     cast: everyone,
   })

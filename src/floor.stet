@@ -102,7 +102,7 @@ pub fn Facing.mirrored(self) -> Facing {
 pub fn Facing.ahead(self, distance: Int) -> Point { Point { x: @x * distance, y: @y * distance } }
 
 // Returns the nearest of the eight facings to this direction, or none if it has no length.
-pub fn Point.heading(self) -> Facing? {
+pub fn Point.nearest_facing(self) -> Facing? {
   if self == centre { return none }
 
   // The tangent of a sixteenth of a turn is √2 - 1, and squaring compares with that exactly.
@@ -145,9 +145,9 @@ pub fn Bearing.way(self, forward: Int, right: Int) -> Point {
   unveered.swung(if @veer > 0 { :right } else { :left }, @veer.abs(), eighth)
 }
 
-// Returns just this direction, or none if it has no length.
-pub fn Point.bearing(self) -> Bearing? {
-  nearest = try @heading()
+// Returns this direction with its veer, or none if it has no length.
+pub fn Point.exact_bearing(self) -> Bearing? {
+  nearest = try @nearest_facing()
   forward = @x * nearest.x + @y * nearest.y
   right = @x * nearest.y - @y * nearest.x
   Bearing { nearest, veer: right.sign() * angle_of(forward, right.abs()) }

@@ -50,7 +50,7 @@ fn Note.mirrored(self) -> Note { Note { text: @in_mirror, in_mirror: @text, abou
 
 // How a step is danced. The dancer faces first, and then travels and turns evenly over its beats.
 pub data Manner {
-  facing: Aim? = none,
+  aim: Aim? = none,  // which way to face
   travel: Travel? = none,
   passing: Hand? = none,  // the shoulder that's nearer to whoever is passed
   turn: Turn? = none,
@@ -117,7 +117,7 @@ pub proof fn mirroring_twice_restores(move: Move) { claim move.mirrored().mirror
 
 pub fn Manner.mirrored(self) -> Manner {
   Manner {
-    facing: @facing.map(aim => aim.mirrored()),
+    aim: @aim.map(aim => aim.mirrored()),
     travel: @travel.map(travel => travel.mirrored()),
     passing: @passing.map(hand => hand.other()),
     turn: @turn.map(turn => turn.mirrored()),

@@ -60,7 +60,7 @@ fn read_facing(words: Str, number: Int, at: Point) -> (Int, Int) {
 fn expect_pose(place: Str, facing: Str, number: Int, pose: Pose) {
   expect read_place(place, number) == pose.at
   expect read_facing(facing, number, pose.at)
-    == (pose.facing.nearest.x.sign(), pose.facing.nearest.y.sign())
+    == (pose.bearing.nearest.x.sign(), pose.bearing.nearest.y.sign())
 }
 
 // One move or wait on a crib sheet. `times` has the time of each row, by how many footfalls come
@@ -291,7 +291,7 @@ fn expect_dancers(panel: Panel, scale: Scale, poses: [Pose]) {
     marks = panel.rows[row]
     drawn = marks.find(Char('1' + u8(index))) else panic("No. {index + 1} isn't in row {row}")
     expect marks[drawn + 1]
-      == arrows[1 - pose.facing.nearest.y.sign()].char_list()[1 + pose.facing.nearest.x.sign()]
+      == arrows[1 - pose.bearing.nearest.y.sign()].char_list()[1 + pose.bearing.nearest.x.sign()]
 
     // A dancer is moved to the right only as far as others are in the way.
     expect drawn >= column and not marks[column..drawn].any(is_floor)

@@ -154,7 +154,7 @@ spec fn pose_after(passages: [Passage], dancer: Dancer) -> Pose {
   last = passages.last() else return Pose {
     at: home(dancer),
     exact: home(dancer).in_grains(),
-    facing: Bearing { nearest: :up },
+    bearing: Bearing { nearest: :up },
     free: none,
   }
 

@@ -13,7 +13,7 @@ test "place, facing and free foot carry over from where the music cut a figure o
   passages = danced(["A: double x2, up 2, half turn right", "A: stand"])
   at = floor.Point { x: -100, y: 100 }
   expect passages[1].frames[0].action(3).before
-    == Pose { at, exact: at.in_grains(), facing: Bearing { nearest: :right }, free: :right }
+    == Pose { at, exact: at.in_grains(), bearing: Bearing { nearest: :right }, free: :right }
 }
 
 expect danced(["A: double, up 9999"]) fails Mistake {
@@ -29,7 +29,7 @@ fn last_pose(lines: [Str], dancer: Dancer) -> Pose {
 test "eight eighths of a circle end at home, where facing home changes nothing" {
   round = "B: 8 times: wave, eighth round {each("set", "partner")} clockwise"
   pose = last_pose([round, "A: double, facing home"], 1)
-  expect pose.at == home(1) and pose.facing == Bearing { nearest: :up }
+  expect pose.at == home(1) and pose.bearing == Bearing { nearest: :up }
 }
 
 test "a pace out along a diagonal and two half paces back end on the centre line" {

@@ -172,8 +172,8 @@ spec fn outset_at(
 
   own = pose_at(frames, opening, beat, dancer)
   number = numbers.held_by(dancer)
-  partner_at = pose_at(frames, opening, beat, numbers.holder(partner(number))).exact
-  Outset { number, at: own.exact, facing: own.facing, partner_at }
+  partner_exact = pose_at(frames, opening, beat, numbers.holder(partner(number))).exact
+  Outset { number, exact: own.exact, bearing: own.bearing, partner_exact }
 }
 
 spec fn stands_still(action: Action) -> Bool {
@@ -277,8 +277,8 @@ fn Past.next_action(self, dancer: Dancer, numbers: Numbers, cues: [Cue], given: 
 
   cue = cues[index]
   first = @pose_before(cue.start, dancer)
-  partner_at = @pose_before(cue.start, numbers.holder(partner(number))).exact
-  outset = Outset { number, at: first.exact, facing: first.facing, partner_at }
+  partner_exact = @pose_before(cue.start, numbers.holder(partner(number))).exact
+  outset = Outset { number, exact: first.exact, bearing: first.bearing, partner_exact }
   progress = Progress { done: @frames.size - cue.start + 1, beats: cue.move.beats() }
   footfall = cue.move.footfalls[progress.done - 1]
   exact = outset.place_after(cue.move.manner, progress)
@@ -288,7 +288,7 @@ fn Past.next_action(self, dancer: Dancer, numbers: Numbers, cues: [Cue], given: 
   after = Pose {
     at,
     exact,
-    facing: outset.facing_after(cue.move.manner, progress),
+    bearing: outset.bearing_after(cue.move.manner, progress),
     free: footfall.frees(before.free, cue.move.lead),
   }
 

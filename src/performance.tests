@@ -33,11 +33,11 @@ test "of two moves that overlap, the one that begins first is danced whole" {
 test "a dancer heads for where their partner was as the move began" {
   cues = [
     walk(3, 0, 4, up(400)),
-    walk(4, 2, 2, Manner { facing: :toward(:partner), travel: :to(:partner) }),
+    walk(4, 2, 2, Manner { aim: :toward(:partner), travel: :to(:partner) }),
   ]
   at = Point { x: -100, y: 200 }
-  facing = Bearing { nearest: :up_left }
-  expect track(4, 4, cues)[3] == Pose { at, exact: at.in_grains(), facing, free: :left }
+  bearing = Bearing { nearest: :up_left }
+  expect track(4, 4, cues)[3] == Pose { at, exact: at.in_grains(), bearing, free: :left }
 }
 
 expect track(1, 1, [walk(1, 0, 1, up(floor.reach))]) fails OffTheFloor { dancer: 1, line: 7 }

@@ -6,9 +6,9 @@ import ./floor { Bearing, Facing, Hand, Point, centre, pace }
 import ./moves { Aim, Hub, Manner, Place, Shift, Travel }
 
 pub data Pose {
-  at: Point,     // the place that's checked and printed
+  at: Point,     // the place that's checked and printed, in hundredths of a pace
   exact: Point,  // the same in grains, which the next move starts from
-  facing: Bearing,
+  bearing: Bearing,
   free: Hand?,  // none when the weight is on both feet
 } where at.is_on_floor() and at == exact.rounded()
 
@@ -18,9 +18,9 @@ pub spec fn Pose.reflects(self, other: Pose) -> Bool {
     and @at.y == other.at.y
     and @exact.x == -other.exact.x
     and @exact.y == other.exact.y
-    and @facing.nearest.x == -other.facing.nearest.x
-    and @facing.nearest.y == other.facing.nearest.y
-    and @facing.veer == -other.facing.veer
+    and @bearing.nearest.x == -other.bearing.nearest.x
+    and @bearing.nearest.y == other.bearing.nearest.y
+    and @bearing.veer == -other.bearing.veer
     and (@free, other.free) is (none, none)
       | (some(:left), some(:right))
       | (some(:right), some(:left))
@@ -30,7 +30,7 @@ pub fn opening(dancer: Dancer) -> Pose {
   Pose {
     at: home(dancer),
     exact: home(dancer).in_grains(),
-    facing: Bearing { nearest: :up },
+    bearing: Bearing { nearest: :up },
     free: none,
   }
 }
@@ -38,7 +38,7 @@ pub fn opening(dancer: Dancer) -> Pose {
 // How things stand for one dancer as a move begins. Places here, and those worked out from them,
 // are in grains. Whether she's on a spot or on the centre line is decided by rounded places, where
 // a stray grain can't tip it.
-pub data Outset { number: Number, at: Point, facing: Bearing, partner_at: Point }
+pub data Outset { number: Number, exact: Point, bearing: Bearing, partner_exact: Point }
 
 // How much of a move has been danced.
 pub data Progress { done: Int, beats: Int }
@@ -50,12 +50,12 @@ pub spec fn Outset.reaches(self, pose: Pose, manner: Manner, progress: Progress)
 
   @place_after(manner, progress) returns _
     and pose.exact == @place_after(manner, progress)
-    and @facing_after(manner, progress) returns _
-    and pose.facing == @facing_after(manner, progress)
+    and @bearing_after(manner, progress) returns _
+    and pose.bearing == @bearing_after(manner, progress)
 }
 
-pub fn Outset.facing_after(self, manner: Manner, progress: Progress) -> Bearing {
-  @faced(manner.facing).turned(eighths_turned(manner) * progress.done / progress.beats)
+pub fn Outset.bearing_after(self, manner: Manner, progress: Progress) -> Bearing {
+  @faced(manner.aim).turned(eighths_turned(manner) * progress.done / progress.beats)
 }
 
 // Someone who goes round a circle turns with it, as well as by any turn of their own.
@@ -67,24 +67,25 @@ fn eighths_turned(manner: Manner) -> Int {
 }
 
 pub fn Outset.place_after(self, manner: Manner, progress: Progress) -> Point {
-  travel = manner.travel else return @at
-  @travelled(travel, manner.passing, @faced(manner.facing), progress)
+  travel = manner.travel else return @exact
+  @travelled(travel, manner.passing, @faced(manner.aim), progress)
 }
 
 fn Outset.travelled(
   self,
   travel: Travel,
   passing: Hand?,
-  facing: Bearing,
+  bearing: Bearing,
   progress: Progress,
 ) -> Point {
   match travel {
-    :by(shift) => @at.plus(along(@way_of(shift, facing), passing, facing.nearest, progress))
-    :to(place) => @at.plus(along(@locate(place).minus(@at), passing, facing.nearest, progress))
+    :by(shift) => @exact.plus(along(@way_of(shift, bearing), passing, bearing.nearest, progress))
+    :to(place) =>
+      @exact.plus(along(@locate(place).minus(@exact), passing, bearing.nearest, progress))
     :round(hub, turn) => {
       pivot = @pivot(hub)
       swing = turn.amount.eighths * progress.done
-      pivot.plus(@at.minus(pivot).swung(turn.hand, swing, progress.beats))
+      pivot.plus(@exact.minus(pivot).swung(turn.hand, swing, progress.beats))
     }
   }
 }
@@ -92,14 +93,14 @@ fn Outset.travelled(
 fn Outset.pivot(self, hub: Hub) -> Point {
   match hub {
     :set => centre
-    :partner => @at.plus(@partner_at).scaled(1, 2)
+    :partner => @exact.plus(@partner_exact).scaled(1, 2)
   }
 }
 
 fn along(way: Point, passing: Hand?, facing: Facing, progress: Progress) -> Point {
   straight = way.scaled(progress.done, progress.beats)
   shoulder = passing else return straight
-  heading = way.rounded().heading() else return straight
+  heading = way.rounded().nearest_facing() else return straight
   straight.plus(swerve_side(heading, facing, shoulder).ahead(swerve_width(progress)))
 }
 
@@ -119,25 +120,26 @@ fn swerve_width(progress: Progress) -> Int {
     / (3 * progress.beats * progress.beats)
 }
 
-fn Outset.way_of(self, shift: Shift, facing: Bearing) -> Point {
-  facing.way(shift.forward, shift.right)
+fn Outset.way_of(self, shift: Shift, bearing: Bearing) -> Point {
+  bearing.way(shift.forward, shift.right)
     .plus(@inward().ahead(shift.inward))
     .plus(Facing.up.ahead(shift.up))
 }
 
 // A dancer who is told to face the spot that they're on keeps the facing that they had.
 fn Outset.faced(self, aim: Aim?) -> Bearing {
-  match aim else return @facing {
+  match aim else return @bearing {
     :up => Bearing { nearest: :up }
     :down => Bearing { nearest: :down }
     :inward => Bearing { nearest: @inward() }
     :outward => Bearing { nearest: @inward().turned(4) }
-    :toward(place) if @locate(place).rounded() == @at.rounded() => @facing
-    :toward(place) => @locate(place).minus(@at).bearing() else panic("she isn't on that spot")
+    :toward(place) if @locate(place).rounded() == @exact.rounded() => @bearing
+    :toward(place) =>
+      @locate(place).minus(@exact).exact_bearing() else panic("she isn't on that spot")
   }
 }
 
-fn Outset.inward(self) -> Facing { inward(@number, @at.rounded()) }
+fn Outset.inward(self) -> Facing { inward(@number, @exact.rounded()) }
 
 // Returns the way toward the set's centre line. On that line, it's the way that's in from home.
 pub fn inward(number: Number, at: Point) -> Facing {
@@ -150,7 +152,7 @@ fn Outset.locate(self, place: Place) -> Point {
     :home => home(@number).in_grains()
     :opposite => home(opposite(@number)).in_grains()
     :numbered(number) => home(number).in_grains()
-    :partner => @partner_at
+    :partner => @partner_exact
     :centre => centre
   }
 }

@@ -7,9 +7,9 @@ import ./score { Cue }
 fn at_home(number: Number) -> Outset {
   Outset {
     number,
-    at: home(number).in_grains(),
-    facing: Bearing { nearest: :up },
-    partner_at: home(partner(number)).in_grains(),
+    exact: home(number).in_grains(),
+    bearing: Bearing { nearest: :up },
+    partner_exact: home(partner(number)).in_grains(),
   }
 }
 
@@ -19,14 +19,14 @@ fn track(outset: Outset, manner: Manner) -> Text {
     .map(done => {
       progress = Progress { done, beats: 4 }
       at = outset.place_after(manner, progress).rounded()
-      "{at.x},{at.y}{outset.facing_after(manner, progress).nearest.arrow}"
+      "{at.x},{at.y}{outset.bearing_after(manner, progress).nearest.arrow}"
     })
     .join(" ")
 }
 
 test "a dancer faces first, and then travels and turns evenly" {
   manner = Manner {
-    facing: :toward(:partner),
+    aim: :toward(:partner),
     travel: :by(Shift { forward: 200, right: -40 }),
     turn: Turn { amount: :half, hand: :left },
   }
@@ -36,18 +36,17 @@ test "a dancer faces first, and then travels and turns evenly" {
 }
 
 test "in and out go by the side of the set that a dancer is on now" {
-  manner = Manner { facing: :outward, travel: :by(Shift { inward: 40, up: 4 }) }
+  manner = Manner { aim: :outward, travel: :by(Shift { inward: 40, up: 4 }) }
   expect track(at_home(3), manner) == "-90,1← -80,2← -70,3← -60,4←"
-  expect track(Outset { ..at_home(3), at: home(4).in_grains() }, manner)
+  expect track(Outset { ..at_home(3), exact: home(4).in_grains() }, manner)
     == "90,1→ 80,2→ 70,3→ 60,4→"
-  expect track(Outset { ..at_home(3), at: centre }, manner) == "10,1← 20,2← 30,3← 40,4←"
+  expect track(Outset { ..at_home(3), exact: centre }, manner) == "10,1← 20,2← 30,3← 40,4←"
 }
 
 test "passing right keeps to the dancer's own left, forward or backward" {
-  forward = Manner { facing: :inward, travel: :to(:partner), passing: :right }
+  forward = Manner { aim: :inward, travel: :to(:partner), passing: :right }
   expect track(at_home(3), forward) == "-50,25→ 0,33→ 50,25→ 100,0→"
-  expect track(at_home(3), Manner { ..forward, facing: :outward })
-    == "-50,-25← 0,-33← 50,-25← 100,0←"
+  expect track(at_home(3), Manner { ..forward, aim: :outward }) == "-50,-25← 0,-33← 50,-25← 100,0←"
 }
 
 test "passing right keeps to the dancer's own left on a diagonal too" {
@@ -65,11 +64,11 @@ test "a circle carries the facing round with it" {
 }
 
 test "facing one's own spot changes nothing" {
-  expect track(at_home(4), Manner { facing: :toward(:home) }) == "100,0↑ 100,0↑ 100,0↑ 100,0↑"
+  expect track(at_home(4), Manner { aim: :toward(:home) }) == "100,0↑ 100,0↑ 100,0↑ 100,0↑"
 }
 
 test "a move to a place ends exactly there" (number: Number, x: i16, y: i16, passing: Hand?) {
-  outset = Outset { ..at_home(number), at: Point { x, y }.in_grains() }
+  outset = Outset { ..at_home(number), exact: Point { x, y }.in_grains() }
   manner = Manner { travel: :to(:opposite), passing }
   expect outset.place_after(manner, Progress { done: 7, beats: 7 }).rounded() == home(7 - number)
 }
@@ -82,8 +81,8 @@ fn precise(point: Point) -> Precise { Precise { x: F64(point.x), y: F64(point.y)
 
 fn from_grains(exact: Point) -> Precise { Precise { x: F64(exact.x) / 1e6, y: F64(exact.y) / 1e6 } }
 
-fn in_eighths(facing: Bearing) -> F64 {
-  F64(Int(facing.nearest)) + F64(facing.veer) / F64(floor.eighth)
+fn in_eighths(bearing: Bearing) -> F64 {
+  F64(Int(bearing.nearest)) + F64(bearing.veer) / F64(floor.eighth)
 }
 
 fn Precise.moved(self, angle: F64, distance: F64) -> Precise {
@@ -98,32 +97,32 @@ fn Precise.angle_to(self, other: Precise) -> F64 {
 fn Precise.distance_to(self, other: Precise) -> F64 { (other.x - @x).hypot(other.y - @y) }
 
 // How things look as a move begins. The places are in grains.
-data Stance { number: Number, at: Point, facing: F64, partner_at: Point }
+data Stance { number: Number, exact: Point, angle: F64, partner_exact: Point }
 
 fn model_place(stance: Stance, place: Place) -> Point {
   match place {
     :home => home(stance.number).in_grains()
     :opposite => centre.minus(home(stance.number)).in_grains()
     :numbered(number) => home(number).in_grains()
-    :partner => stance.partner_at
+    :partner => stance.partner_exact
     :centre => centre
   }
 }
 
 fn model_inward(stance: Stance) -> F64 {
-  x = stance.at.rounded().x
+  x = stance.exact.rounded().x
   if x < 0 or (x == 0 and stance.number % 2 == 1) { 2.0 } else { -2.0 }
 }
 
-fn model_facing(stance: Stance, aim: Aim?) -> F64 {
+fn model_angle(stance: Stance, aim: Aim?) -> F64 {
   match aim {
     some(:up) => 0.0
     some(:down) => 4.0
     some(:inward) => model_inward(stance)
     some(:outward) => -model_inward(stance)
-    some(:toward(place)) if model_place(stance, place).rounded() != stance.at.rounded() =>
-      from_grains(stance.at).angle_to(from_grains(model_place(stance, place)))
-    else => stance.facing
+    some(:toward(place)) if model_place(stance, place).rounded() != stance.exact.rounded() =>
+      from_grains(stance.exact).angle_to(from_grains(model_place(stance, place)))
+    else => stance.angle
   }
 }
 
@@ -147,11 +146,11 @@ fn model_travel(
   manner: Manner,
   share: F64,
 ) -> Precise {
-  facing = model_facing(stance, manner.facing)
+  angle = model_angle(stance, manner.aim)
   match manner.travel else return start {
     :by(shift) => start
-      .moved(facing, F64(shift.forward) * share)
-      .moved(facing + 2.0, F64(shift.right) * share)
+      .moved(angle, F64(shift.forward) * share)
+      .moved(angle + 2.0, F64(shift.right) * share)
       .moved(0.0, F64(shift.up) * share)
       .moved(model_inward(stance), F64(shift.inward) * share)
     :to(place) => {
@@ -167,7 +166,7 @@ fn model_travel(
 }
 
 data Spot { x: i16, y: i16 }
-data Start { number: Number, at: Spot, facing: Bearing, partner_at: Spot }
+data Start { number: Number, at: Spot, bearing: Bearing, partner_at: Spot }
 
 fn Spot.in_grains(self) -> Point { Point { x: @x, y: @y }.in_grains() }
 
@@ -177,9 +176,10 @@ test "any move goes where plain geometry says" (
   before: u8,
   after: u8,
 ) {
-  (number, at, partner_at) = (start.number, start.at.in_grains(), start.partner_at.in_grains())
-  outset = Outset { number, at, facing: start.facing, partner_at }
-  stance = Stance { number, at, facing: in_eighths(start.facing), partner_at }
+  number = start.number
+  (exact, partner_exact) = (start.at.in_grains(), start.partner_at.in_grains())
+  outset = Outset { number, exact, bearing: start.bearing, partner_exact }
+  stance = Stance { number, exact, angle: in_eighths(start.bearing), partner_exact }
   progress = Progress { done: Int(before) + 1, beats: Int(before) + 1 + after }
   share = F64(progress.done) / F64(progress.beats)
 
@@ -191,13 +191,13 @@ test "any move goes where plain geometry says" (
   }
 
   direct = from_grains(outset.place_after(Manner { ..manner, passing: none }, progress))
-  expected = model_travel(stance, from_grains(at), from_grains(partner_at), manner, share)
+  expected = model_travel(stance, from_grains(exact), from_grains(partner_exact), manner, share)
   expect direct.distance_to(expected) < (4.5 + 0.31 * F64(paced)) / 1e6
   expect direct.distance_to(from_grains(outset.place_after(manner, progress))) <= 100.0 / 3.0
 
   eighths = model_eighths(manner) * progress.done / progress.beats
-  faced = model_facing(stance, manner.facing) + F64(eighths)
-  expect angle_between(in_eighths(outset.facing_after(manner, progress)), faced) < 1e-12
+  faced = model_angle(stance, manner.aim) + F64(eighths)
+  expect angle_between(in_eighths(outset.bearing_after(manner, progress)), faced) < 1e-12
 }
 
 // What No. 1 and No. 2 do on each of several beats.
@@ -224,7 +224,7 @@ test "after any run of moves, a place is plain geometry's to the nearest hundred
     cues += [one_beat(1, beat, first), one_beat(2, beat, second)]
   }
 
-  var places: List<Precise> = [precise(home(1)), precise(home(2))], facings = [0.0, 0.0]
+  var places: List<Precise> = [precise(home(1)), precise(home(2))], angles = [0.0, 0.0]
   frames = perform(cues, Map(), duet.size, dancers.everyone.map(opening), Numbers.own())
   for beat, frame in frames {
     before = copy places
@@ -232,9 +232,9 @@ test "after any run of moves, a place is plain geometry's to the nearest hundred
       (own, other) = (frame.action(dancer), frame.action(3 - dancer))
       stance = Stance {
         number: dancer,
-        at: own.before.exact,
-        facing: facings[dancer - 1],
-        partner_at: other.before.exact,
+        exact: own.before.exact,
+        angle: angles[dancer - 1],
+        partner_exact: other.before.exact,
       }
 
       manner = cues[2 * beat + dancer - 1].move.manner
@@ -242,7 +242,7 @@ test "after any run of moves, a place is plain geometry's to the nearest hundred
       found = precise(own.after.at)
       expect (found.x - expected.x).abs() < 0.51 and (found.y - expected.y).abs() < 0.51
       places[dancer - 1] = expected
-      facings[dancer - 1] = model_facing(stance, manner.facing) + F64(model_eighths(manner))
+      angles[dancer - 1] = model_angle(stance, manner.aim) + F64(model_eighths(manner))
     }
   }
 }

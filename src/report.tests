@@ -184,9 +184,9 @@ test "a mirrored dance is the original's reflection" (sample: Sample) {
       number = frame.numbers.held_by(index + 1)
       expect reflected[beat].numbers.held_by(partner) == [2, 1, 4, 3, 6, 5][number - 1]
       expect image.at == Point { x: -pose.at.x, y: pose.at.y }
-      (facing, reflection) = (pose.facing.nearest, image.facing.nearest)
+      (facing, reflection) = (pose.bearing.nearest, image.bearing.nearest)
       expect (reflection.x, reflection.y) == (-facing.x, facing.y)
-      expect image.facing.veer == -pose.facing.veer
+      expect image.bearing.veer == -pose.bearing.veer
       expect (pose.free, image.free) is (none, none)
         | (some(:left), some(:right))
         | (some(:right), some(:left))

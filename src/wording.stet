@@ -28,7 +28,7 @@ pub fn describe_place(number: Number, at: Point) -> Text {
 }
 
 pub fn describe_facing(number: Number, pose: Pose) -> Text {
-  facing = pose.facing.nearest
+  facing = pose.bearing.nearest
   var words = List<Text>()
   if facing.y != 0 {
     words.push(if facing.y > 0 { "up" } else { "down" })

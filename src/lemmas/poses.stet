@@ -2,19 +2,19 @@
 part of poses
 
 // On every beat, a mirrored move faces the mirror image of the way that the original does.
-pub proof fn facings_mirror(outset: Outset, manner: Manner, progress: Progress) {
+pub proof fn bearings_mirror(outset: Outset, manner: Manner, progress: Progress) {
   require outset.is_on_floor()
 
-  claim if outset.facing_after(manner, progress) returns facing
-      and outset.mirrored().facing_after(manner.mirrored(), progress) returns image {
-    image == facing.mirrored()
+  claim if outset.bearing_after(manner, progress) returns bearing
+      and outset.mirrored().bearing_after(manner.mirrored(), progress) returns image {
+    image == bearing.mirrored()
   }
 
   eighths = eighths_turned(manner)
-  faced_mirrors(outset, manner.facing)
+  faced_mirrors(outset, manner.aim)
   prove eighths_turned(manner.mirrored()) == -eighths
   share_mirrors(eighths, progress)
-  if outset.faced(manner.facing) returns faced {
+  if outset.faced(manner.aim) returns faced {
     turning_mirrors(faced, eighths * progress.done / progress.beats)
   }
 }
@@ -28,14 +28,14 @@ pub proof fn places_mirror(outset: Outset, manner: Manner, progress: Progress) {
     image == place.mirrored()
   }
 
-  faced_mirrors(outset, manner.facing)
-  if manner.travel is some(travel) and outset.faced(manner.facing) returns faced {
+  faced_mirrors(outset, manner.aim)
+  if manner.travel is some(travel) and outset.faced(manner.aim) returns faced {
     travel_mirrors(outset, travel, manner.passing, faced, progress)
   }
 }
 
 pub spec fn Outset.is_on_floor(self) -> Bool {
-  is_within(@at, floor.reach + 1) and is_within(@partner_at, floor.reach + 1)
+  is_within(@exact, floor.reach + 1) and is_within(@partner_exact, floor.reach + 1)
 }
 
 spec fn is_within(exact: Point, distance: Int) -> Bool {
@@ -46,9 +46,9 @@ spec fn is_within(exact: Point, distance: Int) -> Bool {
 pub fn Outset.mirrored(self) -> Outset {
   Outset {
     number: partner(@number),
-    at: @at.mirrored(),
-    facing: @facing.mirrored(),
-    partner_at: @partner_at.mirrored(),
+    exact: @exact.mirrored(),
+    bearing: @bearing.mirrored(),
+    partner_exact: @partner_exact.mirrored(),
   }
 }
 
@@ -59,51 +59,52 @@ proof fn share_mirrors(eighths: Int, progress: Progress) {
   claim -16 <= eighths * progress.done / progress.beats <= 16
 }
 
-proof fn turning_mirrors(facing: Bearing, eighths: Int) {
+proof fn turning_mirrors(bearing: Bearing, eighths: Int) {
   require -16 <= eighths <= 16
 
-  claim facing.mirrored().turned(-eighths) == facing.turned(eighths).mirrored()
+  claim bearing.mirrored().turned(-eighths) == bearing.turned(eighths).mirrored()
 }
 
 proof fn faced_mirrors(outset: Outset, aim: Aim?) {
   require outset.is_on_floor()
 
-  claim if outset.faced(aim) returns facing
+  claim if outset.faced(aim) returns bearing
       and outset.mirrored().faced(aim.map(each => each.mirrored())) returns image {
-    image == facing.mirrored()
+    image == bearing.mirrored()
   }
 
   if aim is some(:toward(place)) {
-    way = outset.locate(place).minus(outset.at)
-    prove outset.mirrored().locate(place.mirrored()).minus(outset.mirrored().at) == way.mirrored()
-    bearing_mirrors(way)
+    way = outset.locate(place).minus(outset.exact)
+    prove outset.mirrored().locate(place.mirrored()).minus(outset.mirrored().exact)
+      == way.mirrored()
+    exact_bearing_mirrors(way)
   }
 }
 
-proof fn bearing_mirrors(way: Point) {
+proof fn exact_bearing_mirrors(way: Point) {
   require is_within(way, 3 * floor.reach)
 
-  claim if way.bearing() returns bearing and way.mirrored().bearing() returns image {
+  claim if way.exact_bearing() returns bearing and way.mirrored().exact_bearing() returns image {
     image == bearing.map(each => each.mirrored())
   }
 
-  prove way.mirrored().heading() == way.heading().map(each => each.mirrored())
+  prove way.mirrored().nearest_facing() == way.nearest_facing().map(each => each.mirrored())
 }
 
 proof fn travel_mirrors(
   outset: Outset,
   travel: Travel,
   passing: Hand?,
-  facing: Bearing,
+  bearing: Bearing,
   progress: Progress,
 ) {
   require outset.is_on_floor()
 
-  claim if outset.travelled(travel, passing, facing, progress) returns place
+  claim if outset.travelled(travel, passing, bearing, progress) returns place
       and outset.mirrored().travelled(
         travel.mirrored(),
         passing.map(hand => hand.other()),
-        facing.mirrored(),
+        bearing.mirrored(),
         progress,
       ) returns image {
     image == place.mirrored()
@@ -111,32 +112,32 @@ proof fn travel_mirrors(
 
   match travel {
     :by(shift) => {
-      way_mirrors(outset, shift, facing)
-      if outset.way_of(shift, facing) returns way {
-        along_mirrors(way, passing, facing.nearest, progress)
+      way_mirrors(outset, shift, bearing)
+      if outset.way_of(shift, bearing) returns way {
+        along_mirrors(way, passing, bearing.nearest, progress)
       }
     }
     :to(place) =>
-      along_mirrors(outset.locate(place).minus(outset.at), passing, facing.nearest, progress)
+      along_mirrors(outset.locate(place).minus(outset.exact), passing, bearing.nearest, progress)
     :round(hub, _) => prove outset.mirrored().pivot(hub) == outset.pivot(hub).mirrored()
   }
 }
 
-proof fn way_mirrors(outset: Outset, shift: Shift, facing: Bearing) {
+proof fn way_mirrors(outset: Outset, shift: Shift, bearing: Bearing) {
   require outset.is_on_floor()
 
-  claim if outset.way_of(shift, facing) returns way
+  claim if outset.way_of(shift, bearing) returns way
       and outset.mirrored()
-        .way_of(Shift { ..shift, right: -shift.right }, facing.mirrored()) returns image {
+        .way_of(Shift { ..shift, right: -shift.right }, bearing.mirrored()) returns image {
     image == way.mirrored()
   }
 
-  veering_mirrors(facing, shift.forward, shift.right)
+  veering_mirrors(bearing, shift.forward, shift.right)
 }
 
-proof fn veering_mirrors(facing: Bearing, forward: floor.Distance, right: floor.Distance) {
-  claim if facing.way(forward, right) returns way
-      and facing.mirrored().way(forward, -right) returns image {
+proof fn veering_mirrors(bearing: Bearing, forward: floor.Distance, right: floor.Distance) {
+  claim if bearing.way(forward, right) returns way
+      and bearing.mirrored().way(forward, -right) returns image {
     image == way.mirrored()
   }
 }
@@ -155,7 +156,7 @@ proof fn along_mirrors(way: Point, passing: Hand?, facing: Facing, progress: Pro
 
   scaling_mirrors(way, progress)
   if passing is some(shoulder)
-      and way.rounded().heading() returns found
+      and way.rounded().nearest_facing() returns found
       and found is some(heading) {
     side_mirrors(heading, facing, shoulder)
   }

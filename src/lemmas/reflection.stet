@@ -217,5 +217,5 @@ proof fn actions_reflect(
 
   progress = Progress { done: beat + 1, beats: move.footfalls.size }
   poses.places_mirror(outset, move.manner, progress)
-  poses.facings_mirror(outset, move.manner, progress)
+  poses.bearings_mirror(outset, move.manner, progress)
 }
