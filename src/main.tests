@@ -12,11 +12,21 @@ const muddle = """
     A: first corners: double x2, to opposite
   """
 
-fn with_tool(scene: fn()) {
+pub fn with_tool(scene: fn()) {
   scenarios.run(main, autostart: false, files: [("vale", vale), ("muddle", muddle)], scene)
 }
 
-fn refusal(message: Str) -> CommandResult {
+// Runs one command, on a file with this text.
+pub fn run_on(command: Str, source: Str) -> CommandResult {
+  var outcome = CommandResult {}
+  scenarios.run(main, autostart: false, files: [("d", source)], () => {
+    outcome = run_command("{command} d")
+  })
+
+  outcome
+}
+
+pub fn refusal(message: Str) -> CommandResult {
   CommandResult { exit_code: 2, stderr: "morris: {message}\n" }
 }
 
@@ -119,100 +129,9 @@ test "a reader that goes away ends the tool with 141" with scenarios {
 }
 
 // Runs a command on a file that begins with a double step of four beats, on line 1.
-fn run_on(command: Str, source: Str) -> CommandResult {
+fn run_with_double(command: Str, source: Str) -> CommandResult {
   write_file("d", "step double: step step step hop\n{source}")
   run_command("{command} d")
-}
-
-fn corners_circling(steps: Str, bars: Int) -> Text {
-  """
-    tune T: A: {bars} bars
-    dance D:
-      tune: T
-      A: together:
-        first corners: {steps}, whole round the set clockwise
-        others stand
-    """
-}
-
-test "a circle can't get past those in its way by going too fast" with scenarios {
-  with_tool(() => {
-    expect run_on("check", corners_circling("double x2", 2)) == CommandResult {
-      exit_code: 1,
-      stdout: """
-        D: 4 problems
-          bar 1, beat 1 (A): No. 1 and No. 2 are on one spot (lines 6 and 7)
-          bar 1, beat 1 (A): No. 5 and No. 6 are on one spot (lines 6 and 7)
-          bar 2, beat 1 (A): No. 1 and No. 5 are on one spot (lines 6 and 7)
-          bar 2, beat 1 (A): No. 2 and No. 6 are on one spot (lines 6 and 7)
-
-        """,
-    }
-
-    expect run_on("check", corners_circling("double", 1)) == refusal(
-      "line 6: an eighth of a circle in a beat is the most, so this one needs 8 beats, and has 4"
-    )
-  })
-}
-
-test "a role can't be given a figure that it has no part in" with scenarios {
-  source = """
-    figure salute: bottoms: double
-    tune T: A: 1 bar
-    dance D:
-      tune: T
-      A: together:
-        tops: salute
-        others stand
-    """
-
-  with_tool(() => {
-    expect run_on("check", source)
-      == refusal("line 7: 'salute' has a part for nobody here, in a block that's for 1, 2")
-  })
-}
-
-test "a role's part fits its phrase, though the rest of its figure wouldn't" with scenarios {
-  source = """
-    figure f: together:
-      tops: double
-      middles and bottoms: double x2
-    tune T: A: 1 bar
-    dance D:
-      tune: T
-      A: together:
-        tops: f
-        others stand
-    """
-
-  with_tool(() => {
-    expect run_on("check", source) == CommandResult { stdout: "D: no problems\n" }
-  })
-}
-
-test "what follows 'partners mirror' begins when the odds' parts end" with scenarios {
-  source = """
-    figure g: together:
-      odds: double
-      evens: double x2
-    tune T: A: 2 bars
-    dance D:
-      tune: T
-      A:
-        partners mirror: g
-        double x2
-    """
-
-  with_tool(() => {
-    expect run_on("check", source) == CommandResult {
-      exit_code: 1,
-      stdout: """
-        D: 1 problem
-          bar 2, beat 4 (A): the phrase is overrun by 4 beats, cutting off double: 12 are written, and the music has 8 (line 8)
-
-        """,
-    }
-  })
 }
 
 fn mirroring_the_note(note: Str) -> Text {
@@ -222,7 +141,7 @@ fn mirroring_the_note(note: Str) -> Text {
 test "a mirror leaves the words that a note has in square brackets" with scenarios {
   source = mirroring_the_note("go [right] round, left hand up")
   with_tool(() => {
-    expect run_on("crib --dancer 2", source) == CommandResult {
+    expect run_with_double("crib --dancer 2", source) == CommandResult {
       stdout: """
         D: crib sheet for No. 2
         =======================
@@ -237,8 +156,9 @@ test "a mirror leaves the words that a note has in square brackets" with scenari
         """,
     }
 
-    expect run_on("crib --dancer 1", source).stdout.contains("\"go right round, left hand up\"")
-    expect run_on("check", mirroring_the_note("go [right round"))
+    expect run_with_double("crib --dancer 1", source).stdout
+      .contains("\"go right round, left hand up\"")
+    expect run_with_double("check", mirroring_the_note("go [right round"))
       == refusal("line 5: this note has a '[' with no ']' to close it")
   })
 }
@@ -254,7 +174,7 @@ test "a side's misspelled step is refused" with scenarios {
     """
 
   with_tool(() => {
-    expect run_on("check", source) == refusal(
+    expect run_with_double("check", source) == refusal(
       "line 7: for Vale, 'dubble' replaces no shared step or figure, and no dance or figure names it"
     )
   })
@@ -279,7 +199,7 @@ test "a side's own steps may replace shared ones, or be named by a dance or a fi
     """
 
   with_tool(() => {
-    expect run_on("check", source) == CommandResult { stdout: "D (Vale): no problems\n" }
+    expect run_with_double("check", source) == CommandResult { stdout: "D (Vale): no problems\n" }
   })
 }
 
@@ -295,7 +215,7 @@ const cross = """
 test "a figure that renumbers can't be given to a role, even in a spare figure" with scenarios {
   source = "figure spare: first corners: cross\ntune T: A: 2 bars\ndance D:\n tune: T\n A: cross"
   with_tool(() => {
-    expect run_on("check", cross + source) == refusal(
+    expect run_with_double("check", cross + source) == refusal(
       "line 6: 'renumber' is for the whole set, so it can't be inside a role's block (line 7)"
     )
   })
@@ -314,7 +234,7 @@ test "a crib sheet follows a corner across the set and back" with scenarios {
     """
 
   with_tool(() => {
-    expect run_on("crib --dancer 1", cross + source) == CommandResult {
+    expect run_with_double("crib --dancer 1", cross + source) == CommandResult {
       stdout: """
         D: crib sheet for No. 1
         =======================
@@ -350,7 +270,7 @@ test "a mirror and a repeat renumber the second corners" with scenarios {
     """
 
   with_tool(() => {
-    expect run_on("crib --dancer 2", cross + source) == CommandResult {
+    expect run_with_double("crib --dancer 2", cross + source) == CommandResult {
       stdout: """
         D: crib sheet for No. 2
         =======================
@@ -393,7 +313,7 @@ test "the table goes by the number that's held on each beat" with scenarios {
     """
 
   with_tool(() => {
-    expect run_on("beats", source) == CommandResult {
+    expect run_with_double("beats", source) == CommandResult {
       stdout: """
         D: beat by beat
         ===============
@@ -442,7 +362,7 @@ test "a problem names the person, and the number that she holds" with scenarios 
     """
 
   with_tool(() => {
-    expect run_on("check", source) == CommandResult {
+    expect run_with_double("check", source) == CommandResult {
       exit_code: 1,
       stdout: """
         D (Vale): 2 problems
@@ -468,7 +388,7 @@ test "a 'renumber' that's cut off does nothing" with scenarios {
     """
 
   with_tool(() => {
-    expect run_on("check", cross + source) == CommandResult {
+    expect run_with_double("check", cross + source) == CommandResult {
       exit_code: 1,
       stdout: """
         D: 2 problems
@@ -498,7 +418,7 @@ test "a 'renumber' that can't be done is flagged once in each phrase that tries 
     """
 
   with_tool(() => {
-    expect run_on("check", source) == CommandResult {
+    expect run_with_double("check", source) == CommandResult {
       exit_code: 1,
       stdout: """
         D: 2 problems
@@ -525,7 +445,7 @@ test "if one place is empty, nobody's number changes" with scenarios {
     """
 
   with_tool(() => {
-    expect run_on("check", source) == CommandResult {
+    expect run_with_double("check", source) == CommandResult {
       exit_code: 1,
       stdout: """
         D: 2 problems
@@ -568,7 +488,7 @@ test "a wait is one row, whichever figures it comes from" with scenarios {
     """
 
   with_tool(() => {
-    expect run_on("crib --dancer 1", source) == CommandResult {
+    expect run_with_double("crib --dancer 1", source) == CommandResult {
       stdout: """
         D: crib sheet for No. 1
         =======================
@@ -584,7 +504,7 @@ test "a wait is one row, whichever figures it comes from" with scenarios {
         """,
     }
 
-    expect run_on("crib --dancer 2", source) == CommandResult {
+    expect run_with_double("crib --dancer 2", source) == CommandResult {
       stdout: """
         D: crib sheet for No. 2
         =======================
@@ -621,7 +541,7 @@ test "a wait is counted in bars from its own first beat" with scenarios {
     """
 
   with_tool(() => {
-    expect run_on("crib --dancer 3", source) == CommandResult {
+    expect run_with_double("crib --dancer 3", source) == CommandResult {
       stdout: """
         D: crib sheet for No. 3
         =======================
@@ -660,7 +580,7 @@ test "each phrase has its own wait, in its own metre" with scenarios {
     """
 
   with_tool(() => {
-    expect run_on("crib --dancer 6", source) == CommandResult {
+    expect run_with_double("crib --dancer 6", source) == CommandResult {
       stdout: """
         D: crib sheet for No. 6
         =======================
@@ -700,7 +620,7 @@ test "the teacher's own step keeps its rows, even if it stands" with scenarios {
     """
 
   with_tool(() => {
-    expect run_on("crib --dancer Dot", source) == CommandResult {
+    expect run_with_double("crib --dancer Dot", source) == CommandResult {
       stdout: """
         D (Vale): crib sheet for Dot (4)
         ================================
@@ -731,7 +651,7 @@ test "a long wait has a comma in its thousands" with scenarios {
     """
 
   with_tool(() => {
-    expect run_on("crib --dancer 5", source) == CommandResult {
+    expect run_with_double("crib --dancer 5", source) == CommandResult {
       stdout: """
         D: crib sheet for No. 5
         =======================
@@ -762,7 +682,7 @@ test "a problem during a wait has its own bar, beat and line" with scenarios {
     """
 
   with_tool(() => {
-    expect run_on("crib --dancer 3", source) == CommandResult {
+    expect run_with_double("crib --dancer 3", source) == CommandResult {
       exit_code: 1,
       stdout: """
         D: crib sheet for No. 3
@@ -789,7 +709,7 @@ test "the table still has each beat of a wait" with scenarios {
     """
 
   with_tool(() => {
-    expect run_on("beats", source) == CommandResult {
+    expect run_with_double("beats", source) == CommandResult {
       stdout: """
         D: beat by beat
         ===============
@@ -827,7 +747,7 @@ test "a corner who faces her opposite and goes forward gets there" with scenario
     """
 
   with_tool(() => {
-    expect run_on("crib --dancer 1", source) == CommandResult {
+    expect run_with_double("crib --dancer 1", source) == CommandResult {
       stdout: """
         D: crib sheet for No. 1
         =======================
@@ -855,7 +775,7 @@ test "corners who face the centre and go forward meet there" with scenarios {
     """
 
   with_tool(() => {
-    expect run_on("check", source) == CommandResult {
+    expect run_with_double("check", source) == CommandResult {
       exit_code: 1,
       stdout: """
         D: 1 problem
@@ -882,7 +802,7 @@ test "a dancer keeps the way that she really faces, and turns from it" with scen
     """
 
   with_tool(() => {
-    expect run_on("crib --dancer 2", source) == CommandResult {
+    expect run_with_double("crib --dancer 2", source) == CommandResult {
       stdout: """
         D: crib sheet for No. 2
         =======================
@@ -1083,7 +1003,7 @@ test "a diagram that begins partway through starts from how the set then stood" 
     """
 
   with_tool(() => {
-    expect run_on("diagram --from 2", source) == CommandResult {
+    expect run_with_double("diagram --from 2", source) == CommandResult {
       stdout: """
         D: diagrams
         ===========
@@ -1172,7 +1092,7 @@ test "an overlap's leftover beats are a gap on the sheet" with scenarios {
     """
 
   with_tool(() => {
-    expect run_on("crib --dancer 1", source) == CommandResult {
+    expect run_with_double("crib --dancer 1", source) == CommandResult {
       exit_code: 1,
       stdout: """
         D: crib sheet for No. 1
@@ -1244,7 +1164,7 @@ test "a label that would be another phrase's name has a # in it" with scenarios 
     """
 
   with_tool(() => {
-    expect run_on("crib --dancer 6", source) == CommandResult {
+    expect run_with_double("crib --dancer 6", source) == CommandResult {
       stdout: """
         D: crib sheet for No. 6
         =======================
@@ -1275,7 +1195,7 @@ test "a range of bars may begin after the dance ends" with scenarios {
     """
 
   with_tool(() => {
-    expect run_on("beats --from 2", source) == CommandResult {
+    expect run_with_double("beats --from 2", source) == CommandResult {
       stdout: """
         D: beat by beat
         ===============
