@@ -67,29 +67,6 @@ test "a mirrored note sends the dancer the other way, however that's spelled" {
     == "\"{expected}\""
 }
 
-test "a new number follows the heading, or the move before and its notes" {
-  passages = danced([
-    "A: twice: move on",
-    "A:",
-    "  renumber",
-    "  together:",
-    "    1: single, to opposite",
-    "    2, middles and bottoms: wave x2, to opposite",
-    "  renumber",
-    "  stand x2",
-  ])
-
-  expect write(passages, 1).ends_with("""
-    A2: wave
-                now dancing as 2
-      2.1       wave x2, to opposite  - -    place 5, facing up, left free
-                  "hankies"
-                now dancing as 5
-      2.3       stand for 2 beats     .      home, facing up
-
-    """)
-}
-
 test "a gap in someone's instructions is split only if her number changes in it" {
   passages = danced(["A: tops: double, to partner", "A:", "  6: single", "  renumber"])
   expect write(passages, 1).ends_with("""

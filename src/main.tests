@@ -1,7 +1,7 @@
 // These tests run the real main on a simulated machine.
 import server/scenarios { CommandResult, run_command, start_command, write_file }
 
-const vale: Str = embed "../dances/vale.morris"
+pub const vale: Str = embed "../dances/vale.morris"
 
 const muddle = """
   step double: step step step hop
@@ -200,272 +200,6 @@ test "a side's own steps may replace shared ones, or be named by a dance or a fi
 
   with_tool(() => {
     expect run_with_double("check", source) == CommandResult { stdout: "D (Vale): no problems\n" }
-  })
-}
-
-const cross = """
-  figure cross:
-    together:
-      first corners: double x2, facing opposite, to opposite, passing right
-      others stand
-    renumber
-
-  """
-
-test "a figure that renumbers can't be given to a role, even in a spare figure" with scenarios {
-  source = "figure spare: first corners: cross\ntune T: A: 2 bars\ndance D:\n tune: T\n A: cross"
-  with_tool(() => {
-    expect run_with_double("check", cross + source) == refusal(
-      "line 6: 'renumber' is for the whole set, so it can't be inside a role's block (line 7)"
-    )
-  })
-}
-
-test "a crib sheet follows a corner across the set and back" with scenarios {
-  source = """
-    tune T: A: 2 bars
-    dance D:
-      tune: T
-      A: cross
-      A:
-        double, facing up, forward 1
-        double, to home
-      A: cross
-    """
-
-  with_tool(() => {
-    expect run_with_double("crib --dancer 1", cross + source) == CommandResult {
-      stdout: """
-        D: crib sheet for No. 1
-        =======================
-          bar.beat  dance                                                   feet       ending
-
-        A1: cross
-          1.1       double x2, facing opposite, to opposite, passing right  L R L hop
-          2.1                                                               R L R hop  place 6, facing down and out, left free
-                    now dancing as 6
-
-        A2: double
-          3.1       double, facing up, forward 1                            L R L hop  up 1 from home, facing up, right free
-          4.1       double, to home                                         R L R hop  home, facing up, left free
-
-        A3: cross
-          5.1       double x2, facing opposite, to opposite, passing right  L R L hop
-          6.1                                                               R L R hop  place 1, facing up and out, left free
-                    now dancing as 1
-
-        D: no problems
-
-        """,
-    }
-  })
-}
-
-test "a mirror and a repeat renumber the second corners" with scenarios {
-  source = """
-    tune T: A: 4 bars
-    dance D:
-      tune: T
-      A: mirrored: cross x2
-    """
-
-  with_tool(() => {
-    expect run_with_double("crib --dancer 2", cross + source) == CommandResult {
-      stdout: """
-        D: crib sheet for No. 2
-        =======================
-          bar.beat  dance                                                  feet       ending
-
-        A: cross (mirrored)
-          1.1       double x2, facing opposite, to opposite, passing left  R L R hop
-          2.1                                                              L R L hop  place 5, facing down and out, right free
-                    now dancing as 5
-          3.1       double x2, facing opposite, to opposite, passing left  R L R hop
-          4.1                                                              L R L hop  place 2, facing up and out, right free
-                    now dancing as 2
-
-        D: no problems
-
-        """,
-    }
-  })
-}
-
-test "the table goes by the number that's held on each beat" with scenarios {
-  source = """
-    step walk: step
-    figure move on:
-      together:
-        1: walk, to place 2
-        2: walk, to place 4
-        3: walk, to place 1
-        4: walk, to place 6
-        5: walk, to place 3
-        6: walk, to place 5
-      renumber
-      together:
-        tops: walk, facing partner, forward 0.5
-        others stand
-    tune T: A: 1 bar of 2 beats
-    dance D:
-      tune: T
-      A: move on
-    """
-
-  with_tool(() => {
-    expect run_with_double("beats", source) == CommandResult {
-      stdout: """
-        D: beat by beat
-        ===============
-
-        A: move on
-        bar.beat  dancer      step   feet  free    facing  place
-        1.1       No. 1       walk   L     right   up      place 2
-                  No. 2       walk   L     right   up      place 4
-                  No. 3       walk   L     right   up      place 1
-                  No. 4       walk   L     right   up      place 6
-                  No. 5       walk   L     right   up      place 3
-                  No. 6       walk   L     right   up      place 5
-        1.2       No. 1 as 2  walk   R     left    in      in 0.5 from home
-                  No. 2 as 4  stand  .     either  up      home
-                  No. 3 as 1  walk   R     left    in      in 0.5 from home
-                  No. 4 as 6  stand  .     either  up      home
-                  No. 5 as 3  stand  .     either  up      home
-                  No. 6 as 5  stand  .     either  up      home
-
-        D: no problems
-
-        """,
-    }
-  })
-}
-
-test "a problem names the person, and the number that she holds" with scenarios {
-  source = """
-    step off left: left right left hop
-    step off right: right left right hop
-    tune T: A: 2 bars
-    dance D:
-      tune: T
-      A:
-        together:
-          1: off left, facing partner, to partner, passing right
-          2: off right, facing partner, to partner, passing right
-          others stand
-        renumber
-        together:
-          1: off left, to place 3
-          2: off left
-          others stand
-    side Vale:
-      dancers: Ann, Bea, Cat, Dot, Eve, Fay
-    """
-
-  with_tool(() => {
-    expect run_with_double("check", source) == CommandResult {
-      exit_code: 1,
-      stdout: """
-        D (Vale): 2 problems
-          bar 2, beat 1 (A): Ann (1) as 2 has the right foot free, and can't step on the left (line 15)
-          bar 2, beat 4 (A): Bea (2) as 1 and Cat (3) are on one spot (lines 14 and 16)
-
-        """,
-    }
-  })
-}
-
-test "a 'renumber' that's cut off does nothing" with scenarios {
-  source = """
-    tune T: A: 2 bars
-    dance D:
-      tune: T
-      A: cross
-      A:
-        double x2, facing partner, to partner, passing right
-        double
-        renumber
-      A: tops, middles and 5: double x2
-    """
-
-  with_tool(() => {
-    expect run_with_double("check", cross + source) == CommandResult {
-      exit_code: 1,
-      stdout: """
-        D: 2 problems
-          bar 4, beat 4 (A2): the phrase is overrun by 4 beats, cutting off double: 12 are written, and the music has 8 (line 11)
-          bar 5, beat 1 (A3): No. 1 as 6 has no instruction for 8 beats (line 15)
-
-        """,
-    }
-  })
-}
-
-test "a 'renumber' that can't be done is flagged once in each phrase that tries it" with scenarios {
-  source = """
-    tune T: A: 1 bar
-    dance D:
-      tune: T
-      A:
-        together:
-          tops: double, up 0.5
-          middles and bottoms: double, up 0.49
-        renumber
-        renumber
-      A:
-        renumber
-        double, to home
-        renumber
-    """
-
-  with_tool(() => {
-    expect run_with_double("check", source) == CommandResult {
-      exit_code: 1,
-      stdout: """
-        D: 2 problems
-          bar 1, beat 4 (A1): can't renumber, as nobody is at places 1 and 2 (line 9)
-          bar 2, beat 1 (A2): can't renumber, as nobody is at places 1 and 2 (line 12)
-
-        """,
-    }
-  })
-}
-
-test "if one place is empty, nobody's number changes" with scenarios {
-  source = """
-    tune T: A: 2 bars
-    dance D:
-      tune: T
-      A:
-        together:
-          tops: double, facing partner, to partner, passing right
-          5: double, down 1
-          others stand
-        renumber
-        2, middles and bottoms: double
-    """
-
-  with_tool(() => {
-    expect run_with_double("check", source) == CommandResult {
-      exit_code: 1,
-      stdout: """
-        D: 2 problems
-          bar 1, beat 4 (A): can't renumber, as nobody is at place 5 (line 10)
-          bar 2, beat 1 (A): No. 1 has no instruction for 4 beats (line 5)
-
-        """,
-    }
-  })
-}
-
-test "the sample's corners change numbers in each chorus, and would collide if they didn't"
-    with scenarios {
-  with_tool(() => {
-    sheet = run_command("crib vale --dance 'Changing Corners' --dancer Bea").stdout
-    expect sheet.lines().filter_map(line => line.trim().strip_prefix("now dancing as "))
-      == ["5", "2", "5", "2"]
-
-    write_file("x", vale.replace("  renumber\n", ""))
-    expect run_command("check x").stdout.contains("are on one spot")
   })
 }
 
