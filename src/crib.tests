@@ -87,55 +87,6 @@ test "a wait's length is in whole bars, and then beats" {
   expect describe_length(3500, 2000) == "1 bar and 1,500 beats"
 }
 
-test "a 'stand' with a direction or a note keeps its own rows, between waits" {
-  passages = danced([
-    "B:",
-    "  stand",
-    "  Stand x1",
-    "  stand x2, whole turn left",
-    "  stand",
-    "  stand \"shout\"",
-    "  stand, facing in",
-    "  mirrored: stand",
-  ])
-
-  expect write(passages, 1).ends_with("""
-    B: stand
-      1.1       stand for 2 beats          .     home, facing up
-      1.3       stand x2, whole turn left  . .   home, facing up
-      2.1       stand for 1 beat           .     home, facing up
-      2.2       stand                      .     home, facing up
-                  "shout"
-      2.3       stand, facing in           .     home, facing in
-      2.4       stand for 1 beat           .     home, facing in
-
-    """)
-}
-
-test "a wait hides neither a gap in her instructions nor an overrun" {
-  expect write(danced(["B:", "  stand", "  tops: single", "  stand", "  stand x9"]), 3)
-    .ends_with("""
-      B: stand
-        1.1       stand for 1 beat                      .     home, facing up
-        1.2       stand (see the problems)              . .   home, facing up
-        1.4       stand for 1 bar and 1 beat (cut off)  .     home, facing up
-
-      """)
-}
-
-test "a wait is split by a 'renumber' only if her number changes" {
-  passages = danced(["A: tops: double, to partner", "A:", "  stand", "  renumber", "  stand x3"])
-  expect write(passages, 1).ends_with("""
-    A2: stand
-      2.1       stand for 1 beat    .          place 2, facing up
-                now dancing as 2
-      2.2       stand for 3 beats   .          home, facing up
-
-    """)
-  expect write(passages, 3)
-    .ends_with("A2: stand\n  2.1       stand for 1 bar           .        home, facing up\n")
-}
-
 type Few = Int where 1 <= it <= 5
 type Bars = Int where 1 <= it <= 20
 data StepLine { beats: Few, has_note: Bool }

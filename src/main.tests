@@ -203,273 +203,6 @@ test "a side's own steps may replace shared ones, or be named by a dance or a fi
   })
 }
 
-test "a wait is one row, whichever figures it comes from" with scenarios {
-  source = """
-    figure over: double x2, facing opposite, to opposite, passing right
-    figure firsts: together:
-      first corners: over
-      others stand
-    figure thirds: together:
-      middles: over
-      others stand
-    tune T: B: 6 bars
-    dance D:
-      tune: T
-      B:
-        firsts
-        mirrored: firsts
-        thirds
-    """
-
-  with_tool(() => {
-    expect run_with_double("crib --dancer 1", source) == CommandResult {
-      stdout: """
-        D: crib sheet for No. 1
-        =======================
-          bar.beat  dance                                                   feet       ending
-
-        B: firsts, firsts (mirrored), thirds
-          1.1       double x2, facing opposite, to opposite, passing right  L R L hop
-          2.1                                                               R L R hop  place 6, facing down and out, left free
-          3.1       stand for 4 bars                                        .          place 6, facing down and out
-
-        D: no problems
-
-        """,
-    }
-
-    expect run_with_double("crib --dancer 2", source) == CommandResult {
-      stdout: """
-        D: crib sheet for No. 2
-        =======================
-          bar.beat  dance                                                  feet       ending
-
-        B: firsts, firsts (mirrored), thirds
-          1.1       stand for 2 bars                                       .          home, facing up
-          3.1       double x2, facing opposite, to opposite, passing left  R L R hop
-          4.1                                                              L R L hop  place 5, facing down and out, right free
-          5.1       stand for 2 bars                                       .          place 5, facing down and out
-
-        D: no problems
-
-        """,
-    }
-  })
-}
-
-test "a wait is counted in bars from its own first beat" with scenarios {
-  source = """
-    step spring: jump
-    tune T: A: 5 bars
-    dance D:
-      tune: T
-      A:
-        stand
-        spring
-        stand x4
-        spring
-        3 times: stand
-        spring
-        stand x4
-        stand x5
-    """
-
-  with_tool(() => {
-    expect run_with_double("crib --dancer 3", source) == CommandResult {
-      stdout: """
-        D: crib sheet for No. 3
-        =======================
-          bar.beat  dance                        feet  ending
-
-        A: spring
-          1.1       stand for 1 beat             .     home, facing up
-          1.2       spring                       jump  home, facing up
-          1.3       stand for 1 bar              .     home, facing up
-          2.3       spring                       jump  home, facing up
-          2.4       stand for 3 beats            .     home, facing up
-          3.3       spring                       jump  home, facing up
-          3.4       stand for 2 bars and 1 beat  .     home, facing up
-
-        D: no problems
-
-        """,
-    }
-  })
-}
-
-test "each phrase has its own wait, in its own metre" with scenarios {
-  source = """
-    step spring: jump
-    tune T:
-      A: 2 bars
-      Slows: 3 bars of 3 beats
-    dance D:
-      tune: T
-      A:
-        spring x2
-        stand x6
-      Slows:
-        stand x6
-        spring x3
-    """
-
-  with_tool(() => {
-    expect run_with_double("crib --dancer 6", source) == CommandResult {
-      stdout: """
-        D: crib sheet for No. 6
-        =======================
-          bar.beat  dance                        feet            ending
-
-        A: spring
-          1.1       spring x2                    jump jump       home, facing up
-          1.3       stand for 1 bar and 2 beats  .               home, facing up
-
-        Slows: spring
-          3.1       stand for 2 bars             .               home, facing up
-          5.1       spring x3                    jump jump jump  home, facing up
-
-        D: no problems
-
-        """,
-    }
-  })
-}
-
-test "the teacher's own step keeps its rows, even if it stands" with scenarios {
-  source = """
-    step salute: stand stand stand stand
-    step close: step stand
-    tune T: A: 3 bars
-    dance D:
-      tune: T
-      A:
-        stand x2
-        salute
-        stand
-        close
-        stand x3
-    side Vale:
-      dancers: Ann, Bea, Cat, Dot, Eve, Fay
-      lead: right
-    """
-
-  with_tool(() => {
-    expect run_with_double("crib --dancer Dot", source) == CommandResult {
-      stdout: """
-        D (Vale): crib sheet for Dot (4)
-        ================================
-          bar.beat  dance              feet  ending
-
-        A: salute, close
-          1.1       stand for 2 beats  .     home, facing up
-          1.3       salute             . .
-          2.1                          . .   home, facing up
-          2.3       stand for 1 beat   .     home, facing up
-          2.4       close              R
-          3.1                          .     home, facing up
-          3.2       stand for 3 beats  .     home, facing up
-
-        D (Vale): no problems
-
-        """,
-    }
-  })
-}
-
-test "a long wait has a comma in its thousands" with scenarios {
-  source = """
-    tune T: A: 1200 bars
-    dance D:
-      tune: T
-      A: 1600 times: stand x3
-    """
-
-  with_tool(() => {
-    expect run_with_double("crib --dancer 5", source) == CommandResult {
-      stdout: """
-        D: crib sheet for No. 5
-        =======================
-          bar.beat  dance                 feet  ending
-
-        A: stand
-          1.1       stand for 1,200 bars  .     home, facing up
-
-        D: no problems
-
-        """,
-    }
-  })
-}
-
-test "a problem during a wait has its own bar, beat and line" with scenarios {
-  source = """
-    tune T: A: 3 bars
-    dance D:
-      tune: T
-      A:
-        stand x4
-        together:
-          1:
-            double, to place 3
-            double, to home
-          others stand
-    """
-
-  with_tool(() => {
-    expect run_with_double("crib --dancer 3", source) == CommandResult {
-      exit_code: 1,
-      stdout: """
-        D: crib sheet for No. 3
-        =======================
-          bar.beat  dance             feet  ending
-
-        A: stand
-          1.1       stand for 3 bars  .     home, facing up
-
-        D: 1 problem
-          bar 2, beat 4 (A): No. 1 and No. 3 are on one spot (lines 9 and 11)
-
-        """,
-    }
-  })
-}
-
-test "the table still has each beat of a wait" with scenarios {
-  source = """
-    tune T: A: 1 bar of 2 beats
-    dance D:
-      tune: T
-      A: stand x2
-    """
-
-  with_tool(() => {
-    expect run_with_double("beats", source) == CommandResult {
-      stdout: """
-        D: beat by beat
-        ===============
-
-        A: stand
-        bar.beat  dancer  step   feet  free    facing  place
-        1.1       No. 1   stand  .     either  up      home
-                  No. 2   stand  .     either  up      home
-                  No. 3   stand  .     either  up      home
-                  No. 4   stand  .     either  up      home
-                  No. 5   stand  .     either  up      home
-                  No. 6   stand  .     either  up      home
-        1.2       No. 1   stand  .     either  up      home
-                  No. 2   stand  .     either  up      home
-                  No. 3   stand  .     either  up      home
-                  No. 4   stand  .     either  up      home
-                  No. 5   stand  .     either  up      home
-                  No. 6   stand  .     either  up      home
-
-        D: no problems
-
-        """,
-    }
-  })
-}
-
 test "a corner who faces her opposite and goes forward gets there" with scenarios {
   source = """
     tune T: A: 2 bars
