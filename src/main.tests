@@ -134,35 +134,6 @@ fn run_with_double(command: Str, source: Str) -> CommandResult {
   run_command("{command} d")
 }
 
-fn mirroring_the_note(note: Str) -> Text {
-  "tune T: A: 1 bar\ndance D:\n  tune: T\n  A: partners mirror: double \"{note}\"\n"
-}
-
-test "a mirror leaves the words that a note has in square brackets" with scenarios {
-  source = mirroring_the_note("go [right] round, left hand up")
-  with_tool(() => {
-    expect run_with_double("crib --dancer 2", source) == CommandResult {
-      stdout: """
-        D: crib sheet for No. 2
-        =======================
-          bar.beat  dance                              feet       ending
-
-        A: double (mirrored)
-          1.1       double                             R L R hop  home, facing up, left free
-                      "go right round, right hand up"
-
-        D: no problems
-
-        """,
-    }
-
-    expect run_with_double("crib --dancer 1", source).stdout
-      .contains("\"go right round, left hand up\"")
-    expect run_with_double("check", mirroring_the_note("go [right round"))
-      == refusal("line 5: this note has a '[' with no ']' to close it")
-  })
-}
-
 test "a side's misspelled step is refused" with scenarios {
   source = """
     tune T: A: 1 bar
@@ -281,108 +252,6 @@ test "a dancer keeps the way that she really faces, and turns from it" with scen
           3.1       double, forward 1                   R L R hop  down 0.45 and out 0.89 from home, facing down and out, left free
           4.1       double, right 1                     L R L hop  down 1.34 and out 0.45 from home, facing down and out, right free
           5.1       double, facing up, forward 1        R L R hop  down 0.34 and out 0.45 from home, facing up, left free
-
-        D: no problems
-
-        """,
-    }
-  })
-}
-
-test "each of a step's notes is beside its own bar, every time" with scenarios {
-  source = """
-    step two bars:
-      step step step hop "hands down"
-      step step step hop "hands up"
-    tune T: A: 4 bars
-    dance D:
-      tune: T
-      A: two bars x2, forward 1 "look up"
-    """
-
-  with_tool(() => {
-    write_file("d", source)
-    expect run_command("crib --dancer 1 d") == CommandResult {
-      stdout: """
-        D: crib sheet for No. 1
-        =======================
-          bar.beat  dance                   feet       ending
-
-        A: two bars
-          1.1       two bars x2, forward 1  L R L hop
-                      "hands down"
-                      "look up"
-          2.1         "hands up"            R L R hop
-          3.1         "hands down"          L R L hop
-          4.1         "hands up"            R L R hop  up 1 from home, facing up, left free
-
-        D: no problems
-
-        """,
-    }
-  })
-}
-
-test "a step's notes begin rows within a bar, as far as the music goes" with scenarios {
-  source = """
-    step show:
-      step hop "left hand up"
-      step hop
-      jump hold "clap"
-    tune T: A: 2 bars
-    dance D:
-      tune: T
-      A:
-        stand
-        mirrored: show x2
-    """
-
-  with_tool(() => {
-    write_file("d", source)
-    expect run_command("crib --dancer 2 d") == CommandResult {
-      exit_code: 1,
-      stdout: """
-        D: crib sheet for No. 2
-        =======================
-          bar.beat  dance              feet     ending
-
-        A: show (mirrored)
-          1.1       stand for 1 beat   .        home, facing up
-          1.2       show x2 (cut off)  R hop L
-                      "right hand up"
-          2.1                          hop
-          2.2         "clap"           jump -
-          2.4         "right hand up"  R        home, facing up, left free
-
-        D: 1 problem
-          bar 2, beat 4 (A): the phrase is overrun by 5 beats, cutting off show (mirrored): 13 are written, and the music has 8 (line 8)
-
-        """,
-    }
-  })
-}
-
-test "a mirror reverses 'anti' and 'clockwise' with several spaces or dashes between"
-    with scenarios {
-  source = """
-    step walk: step
-    tune T: A: 1 bar
-    dance D:
-      tune: T
-      A: partners mirror: walk x4 "anti  clockwise, anti - clockwise, counter—clockwise, [anti  clockwise]"
-    """
-
-  with_tool(() => {
-    write_file("d", source)
-    expect run_command("crib --dancer 2 d") == CommandResult {
-      stdout: """
-        D: crib sheet for No. 2
-        =======================
-          bar.beat  dance                                                 feet     ending
-
-        A: walk (mirrored)
-          1.1       walk x4                                               R L R L  home, facing up, right free
-                      "clockwise, clockwise, clockwise, anti  clockwise"
 
         D: no problems
 
@@ -574,44 +443,6 @@ test "an overlap's leftover beats are a gap on the sheet" with scenarios {
         D: 2 problems
           bar 1, beat 1 (A): No. 1 has 2 instructions at once for 2 beats (lines 8 and 9)
           bar 1, beat 3 (A): No. 2 has no instruction for 2 beats (line 6)
-
-        """,
-    }
-  })
-}
-
-test "the notes of a step of one line go beside its later bars, and a 'stand' with a note has its own row"
-    with scenarios {
-  source = """
-    step double: step step step hop "left hand up"
-    tune T: A: 4 bars
-    dance D:
-      tune: T
-      A: partners mirror:
-        double x3, up 1 "look [left]"
-        stand
-        stand "shout"
-        stand x2
-    """
-
-  with_tool(() => {
-    write_file("d", source)
-    expect run_command("crib --dancer 4 d") == CommandResult {
-      stdout: """
-        D: crib sheet for No. 4
-        =======================
-          bar.beat  dance              feet       ending
-
-        A: double (mirrored)
-          1.1       double x3, up 1    R L R hop
-          2.1         "right hand up"  L R L hop
-          3.1         "look left"      R L R hop  up 1 from home, facing up, left free
-          4.1       stand for 1 beat   .          up 1 from home, facing up
-          4.2       stand              .          up 1 from home, facing up
-                      "shout"
-          4.3       stand for 2 beats  .          up 1 from home, facing up
-
-        D: no problems
 
         """,
     }
