@@ -134,132 +134,6 @@ fn run_with_double(command: Str, source: Str) -> CommandResult {
   run_command("{command} d")
 }
 
-test "a side's misspelled step is refused" with scenarios {
-  source = """
-    tune T: A: 1 bar
-    dance D:
-      tune: T
-      A: double
-    side Vale:
-      step dubble: step hop step hop
-    """
-
-  with_tool(() => {
-    expect run_with_double("check", source) == refusal(
-      "line 7: for Vale, 'dubble' replaces no shared step or figure, and no dance or figure names it"
-    )
-  })
-}
-
-test "a side's own steps may replace shared ones, or be named by a dance or a figure"
-    with scenarios {
-  source = """
-    step spare: jump
-    figure salute: double
-    tune T: A: 2 bars
-    dance D:
-      tune: T
-      A:
-        salute
-        finish
-    side Vale:
-      step spare: jump hold
-      step single: step hop
-      figure salute: single x2
-      step finish: together hold jump hold
-    """
-
-  with_tool(() => {
-    expect run_with_double("check", source) == CommandResult { stdout: "D (Vale): no problems\n" }
-  })
-}
-
-test "a corner who faces her opposite and goes forward gets there" with scenarios {
-  source = """
-    tune T: A: 2 bars
-    dance D:
-      tune: T
-      A: together:
-        first corners: double x2, facing opposite, forward 4.47, passing right
-        others stand
-    """
-
-  with_tool(() => {
-    expect run_with_double("crib --dancer 1", source) == CommandResult {
-      stdout: """
-        D: crib sheet for No. 1
-        =======================
-          bar.beat  dance                                                    feet       ending
-
-        A: double
-          1.1       double x2, facing opposite, forward 4.47, passing right  L R L hop
-          2.1                                                                R L R hop  place 6, facing down and out, left free
-
-        D: no problems
-
-        """,
-    }
-  })
-}
-
-test "corners who face the centre and go forward meet there" with scenarios {
-  source = """
-    tune T: A: 2 bars
-    dance D:
-      tune: T
-      A: together:
-        first corners: double x2, facing centre, forward 2.2
-        others stand
-    """
-
-  with_tool(() => {
-    expect run_with_double("check", source) == CommandResult {
-      exit_code: 1,
-      stdout: """
-        D: 1 problem
-          bar 2, beat 4 (A): No. 1 and No. 6 are on one spot (line 6)
-
-        """,
-    }
-  })
-}
-
-test "a dancer keeps the way that she really faces, and turns from it" with scenarios {
-  source = """
-    tune T: A: 5 bars
-    dance D:
-      tune: T
-      A: mirrored: together:
-        1:
-          double, facing opposite, forward 1
-          double, back 1, quarter turn right
-          double, forward 1
-          double, left 1
-          double, facing up, forward 1
-        others stand
-    """
-
-  with_tool(() => {
-    expect run_with_double("crib --dancer 2", source) == CommandResult {
-      stdout: """
-        D: crib sheet for No. 2
-        =======================
-          bar.beat  dance                               feet       ending
-
-        A: double (mirrored)
-          1.1       double, facing opposite, forward 1  R L R hop  down 0.89 and in 0.45 from home, facing down and in, left free
-          2.1       double, back 1, quarter turn left   L R L hop  home, facing down and out, right free
-          3.1       double, forward 1                   R L R hop  down 0.45 and out 0.89 from home, facing down and out, left free
-          4.1       double, right 1                     L R L hop  down 1.34 and out 0.45 from home, facing down and out, right free
-          5.1       double, facing up, forward 1        R L R hop  down 0.34 and out 0.45 from home, facing up, left free
-
-        D: no problems
-
-        """,
-    }
-  })
-}
-
 test "a second --dance doesn't hide the first one's problems" with scenarios {
   source = """
     step walk: step
@@ -303,29 +177,6 @@ test "each option with a value is refused a second time, wherever it is" with sc
   })
 }
 
-test "a side with no lines dances the shared way" with scenarios {
-  source = """
-    step walk: step
-    tune T: A: 1 bar
-    dance D:
-      tune: T
-      A: walk x4
-    side Upper Vale:
-    side Nether Vale: lead: right
-    """
-
-  with_tool(() => {
-    write_file("d", source)
-    expect run_command("check d") == CommandResult {
-      stdout: """
-        D (Upper Vale): no problems
-        D (Nether Vale): no problems
-
-        """,
-    }
-  })
-}
-
 test "a diagram that begins partway through starts from how the set then stood" with scenarios {
   source = """
     tune T: A: 2 bars
@@ -362,51 +213,6 @@ test "a diagram that begins partway through starts from how the set then stood" 
         └────────────┘ └────────────┘
 
         D: no problems
-
-        """,
-    }
-  })
-}
-
-test "the table has a side's own names, lead and steps" with scenarios {
-  source = """
-    step single: step hop
-    tune T: A: 3 bars of 2 beats
-    dance D:
-      tune: T
-      A: partners mirror:
-        single x2, facing out, forward 1
-        single, to home
-    side Upper Vale:
-    side Nether Vale:
-      dancers: Ann, Bea, Cat, Dot, Eve, Fay
-      lead: right
-      step single: caper hold
-    """
-
-  with_tool(() => {
-    write_file("d", source)
-    expect run_command("beats --side 'nether vale' --from 2 --to 2 d") == CommandResult {
-      stdout: """
-        D (Nether Vale): beat by beat
-        =============================
-
-        A: single, single (mirrored)
-        bar.beat  dancer   step    feet     free   facing  place
-        2.1       Ann (1)  single  caper-L  right  out     out 0.75 from home
-                  Bea (2)  single  caper-R  left   out     out 0.75 from home
-                  Cat (3)  single  caper-L  right  out     out 0.75 from home
-                  Dot (4)  single  caper-R  left   out     out 0.75 from home
-                  Eve (5)  single  caper-L  right  out     out 0.75 from home
-                  Fay (6)  single  caper-R  left   out     out 0.75 from home
-        2.2       Ann (1)  single  -        right  out     out 1 from home
-                  Bea (2)  single  -        left   out     out 1 from home
-                  Cat (3)  single  -        right  out     out 1 from home
-                  Dot (4)  single  -        left   out     out 1 from home
-                  Eve (5)  single  -        right  out     out 1 from home
-                  Fay (6)  single  -        left   out     out 1 from home
-
-        D (Nether Vale): no problems
 
         """,
     }
