@@ -21,34 +21,6 @@ test "partners who mirror each other get opposite feet, turns and notes" {
     """
 }
 
-test "a sheet accounts for every beat, even where there's a problem" {
-  passages =
-    danced(["Slow:", "  tops: single", "  single, facing opposite, to opposite", "  double"])
-  expect write(passages, 5) == """
-      bar.beat  dance                                 feet  ending
-
-    Slow: single, double
-      1.1       stand (see the problems)              . .   home, facing up
-      1.3       single, facing opposite, to opposite  L
-      2.1                                             hop   place 2, facing up and out, right free
-      2.2       double (cut off)                      R L   place 2, facing up and out, right free
-
-    """
-}
-
-test "a gap in someone's instructions is split only if her number changes in it" {
-  passages = danced(["A: tops: double, to partner", "A:", "  6: single", "  renumber"])
-  expect write(passages, 1).ends_with("""
-    A2
-      2.1       stand (see the problems)  . .        place 2, facing up
-                now dancing as 2
-      2.3       stand (see the problems)  . .        home, facing up
-
-    """)
-  expect write(passages, 3)
-    .ends_with("A2\n  2.1       stand (see the problems)  . . . .  home, facing up\n")
-}
-
 test "a wait's length is in whole bars, and then beats" {
   expect [1, 3, 4, 6, 9, 4800].map(beats => describe_length(beats, 4))
     == ["1 beat", "3 beats", "1 bar", "1 bar and 2 beats", "2 bars and 1 beat", "1,200 bars"]

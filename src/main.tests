@@ -1,5 +1,8 @@
-// These tests run the real main on a simulated machine.
+// Tests the command line, by running the real main on a simulated machine. The tests of the rules
+// of a dance do the same, and are in rules/.
 import server/scenarios { CommandResult, run_command, start_command, write_file }
+
+with scenarios
 
 pub const vale: Str = embed "../dances/vale.morris"
 
@@ -12,6 +15,7 @@ const muddle = """
     A: first corners: double x2, to opposite
   """
 
+// Gives the scene a machine that has those two files, to run several commands on.
 pub fn with_tool(scene: fn()) {
   scenarios.run(main, autostart: false, files: [("vale", vale), ("muddle", muddle)], scene)
 }
@@ -30,7 +34,7 @@ pub fn refusal(message: Str) -> CommandResult {
   CommandResult { exit_code: 2, stderr: "morris: {message}\n" }
 }
 
-test "check covers every dance and side, or those that are named" with scenarios {
+test "check covers every dance and side, or those that are named" {
   with_tool(() => {
     expect run_command("check vale") == CommandResult {
       stdout: """
@@ -49,7 +53,7 @@ test "check covers every dance and side, or those that are named" with scenarios
   })
 }
 
-test "problems are listed, and the exit code is 1" with scenarios {
+test "problems are listed, and the exit code is 1" {
   with_tool(() => {
     expect run_command("check muddle") == CommandResult {
       exit_code: 1,
@@ -64,7 +68,7 @@ test "problems are listed, and the exit code is 1" with scenarios {
   })
 }
 
-test "crib prints six sheets, or one dancer's" with scenarios {
+test "crib prints six sheets, or one dancer's" {
   with_tool(() => {
     expect run_command("crib vale --dance Practice --side 'Nether Vale'").stdout.count("crib sheet")
       == 6
@@ -77,7 +81,7 @@ test "crib prints six sheets, or one dancer's" with scenarios {
   })
 }
 
-test "every command ends with the problems that check finds" with scenarios {
+test "every command ends with the problems that check finds" {
   command = each("check", "crib", "diagram", "beats")
   with_tool(() => {
     shown = run_command("{command} muddle")
@@ -85,26 +89,7 @@ test "every command ends with the problems that check finds" with scenarios {
   })
 }
 
-test "a range of bars is checked" with scenarios {
-  command = each("diagram", "beats")
-  with_tool(() => {
-    expect run_command("{command} vale --from 3 --to 2")
-      == refusal("--from is after --to (see --help)")
-    expect run_command("{command} vale --from 17").stdout.count("The dance ends before these bars.")
-      == 2
-  })
-}
-
-test "--from, --to and --every choose the beats that are shown" with scenarios {
-  command = each("diagram --every beat", "beats")
-  with_tool(() => {
-    shown = run_command("{command} muddle --from 2 --to 2").stdout
-    expect ["1.4", "2.1", "2.2", "2.3", "2.4", "3.1"].filter(time => shown.contains("{time} "))
-      == ["2.1", "2.2", "2.3", "2.4"]
-  })
-}
-
-test "what can't be read or found is refused" with scenarios {
+test "what can't be read or found is refused" {
   with_tool(() => {
     expect run_command("check x") == refusal("\"x\": no such file or folder")
     expect run_command("check vale --dance Hey") == refusal(
@@ -120,7 +105,7 @@ test "what can't be read or found is refused" with scenarios {
   })
 }
 
-test "a reader that goes away ends the tool with 141" with scenarios {
+test "a reader that goes away ends the tool with 141" {
   with_tool(() => {
     process = start_command("check vale")
     process.close_output()
@@ -128,13 +113,7 @@ test "a reader that goes away ends the tool with 141" with scenarios {
   })
 }
 
-// Runs a command on a file that begins with a double step of four beats, on line 1.
-fn run_with_double(command: Str, source: Str) -> CommandResult {
-  write_file("d", "step double: step step step hop\n{source}")
-  run_command("{command} d")
-}
-
-test "a second --dance doesn't hide the first one's problems" with scenarios {
+test "a second --dance doesn't hide the first one's problems" {
   source = """
     step walk: step
     tune T: A: 1 bar
@@ -146,14 +125,11 @@ test "a second --dance doesn't hide the first one's problems" with scenarios {
       A: walk x4
     """
 
-  with_tool(() => {
-    write_file("d", source)
-    expect run_command("check d --dance Bad --dance Good")
-      == refusal("--dance was given twice (see --help)")
-  })
+  expect run_on("check --dance Bad --dance Good", source)
+    == refusal("--dance was given twice (see --help)")
 }
 
-test "each option with a value is refused a second time, wherever it is" with scenarios {
+test "each option with a value is refused a second time, wherever it is" {
   (command, option, first, other) = each(
     ("check", "--dance", "Practice", "'Vale Corners'"),
     ("crib", "--side", "'Upper Vale'", "'Nether Vale'"),
@@ -174,175 +150,5 @@ test "each option with a value is refused a second time, wherever it is" with sc
         expect run_command("{option} {first} {command} vale {option} {second}") == refused
       }
     }
-  })
-}
-
-test "a diagram that begins partway through starts from how the set then stood" with scenarios {
-  source = """
-    tune T: A: 2 bars
-    dance D:
-      tune: T
-      A:
-        double, facing in
-        together:
-          1: double, facing up, forward 1
-          others stand
-    """
-
-  with_tool(() => {
-    expect run_with_double("diagram --from 2", source) == CommandResult {
-      stdout: """
-        D: diagrams
-        ===========
-        The music is at the top. 1↑ is a dancer and their facing, + an empty place, and · the
-        path since the last picture. Each picture is of the end of its bar.beat.
-
-        A: double
-        ┌ start ─────┐ ┌ 2.4 ───────┐
-        │            │ │ 1↑         │
-        │            │ │ ·          │
-        │ 1→      2← │ │ +       2← │
-        │            │ │            │
-        │            │ │            │
-        │            │ │            │
-        │ 3→      4← │ │ 3→      4← │
-        │            │ │            │
-        │            │ │            │
-        │            │ │            │
-        │ 5→      6← │ │ 5→      6← │
-        └────────────┘ └────────────┘
-
-        D: no problems
-
-        """,
-    }
-  })
-}
-
-test "an overlap's leftover beats are a gap on the sheet" with scenarios {
-  source = """
-    step single: step hop
-    tune T: A: 2 bars
-    dance D:
-      tune: T
-      A:
-        together:
-          tops: single
-          first corners: double
-          others stand
-        double
-    """
-
-  with_tool(() => {
-    expect run_with_double("crib --dancer 1", source) == CommandResult {
-      exit_code: 1,
-      stdout: """
-        D: crib sheet for No. 1
-        =======================
-          bar.beat  dance                     feet       ending
-
-        A: single, double
-          1.1       single                    L hop      home, facing up, right free
-          1.3       stand (see the problems)  . .        home, facing up
-          2.1       double                    L R L hop  home, facing up, right free
-
-        D: 2 problems
-          bar 1, beat 1 (A): No. 1 has 2 instructions at once for 2 beats (lines 8 and 9)
-          bar 1, beat 3 (A): No. 2 has no instruction for 2 beats (line 6)
-
-        """,
-    }
-  })
-}
-
-test "a label that would be another phrase's name has a # in it" with scenarios {
-  source = """
-    tune T:
-      A: 1 bar
-      A2: 1 bar
-    dance D:
-      tune: T
-      A: double
-      A: stand x4
-      A2: double
-    """
-
-  with_tool(() => {
-    expect run_with_double("crib --dancer 6", source) == CommandResult {
-      stdout: """
-        D: crib sheet for No. 6
-        =======================
-          bar.beat  dance            feet       ending
-
-        A #1: double
-          1.1       double           L R L hop  home, facing up, right free
-
-        A #2: stand
-          2.1       stand for 1 bar  .          home, facing up
-
-        A2: double
-          3.1       double           L R L hop  home, facing up, right free
-
-        D: no problems
-
-        """,
-    }
-  })
-}
-
-test "a range of bars may begin after the dance ends" with scenarios {
-  source = """
-    tune T: A: 1 bar
-    dance D:
-      tune: T
-      A: double
-    """
-
-  with_tool(() => {
-    expect run_with_double("beats --from 2", source) == CommandResult {
-      stdout: """
-        D: beat by beat
-        ===============
-
-        The dance ends before these bars.
-
-        D: no problems
-
-        """,
-    }
-  })
-}
-
-test "an empty block is the first mistake, even after a wrong footfall and an empty side"
-    with scenarios {
-  source = """
-    step double: step skip
-    side Vale:
-    tune T: A: 1 bar
-    dance D:
-    """
-
-  with_tool(() => {
-    write_file("d", source)
-    expect run_command("check d")
-      == refusal("line 4: nothing follows this colon, or is indented below it")
-  })
-}
-
-test "a side's own step can't be called 'stand'" with scenarios {
-  source = """
-    tune T: A: 1 bar
-    dance D:
-      tune: T
-      A: stand x4
-    side Vale:
-      step Stand: jump
-    """
-
-  with_tool(() => {
-    write_file("d", source)
-    expect run_command("check d") == refusal(
-      "line 6: a name can't be 'stand' or 'others stand', hold a comma, or end like 'x2'"
-    )
   })
 }

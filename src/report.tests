@@ -210,25 +210,3 @@ test "a damaged file is danced or refused, and never crashes" (position: u16, ne
   if new_byte is some(byte) { damaged[index] = byte } else { _ = damaged.remove(index) }
   _ = check(damaged.utf8_lossy()) catch _ { return }
 }
-
-fn crib_of(source: Str) -> Text {
-  file = "tune T: A: 1 bar\ndance D:\n tune: T\n A:\n{source}"
-  write(book.read(file), Request { view: :crib("1"), dance: none, side: none }).text
-}
-
-test "a line that's indented with a wide space is in the block that it's under" {
-  source = "  together:\n   bottoms:\n    stand x2\n   \u{2003}stand x2\n   others stand"
-  expect crib_of(source).ends_with("D: no problems\n")
-}
-
-test "a tab in a note is printed as a space" {
-  expect crib_of("  stand x4 \"hands\tup\"").contains("\"hands up\"")
-}
-
-test "a wide space doesn't let a step be called 'stand', and never be danced" {
-  expect crib_of("  stand x4\nstep stand\u{202f}: hop") fails Mistake { line: 6, .. }
-}
-
-test "a line after a word processor's line break isn't lost in a comment" {
-  expect crib_of("  stand x4 # wait\u{2028}  stand x4") fails Mistake { line: 5, .. }
-}

@@ -1,0 +1,56 @@
+// Which files are refused, and how odd spaces and line breaks are read.
+import server/scenarios
+import ../book
+import ../main { refusal, run_on }
+import ../outline { Mistake }
+import ../report { Request }
+
+with scenarios
+
+test "an empty block is the first mistake, even after a wrong footfall and an empty side" {
+  source = """
+    step double: step skip
+    side Vale:
+    tune T: A: 1 bar
+    dance D:
+    """
+
+  expect run_on("check", source)
+    == refusal("line 4: nothing follows this colon, or is indented below it")
+}
+
+test "a side's own step can't be called 'stand'" {
+  source = """
+    tune T: A: 1 bar
+    dance D:
+      tune: T
+      A: stand x4
+    side Vale:
+      step Stand: jump
+    """
+
+  expect run_on("check", source)
+    == refusal("line 6: a name can't be 'stand' or 'others stand', hold a comma, or end like 'x2'")
+}
+
+fn crib_of(source: Str) -> Text {
+  file = "tune T: A: 1 bar\ndance D:\n tune: T\n A:\n{source}"
+  report.write(book.read(file), Request { view: :crib("1"), dance: none, side: none }).text
+}
+
+test "a line that's indented with a wide space is in the block that it's under" {
+  source = "  together:\n   bottoms:\n    stand x2\n   \u{2003}stand x2\n   others stand"
+  expect crib_of(source).ends_with("D: no problems\n")
+}
+
+test "a tab in a note is printed as a space" {
+  expect crib_of("  stand x4 \"hands\tup\"").contains("\"hands up\"")
+}
+
+test "a wide space doesn't let a step be called 'stand', and never be danced" {
+  expect crib_of("  stand x4\nstep stand\u{202f}: hop") fails Mistake { line: 6, .. }
+}
+
+test "a line after a word processor's line break isn't lost in a comment" {
+  expect crib_of("  stand x4 # wait\u{2028}  stand x4") fails Mistake { line: 5, .. }
+}
