@@ -1,7 +1,10 @@
 #!/bin/sh
-# Runs the longest dance that's allowed through each command, with a move on every beat.
+# Runs the longest dance that's allowed through the built program, in five shapes: with a move on
+# every beat, nine figures deep, with a `renumber` after every beat, as waits, and with a note on
+# every beat. The first and third go through every command, and also have a twin full of problems.
 set -eu
 
+# A move on every beat, and then two at once on every beat, with the most meetings.
 cat > in <<'END'
 step walk: step
 step stamp: left
