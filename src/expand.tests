@@ -1,5 +1,5 @@
 import ./dancers { Number }
-import ./report
+import ./helpers { report_on }
 import ./samples { Role }
 
 // Writes out the figure called "it", for the first side.
@@ -111,8 +111,7 @@ test "a file is refused if it writes out too much in all, wherever that's kept" 
     })
   }
 
-  request = report.Request { view: :problems_only, dance: none, side: none }
-  outcome = report.write(book.read(source), request).text catch Mistake(e) { e.message }
+  outcome = report_on(source).text catch Mistake(e) { e.message }
 
   // A nested figure is written out once more, inside the next.
   longest_figures = if keeper is :nested_figures { 2 * uses.size - 1 } else { uses.size }
@@ -268,8 +267,7 @@ fn file_with(own: Str, mention: Mention, blocks: [Block]) -> Text {
 }
 
 fn outcome_for(side: Str, source: Str) -> Text {
-  request = report.Request { view: :problems_only, dance: "D", side }
-  report.write(book.read(source), request).text catch Mistake(e) { "{e.line}: {e.message}" }
+  report_on(source, dance: "D", side: side).text catch Mistake(e) { "{e.line}: {e.message}" }
 }
 
 test "a side's own step or figure has to replace a shared one, or be named" (blocks: Blocks) {

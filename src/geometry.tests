@@ -2,11 +2,11 @@
 // it. Angles are in eighths of a turn, clockwise from the music.
 import ./dancers { Dancer, Number, everyone, home }
 import ./floor { Bearing, Point, centre, eighth }
-import ./helpers { danced }
+import ./helpers { last_pose }
 import ./moves { Aim, Manner, Move, Place, Shift, Turn }
 import ./numbers { Numbers }
 import ./performance { perform }
-import ./poses { Outset, Pose, Progress, opening }
+import ./poses { Outset, Progress, opening }
 import ./score { Cue }
 
 data Precise { x: F64, y: F64 }
@@ -195,27 +195,24 @@ test "whoever faces a place and goes as far as it is ends on it, and can back aw
   is_in_one_line: Bool,
 ) {
   // The diagonal leaves her between the hundredths of a pace.
-  var lines: List<Text> = [
-    "A: stand, eighth turn left",
-    "A: double, {paces(stroll.0, "forward", "back")}, {paces(stroll.1, "up", "down")}",
-  ]
+  away = "A: double, {paces(stroll.0, "forward", "back")}, {paces(stroll.1, "up", "down")}"
+  var lines: List<Str> = ["A: stand, eighth turn left", away]
 
   start = last_pose(lines, dancer)
   target = place.map(home) else centre
   far = from_grains(start.exact).distance_to(precise(target))
   distance = (far / 100.0).to_fixed(2)
   facing = "facing {place.map(number => "place {number}") else "centre"}"
-  if is_in_one_line {
-    lines.push("A: double, {facing}, forward {distance}")
+  approach: List<Text> = if is_in_one_line {
+    ["A: double, {facing}, forward {distance}"]
   } else {
-    lines += ["A: stand, {facing}", "A: double, whole turn right", "A: double, forward {distance}"]
+    ["A: stand, {facing}", "A: double, whole turn right", "A: double, forward {distance}"]
   }
 
+  for line in approach { lines.push(line) }
   if start.at != target { expect last_pose(lines, dancer).at == target }
-  expect last_pose(lines + ["A: double, back {distance}"], dancer).exact == start.exact
-}
 
-fn last_pose(lines: [Text], dancer: Dancer) -> Pose {
-  passages = danced(lines.map(line => line[..]))
-  passages[passages.size - 1].frames[3].action(dancer).after
+  retreat = "A: double, back {distance}"
+  lines.push(retreat)
+  expect last_pose(lines, dancer).exact == start.exact
 }

@@ -3,15 +3,12 @@
 import ./dancers { Dancer }
 import ./diagram { Every }
 import ./floor { Hand, Point }
+import ./helpers { Cells, Columns }
 import ./model { Beat, homes }
 import ./passages { Bars }
 import ./performance { Frame }
 import ./poses { Pose }
 import ./samples { Sample }
-
-fn frames_of(sample: Sample) -> List<Frame> {
-  sample.passages().flat_map(passage => passage.frames)
-}
 
 fn time_of(beat: Beat) -> Text { "{beat.bar}.{beat.beat}" }
 
@@ -77,32 +74,36 @@ data CribMove {
 
 fn read_crib(sheet: Str, dancer: Int) -> List<CribMove> {
   lines = sheet.cut_text("\nD (Vale): ").0.lines()[2..]
-  edges = ["bar.beat", "dance", "feet", "ending"].map(name => {
-    lines[0].find_bytes(name) else panic("no column for {name}")
-  })
-
+  columns = Columns(lines[0])
   var moves = List<CribMove>(), number = dancer, phrase = -1
   for above, line in lines[1..] {
     if line.starts_with("P") { phrase += 1 }
     if not line.starts_with("  ") { continue }
 
-    if line[edges[1]..].strip_prefix("now dancing as ")?.to_int() is some(next) {
-      expect next != number and line[..edges[1]].is_blank()
+    cells = columns.cut(line)
+    if cells.dance.strip_prefix("now dancing as ")?.to_int() is some(next) {
+      expect next != number
+        and cells == Cells { time: "", dance: cells.dance, feet: "", ending: "" }
       number = next
       if lines[above].starts_with("  ") { moves[moves.size - 1].becomes = next }
       continue
     }
 
-    padded = line.pad_end(edges[3])
-    cells = List.filled_by(3, column => "{padded[edges[column]..edges[column + 1]].trim()}")
-    if cells[1] != "" {
-      moves.push(CribMove { phrase, number, words: cells[1], times: Map(), feet: [], ending: "" })
+    if cells.dance != "" {
+      moves.push(CribMove {
+        phrase,
+        number,
+        words: cells.dance,
+        times: Map(),
+        feet: [],
+        ending: "",
+      })
     }
 
     edit move = moves[moves.size - 1]
-    move.times[move.feet.size] = cells[0]
-    move.feet += cells[2].words().map(word => "{word}")
-    move.ending += padded[edges[3]..]
+    move.times[move.feet.size] = cells.time
+    move.feet += cells.feet.words().map(word => "{word}")
+    move.ending += cells.ending
   }
 
   moves
@@ -162,7 +163,7 @@ fn expect_move(move: CribMove, covered: [Beat], dancer: Int) {
 }
 
 test "each crib sheet has every beat of its dancer's part" (sample: Sample) {
-  (beats, frames) = (model.dance(sample), frames_of(sample))
+  (beats, frames) = (model.dance(sample), sample.frames())
   text = sample.report(:crib(none)).text
   sheets = text.split_text("crib sheet for ").list()
   expect sheets.size == 7
@@ -215,7 +216,7 @@ test "the table has every dancer on every beat that's asked for" (
   sample: Sample,
   excerpt: Excerpt,
 ) {
-  (beats, frames) = (model.dance(sample), frames_of(sample))
+  (beats, frames) = (model.dance(sample), sample.frames())
   text = sample.report(:beats(excerpt.bars())).text
   lines = text.cut_text("\nD (Vale): ").0.lines()
   rows = lines.filter(line => line.contains("  ") and not line.starts_with("bar.beat"))
@@ -314,7 +315,7 @@ fn expect_floor(panel: Panel, scale: Scale, since_last: [Frame]) {
 }
 
 test "each picture has all six where they are" (sample: Sample, every: Every, excerpt: Excerpt) {
-  (beats, frames) = (model.dance(sample), frames_of(sample))
+  (beats, frames) = (model.dance(sample), sample.frames())
   panels = read_panels(sample.report(:diagram(every, excerpt.bars())).text)
   wanted = List.filled_by(beats.size, index => index).filter(index => excerpt.has(beats[index]))
   var done = 0

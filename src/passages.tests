@@ -1,5 +1,5 @@
 import ./figures
-import ./helpers { danced }
+import ./helpers { danced, first_dance, last_pose }
 import ./samples { Sample }
 
 test "phrases are numbered, and bars count through the dance" {
@@ -19,11 +19,6 @@ test "place, facing and free foot carry over from where the music cut a figure o
 expect danced(["A: double, up 9999"]) fails Mistake {
   line: 3,
   message: "this takes No. 1 over 10000 paces from the set",
-}
-
-fn last_pose(lines: [Str], dancer: Dancer) -> Pose {
-  frames = danced(lines).flat_map(passage => passage.frames)
-  frames[frames.size - 1].action(dancer).after
 }
 
 test "eight eighths of a circle end at home, where facing home changes nothing" {
@@ -110,8 +105,7 @@ test "after renumbering, each dancer does just what her number's first holder wo
     .replace("tune T:\n", "step leap: jump\ntune T:\n Shuffle: 1 bar of 1 beat\n")
     .replace(" tune: T\n", " tune: T\n{shuffle}  renumber\n")
 
-  written = book.read(source)
-  shuffled = set_to_music(written, written.sides[1], written.dances[0])[1..]
+  shuffled = first_dance(source, side: 1)[1..]
   for phrase, passage in sample.passages() {
     for beat, frame in passage.frames {
       other = shuffled[phrase].frames[beat]

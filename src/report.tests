@@ -1,12 +1,9 @@
 // Tries the rules on generated dances, from the text of a file to the text of its report.
 import ./floor { Point }
+import ./helpers { report_on }
 import ./model { Beat }
 import ./performance
 import ./samples { Change, Figure, Line, Music, Role, Sample, Section, Team }
-
-fn check(source: Str) -> Report {
-  write(book.read(source), Request { view: :problems_only, dance: none, side: none })
-}
 
 fn number_after(line: Str, marker: Str) -> Int {
   rest = line.cut_text(marker).1 else panic("no '{marker}' in '{line}'")
@@ -142,7 +139,7 @@ fn closest(a: performance.Action, b: performance.Action) -> F64 {
 test "each meeting is told on the beat where it begins" (sample: Sample) {
   beats = model.dance(sample)
   meetings = messages(sample, beats).filter(message => message.text.contains("are on one spot"))
-  frames = sample.passages().flat_map(passage => passage.frames)
+  frames = sample.frames()
   for a in 1..=6 {
     for b in a + 1..=6 {
       told = meetings.filter(message => message.who == [a, b]).map(message => message.start)
@@ -171,13 +168,13 @@ test "the verdict counts the messages, which are in the order of the music" (sam
   )
 
   // Another side's ways make no difference to this one's problems.
-  expect check(sample.file()).text.ends_with(written.text)
+  expect report_on(sample.file()).text.ends_with(written.text)
 }
 
 // After the first phrase, each figure begins from wherever the one before was cut off or ended.
 test "a mirrored dance is the original's reflection" (sample: Sample) {
-  original = sample.passages().flat_map(passage => passage.frames)
-  reflected = sample.passages("mirrored:").flat_map(passage => passage.frames)
+  original = sample.frames()
+  reflected = sample.frames("mirrored:")
   for beat, frame in original {
     for index, partner in [2, 1, 4, 3, 6, 5] {
       (pose, image) = (frame.actions[index].after, reflected[beat].action(partner).after)
@@ -208,5 +205,5 @@ test "a damaged file is danced or refused, and never crashes" (position: u16, ne
   var damaged = copy vale
   index = Int(position) * 37 % damaged.size
   if new_byte is some(byte) { damaged[index] = byte } else { _ = damaged.remove(index) }
-  _ = check(damaged.utf8_lossy()) catch _ { return }
+  _ = report_on(damaged.utf8_lossy()) catch _ { return }
 }

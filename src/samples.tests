@@ -1,9 +1,10 @@
 // Dances for tests to generate, and the text of a file that holds one.
-import ./book
 import ./floor { Hand, Point }
+import ./helpers { first_dance, report_on }
 import ./model
 import ./passages { Passage }
-import ./report { Report, Request, View }
+import ./performance { Frame }
+import ./report { Report, View }
 
 pub table Role  | text: Str       | members: Str {
   tops          | "tops"          | "12"
@@ -200,16 +201,19 @@ fn Team.definition(self) -> Text {
 }
 
 pub fn Sample.report(self, view: View, prefix: Str = "") -> Report {
-  report.write(book.read(@file(prefix)), Request { view, dance: none, side: "Vale" })
+  report_on(@file(prefix), view, side: "Vale")
 }
 
 pub fn Sample.passages(self, prefix: Str = "") -> List<Passage> {
-  written = book.read(@file(prefix))
-  passages.set_to_music(written, written.sides[1], written.dances[0])
+  first_dance(@file(prefix), side: 1)
 }
 
-// Returns where each dancer is after each beat of the dance that was checked.
+// Returns every beat of the dance that was checked.
+pub fn Sample.frames(self, prefix: Str = "") -> List<Frame> {
+  @passages(prefix).flat_map(passage => passage.frames)
+}
+
+// Returns where each dancer is after each of those beats.
 pub fn Sample.spots(self) -> List<List<Point>> {
-  frames = @passages().flat_map(passage => passage.frames)
-  frames.map(frame => frame.actions.map(action => action.after.at))
+  @frames().map(frame => frame.actions.map(action => action.after.at))
 }

@@ -1,10 +1,8 @@
 // Which row of a crib sheet a note goes on.
 import server/scenarios { CommandResult }
-import ../book
 import ../crib
-import ../helpers { danced }
+import ../helpers { Columns, danced, first_dance }
 import ../main { run_on }
-import ../passages
 import ./dance_file { DanceFile }
 
 with scenarios
@@ -165,8 +163,7 @@ fn Lesson.sheet(self) -> Text {
   source.add(if @is_mirrored { "  mirrored: s x{@count}" } else { "  s x{@count}" })
   if @has_own_note { source.add(" \"own\"") }
 
-  written = book.read(source)
-  crib.write(passages.set_to_music(written, written.sides[0], written.dances[0]), 1)
+  crib.write(first_dance(source), 1)
 }
 
 data StepRow { time: Text, dance: Text, beats: Int, has_ending: Bool = false }
@@ -174,19 +171,16 @@ data StepRow { time: Text, dance: Text, beats: Int, has_ending: Bool = false }
 // Returns the rows of the step, without those of the wait before it or the gap after it.
 fn read_rows(sheet: Str) -> List<StepRow> {
   lines = sheet.lines()
-  edges = ["bar.beat", "dance", "feet", "ending"].map(name => {
-    lines[0].find_bytes(name) else panic("no column for {name}")
-  })
-
-  lines[3..].filter(line => line.get(edges[2]) != '.').map(line => {
-    padded = line.pad_end(edges[3])
-    StepRow {
-      time: padded[edges[0]..edges[1]].trim(),
-      dance: padded[edges[1]..edges[2]].trim().trim_suffix(" (cut off)"),
-      beats: padded[edges[2]..edges[3]].count("jump"),
-      has_ending: line.size > edges[3],
-    }
-  })
+  columns = Columns(lines[0])
+  lines[3..]
+    .map(line => columns.cut(line))
+    .filter(cells => not cells.feet.starts_with("."))
+    .map(cells => StepRow {
+      time: cells.time,
+      dance: cells.dance.trim_start().trim_suffix(" (cut off)"),
+      beats: cells.feet.count("jump"),
+      has_ending: cells.ending != "",
+    })
 }
 
 // Returns the note of the line that begins on each beat of the move, if there's one.

@@ -1,9 +1,8 @@
 // Which files are refused, and how odd spaces and line breaks are read.
 import server/scenarios
-import ../book
+import ../helpers { report_on }
 import ../main { refusal, run_on }
 import ../outline { Mistake }
-import ../report { Request }
 
 with scenarios
 
@@ -34,8 +33,7 @@ test "a side's own step can't be called 'stand'" {
 }
 
 fn crib_of(source: Str) -> Text {
-  file = "tune T: A: 1 bar\ndance D:\n tune: T\n A:\n{source}"
-  report.write(book.read(file), Request { view: :crib("1"), dance: none, side: none }).text
+  report_on("tune T: A: 1 bar\ndance D:\n tune: T\n A:\n{source}", :crib("1")).text
 }
 
 test "a line that's indented with a wide space is in the block that it's under" {
