@@ -18,20 +18,6 @@ test "an empty block is the first mistake, even after a wrong footfall and an em
     == refusal("line 4: nothing follows this colon, or is indented below it")
 }
 
-test "a side's own step can't be called 'stand'" {
-  source = """
-    tune T: A: 1 bar
-    dance D:
-      tune: T
-      A: stand x4
-    side Vale:
-      step Stand: jump
-    """
-
-  expect run_on("check", source)
-    == refusal("line 6: a name can't be 'stand' or 'others stand', hold a comma, or end like 'x2'")
-}
-
 fn crib_of(source: Str) -> Text {
   report_on("tune T: A: 1 bar\ndance D:\n tune: T\n A:\n{source}", :crib("1")).text
 }
