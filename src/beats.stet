@@ -25,7 +25,11 @@ fn beat_rows(passage: Passage, side: Side, beat: Size) -> List<List<Text>> {
     row: List<Text> = [
       if dancer == 1 { passage.time_of(beat).short() } else { "" },
       side.label_as(dancer, frame.numbers),
-      if action.cue is some(index) { passage.score.cues[index].move.step } else { "(none)" },
+      if action.cue is some(index) {
+        passage.score.cues[index].move.step.spelled()
+      } else {
+        "(none)"
+      },
       footwork(action),
       if action.after.free is some(foot) { foot.name } else { "either" },
       describe_facing(number, action.after),

@@ -1,9 +1,9 @@
 // A teacher's whole file: its steps, figures, tunes, dances and sides.
 import unicode { name_key }
 import ./dancers { Dancer, everyone }
-import ./figures { Count, Part, Step }
+import ./figures { Count, Part }
 import ./floor { Hand }
-import ./moves { max_beats }
+import ./moves { Step, max_beats }
 import ./numbers { Numbers }
 import ./outline { Entry }
 
@@ -117,7 +117,7 @@ fn add_definition(edit definitions: Definitions, heading: Entry) {
   }
 
   body: Body = if kind_of(heading) == "step" {
-    :step(figures.read_step(heading))
+    :step(figures.read_step(name, heading))
   } else {
     :figure(figures.read_figure(heading))
   }

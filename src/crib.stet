@@ -197,7 +197,7 @@ fn cut_off_mark(passage: Passage, dancer: Dancer, run: Run) -> Text {
 }
 
 fn describe_cue(cue: Cue) -> Text {
-  var words = copy cue.move.step
+  var words: Text = cue.move.step.spelled()
   if cue.move.count > 1 { words.add(" x{cue.move.count}") }
   for direction in directions.write(cue.move.manner) { words.add(", {direction}") }
   words

@@ -1,8 +1,8 @@
 // Writes a figure out as a score, with one side's own stepping.
 import unicode { name_key }
 import ./book { Book, Definition, Side }
-import ./figures { Call, Count, Part, Step, nobody_in }
-import ./moves { Manner, Move, max_beats }
+import ./figures { Call, Count, Part, nobody_in }
+import ./moves { Manner, Step, max_beats }
 import ./outline { Mistake }
 import ./score { Score }
 
@@ -115,23 +115,20 @@ fn Expander.combine(edit self, parts: [Part], joining: Joining, line: Int) -> Sc
 }
 
 fn Expander.call(edit self, call: Call, line: Int) -> Score {
-  key = name_key(call.name)
-  if key == "stand" {
-    return @step("stand", Step { footfalls: [:stand] }, call, line)
-  }
-
-  definition = @find(key) else fail Mistake(line, "there's no step or figure called '{call.name}'")
+  :defined(name) = call.name else return @step(moves.stand, call, line)
+  definition =
+    @find(name_key(name)) else fail Mistake(line, "there's no step or figure called '{name}'")
   match definition.body {
-    :step(step) => @step(definition.name, step, call, line)
+    :step(step) => @step(step, call, line)
     :figure(body) => {
       if call.manner != Manner {} or not call.notes.is_empty() {
-        fail Mistake(line, "'{call.name}' is a figure, and only a step takes directions or a note")
+        fail Mistake(line, "'{name}' is a figure, and only a step takes directions or a note")
       }
 
       // Everyone has a part in a `renumber`.
       once = @figure(definition.name, body, line)
       if once.renumbers.is_empty() and not once.cues.any(cue => call.cast.has(cue.number)) {
-        fail Mistake(line, "'{call.name}' has a part for {nobody_in(call.cast)}")
+        fail Mistake(line, "'{name}' has a part for {nobody_in(call.cast)}")
       }
 
       @count_written(room_for(once), line)
@@ -140,7 +137,7 @@ fn Expander.call(edit self, call: Call, line: Int) -> Score {
   }
 }
 
-fn Expander.step(edit self, name: Str, step: Step, call: Call, line: Int) -> Score {
+fn Expander.step(edit self, step: Step, call: Call, line: Int) -> Score {
   if call.manner.travel is not none and step.footfalls.all(footfall => footfall is :stand) {
     fail Mistake(line, "a dancer can turn while standing, but needs a step to travel")
   }
@@ -155,16 +152,7 @@ fn Expander.step(edit self, name: Str, step: Step, call: Call, line: Int) -> Sco
 
   check_size(beats, 6 * beats, line)
   @count_written(6 * beats, line)
-  move = Move {
-    step: name,
-    count: call.count,
-    footfalls: List.filled_by(beats, beat => step.footfalls[beat % step.footfalls.size]),
-    lead: @side.lead,
-    manner: call.manner,
-    notes: step.notes + call.notes,
-  }
-
-  Score.of(move, line)
+  Score.of(step.danced(call.count, @side.lead, call.manner, call.notes), line)
 }
 
 fn Expander.figure(edit self, name: Str, body: Part, line: Int) -> Score {

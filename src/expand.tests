@@ -7,7 +7,14 @@ fn score_of(source: Str) -> Score {
   written = book.read(source + "\nstep single: step hop \"wave left\"")
   var expander = Expander(written, written.sides[0])
   expander.check_figures()
-  call = Call { name: "it", count: 1, manner: Manner {}, notes: [], cast: dancers.everyone }
+  call = Call {
+    name: :defined("it"),
+    count: 1,
+    manner: Manner {},
+    notes: [],
+    cast: dancers.everyone,
+  }
+
   expander.score(Part { line: 0, form: :call(call) })
 }
 
@@ -18,7 +25,7 @@ fn mistake_in(source: Str) -> Text {
 
 test "a count makes one long move of a step, and repeats a figure" {
   cues = score_of("figure it: inner x2\nfigure inner: 3: Single x3").cues
-  expect cues.map(cue => "{cue.number} {cue.figure} {cue.start}..{cue.end()}")
+  expect cues.map(cue => "{cue.number} {cue.figure.spelled()} {cue.start}..{cue.end()}")
     == ["3 it 0..6", "3 it 6..12"]
 }
 

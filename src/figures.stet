@@ -3,17 +3,15 @@ import unicode { name_key }
 import ./dancers { Number, everyone, odds, partner }
 import ./directions
 import ./feet { Footfall }
-import ./moves { Manner, Note, Subject, max_beats }
+import ./moves { Manner, Note, Step, Subject, max_beats }
+import ./names { Name }
 import ./outline { Entry }
 
 pub type Count = Int where 1 <= it <= max_beats
 
-// A step of no beats could be repeated without limit, since the limits on a figure count beats.
-pub data Step { footfalls: List<Footfall>, notes: List<Note> = [] } where not footfalls.is_empty()
-
 // A line such as `double x2, forward 1`, which names a step or a figure.
 pub data Call {
-  name: Text,
+  name: Name,
   count: Count,
   manner: Manner,
   notes: List<Note>,
@@ -35,7 +33,7 @@ pub type Form =
 // Returns the `name_key` of the step or figure on each of this part's lines.
 pub fn Part.names(self) -> List<Text> {
   match @form {
-    :call(call) => [name_key(call.name)]
+    :call(call) => [name_key(call.name.spelled())]
     :renumber => []
     :sequence(parts) | :together(parts, _) => parts.flat_map(part => part.names())
     :repeated(_, inner) | :only(_, inner) | :mirrored(inner) | :partners_mirror(inner) =>
@@ -43,7 +41,7 @@ pub fn Part.names(self) -> List<Text> {
   }
 }
 
-pub fn read_step(heading: Entry) -> Step {
+pub fn read_step(name: Str, heading: Entry) -> Step {
   var footfalls = List<Footfall>(), notes = List<Note>()
   for entry in heading.children {
     if not entry.children.is_empty() { fail entry.mistake("a step holds only footfalls") }
@@ -61,7 +59,7 @@ pub fn read_step(heading: Entry) -> Step {
     notes.append(notes_of(entry, about))
   }
 
-  Step { footfalls, notes }
+  Step { name: :defined(name), footfalls, notes }
 }
 
 pub fn read_figure(heading: Entry) -> Part { read_sequence(heading, everyone) }
@@ -152,7 +150,7 @@ fn read_line(entry: Entry, cast: [Number]) -> Form {
   }
 
   :call(Call {
-    name,
+    name: Name(name),
     count: if count is some(digits) { read_count(entry, digits) } else { 1 },
     manner: directions.read(clauses[1..], entry.line),
     notes: notes_of(entry, :whole_move),

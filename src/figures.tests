@@ -6,13 +6,14 @@ fn mistake_in(body: Str) -> Text {
 }
 
 test "a step may take several lines, each with its note" {
-  step = read_step(outline.read("step slow:\n  Left hold \"down\"\n  jump \"up\"")[0])
+  step = read_step("slow", outline.read("step slow:\n  Left hold \"down\"\n  jump \"up\"")[0])
   expect step == Step {
+    name: :defined("slow"),
     footfalls: [:left, :hold, :jump],
     notes: [Note("down", :line(0)), Note("up", :line(2))],
   }
 
-  expect read_step(outline.read("step odd:\n  hop\n  skip")[0]) fails outline.Mistake {
+  expect read_step("odd", outline.read("step odd:\n  hop\n  skip")[0]) fails outline.Mistake {
     line: 3,
     ..,
   }
@@ -28,14 +29,14 @@ test "a step that holds only a wide space is refused" {
 
 test "a call has a name, a count and directions" {
   expect form_of("Side Step x3, facing in") == :call(Call {
-    name: "Side Step",
+    name: :defined("Side Step"),
     count: 3,
     manner: Manner { aim: :inward },
     notes: [],
     cast: everyone,
   })
 
-  expect form_of("the xylophone") is :call(call) and call.name == "the xylophone"
+  expect form_of("the xylophone") is :call(call) and call.name == :defined("the xylophone")
 }
 
 test "roles add up in a list, and narrow when they're nested" {
@@ -66,9 +67,9 @@ test "a note is refused just when a [ comes after its last ]" (marks: List<Mark>
 
   step = outline.read("step a:\n hop \"{note}\"")[0]
   if is_open {
-    expect read_step(step) fails outline.Mistake { line: 2, .. }
+    expect read_step("a", step) fails outline.Mistake { line: 2, .. }
   } else {
-    _ = read_step(step)
+    _ = read_step("a", step)
   }
 }
 

@@ -148,8 +148,8 @@ fn one_beat(number: Number, start: Size, take manner: Manner) -> Cue {
     })
   }
 
-  move = Move { step: "walk", count: 1, footfalls: [:step], lead: :left, manner }
-  Cue { number, start, move, line: 1, figure: "walk" }
+  move = Move { step: :defined("walk"), count: 1, footfalls: [:step], lead: :left, manner }
+  Cue { number, start, move, line: 1, figure: :defined("walk") }
 }
 
 test "after any run of moves, a place is plain geometry's to the nearest hundredth" (duet: Duet) {

@@ -3,6 +3,7 @@ import unicode
 import ./dancers { Number, partner }
 import ./feet { Footfall }
 import ./floor { Distance, Hand }
+import ./names { Name }
 
 // No figure or dance is longer than this, which is some seven hours of music. Without a limit, a
 // mistyped count could use up all of the machine's memory.
@@ -56,13 +57,40 @@ pub data Manner {
   turn: Turn? = none,
 }
 
+// A step of no beats could be repeated without limit, since the limits on a figure count beats.
+pub data Step { name: Name, footfalls: List<Footfall>, notes: List<Note> = [] }
+  where not footfalls.is_empty()
+
+// The one ready-made step, which `others stand` also uses.
+pub const stand = Step { name: :stand, footfalls: [:stand] }
+
 pub data Move {
-  step: Text,
+  step: Name,
   count: Int,                 // how many of that step
   footfalls: List<Footfall>,  // one for each beat of the whole move
   lead: Hand,
   manner: Manner = Manner {},
   notes: List<Note> = [],  // the step's, line by line, and then that of the line that uses it
+}
+
+pub fn Step.danced(
+  self,
+  count: Size,
+  lead: Hand,
+  manner: Manner = Manner {},
+  notes: [Note] = [],
+) -> Move {
+  claim result.footfalls.size == @footfalls.size * count and result.manner == manner
+  claim every footfall in result.footfalls { @footfalls.has(footfall) }
+
+  Move {
+    step: @name,
+    count,
+    footfalls: List.filled_by(@footfalls.size * count, beat => @footfalls[beat % @footfalls.size]),
+    lead,
+    manner,
+    notes: @notes + notes,
+  }
 }
 
 pub fn Move.beats(self) -> Size { @footfalls.size }
@@ -84,13 +112,9 @@ pub spec fn Move.circles_at_most_an_eighth_a_beat(self) -> Bool {
   }
 }
 
-pub fn stand(beats: Size) -> Move {
-  Move { step: "stand", count: beats, footfalls: List.filled(beats, Footfall.stand), lead: :left }
-}
-
-// Whether this is the ready-made `stand`, with no direction or note. No other step has that name.
+// Whether this is the ready-made `stand`, with no direction or note.
 pub fn Move.is_plain_stand(self) -> Bool {
-  @step == "stand" and @manner == Manner {} and @notes.is_empty()
+  @step is :stand and @manner == Manner {} and @notes.is_empty()
 }
 
 // This carries the proofs about mirrored footfalls and manners over to a whole move.

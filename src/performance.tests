@@ -3,8 +3,8 @@ import ./moves { Manner, Move, Shift }
 
 fn walk(number: Number, start: Size, beats: Size, manner: Manner) -> Cue {
   footfalls = List.filled(beats, Footfall.step)
-  move = Move { step: "walk", count: 1, footfalls, lead: :left, manner }
-  Cue { number, start, move, line: 7, figure: "walk" }
+  move = Move { step: :defined("walk"), count: 1, footfalls, lead: :left, manner }
+  Cue { number, start, move, line: 7, figure: :defined("walk") }
 }
 
 fn up(distance: floor.Distance) -> Manner { Manner { travel: :by(Shift { up: distance }) } }

@@ -2,13 +2,14 @@
 // together and mirrored.
 import ./dancers { Number, everyone, odds, partner }
 import ./moves { Move }
+import ./names { Name }
 
 pub data Cue {
   number: Number,  // the move is for whoever holds this
   start: Size,     // in beats, from 0
   move: Move,
   line: Int,                  // where the move is written
-  figure: Text,               // the outermost figure that it's part of, or else its step
+  figure: Name,               // the outermost figure that it's part of, or else its step
   is_mirrored: Bool = false,  // whether that figure is danced mirrored
 }
 
@@ -209,7 +210,7 @@ pub fn Score.stand_others(edit self, line: Int) {
   }
 
   others = everyone.filter(number => not @cues.any(cue => cue.number == number))
-  @add_alongside(Score.of(moves.stand(@beats), line).only(others))
+  @add_alongside(Score.of(moves.stand.danced(@beats, :left), line).only(others))
 }
 
 pub fn Score.name_as(edit self, figure: Str) {
@@ -221,19 +222,18 @@ pub fn Score.name_as(edit self, figure: Str) {
   }
 
   for edit cue in @cues {
-    cue.figure = figure
+    cue.figure = :defined(figure)
     cue.is_mirrored = false
   }
 }
 
 // Names each figure once. Standing is only worth a mention if there's nothing else.
 pub fn figure_names(cues: [Cue]) -> List<Text> {
-  var names = Set<Text>()
+  var found = Set<Text>()
   for cue in cues {
-    if cue.figure != "stand" {
-      names.add(if cue.is_mirrored { "{cue.figure} (mirrored)" } else { cue.figure })
-    }
+    :defined(figure) = cue.figure else continue
+    found.add(if cue.is_mirrored { "{figure} (mirrored)" } else { figure })
   }
 
-  if names.is_empty() and not cues.is_empty() { ["stand"] } else { names.keys() }
+  if found.is_empty() and not cues.is_empty() { [Name.stand.spelled()] } else { found.keys() }
 }

@@ -2,13 +2,15 @@ import ./feet
 
 fn walk(beats: Size) -> Score {
   footfalls = List.filled(beats, feet.Footfall.step)
-  Score.of(Move { step: "walk", count: 1, footfalls, lead: :left }, 1)
+  Score.of(Move { step: :defined("walk"), count: 1, footfalls, lead: :left }, 1)
 }
 
 // Lists each cue's dancer, lead foot, step and beats.
 fn summary(score: Score) -> Text {
   score.cues
-    .map(cue => "{cue.number} {cue.move.lead.name} {cue.move.step} {cue.start}..{cue.end()}")
+    .map(
+      cue => "{cue.number} {cue.move.lead.name} {cue.move.step.spelled()} {cue.start}..{cue.end()}"
+    )
     .join(", ")
 }
 
