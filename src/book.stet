@@ -4,6 +4,7 @@ import ./dancers { Dancer, everyone }
 import ./figures { Count, Part }
 import ./floor { Hand }
 import ./moves { Step, max_beats }
+import ./names { why_refused }
 import ./numbers { Numbers }
 import ./outline { Entry }
 
@@ -106,15 +107,7 @@ fn add_new<T>(edit known: Map<Text, T>, entry: Entry, name: Str, take value: T) 
 
 fn add_definition(edit definitions: Definitions, heading: Entry) {
   name = name_of(heading)
-  if not figures.can_be_called(name) {
-    fail heading.mistake(
-      "a name can't be 'stand' or 'others stand', hold a comma, or end like 'x2'"
-    )
-  }
-
-  if name_key(name) == "renumber" {
-    fail heading.mistake("a step or figure can't be called 'renumber'")
-  }
+  if why_refused(name) is some(reason) { fail heading.mistake(reason) }
 
   body: Body = if kind_of(heading) == "step" {
     :step(figures.read_step(name, heading))

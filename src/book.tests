@@ -24,7 +24,8 @@ test "mistakes in definitions" {
   expect mistake_in("jig a: b") == "1: expected 'step', 'figure', 'tune', 'dance' or 'side'"
   expect mistake_in(each("dance: a", "dance a")) == "1: expected a name and a colon after 'dance'"
   expect mistake_in("step a: hop\nfigure A: b") == "2: 'A' is defined twice"
-  expect mistake_in("step {each("stand", "a, b", "a x2")}: hop").starts_with("1: a name can't")
+  expect mistake_in("step {each("stand", "Others Stand", "a, b", "a x2")}: hop")
+    .starts_with("1: a name can't")
   expect mistake_in("tune a: A: 4").starts_with("1: expected a length")
   expect mistake_in("tune a: A") == "1: expected a colon and one value after 'A'"
 }

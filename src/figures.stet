@@ -4,7 +4,7 @@ import ./dancers { Number, everyone, odds, partner }
 import ./directions
 import ./feet { Footfall }
 import ./moves { Manner, Note, Step, Subject, max_beats }
-import ./names { Name }
+import ./names { Keyword, Name, split_count }
 import ./outline { Entry }
 
 pub type Count = Int where 1 <= it <= max_beats
@@ -107,7 +107,9 @@ pub fn nobody_in(cast: [Number]) -> Text {
 fn read_together(heading: Entry, cast: [Number]) -> Form {
   var parts = List<Part>(), others_stand_line: Int? = none
   for entry in heading.children {
-    if entry.key() == "others stand" and entry.children.is_empty() and entry.note is none {
+    if Keyword.of(entry.text) == :others_stand
+        and entry.children.is_empty()
+        and entry.note is none {
       others_stand_line = entry.line
     } else {
       parts.push(read_part(entry, cast))
@@ -137,15 +139,16 @@ fn read_roles(heading: Entry) -> List<Number> {
 }
 
 fn read_line(entry: Entry, cast: [Number]) -> Form {
-  if entry.key() == "renumber" and entry.note is none { return :renumber }
+  keyword = Keyword.of(entry.text)
+  if keyword == :renumber and entry.note is none { return :renumber }
 
-  if entry.key() == "others stand" {
+  if keyword == :others_stand {
     fail entry.mistake("'others stand' goes on a line by itself, directly inside 'together'")
   }
 
   clauses = entry.text.split(',').list()
   (name, count) = split_count(clauses[0].trim())
-  if name_key(name) == "renumber" {
+  if Keyword.of(name) == :renumber {
     fail entry.mistake("'renumber' goes on a line by itself, with no count, directions or note")
   }
 
@@ -156,21 +159,6 @@ fn read_line(entry: Entry, cast: [Number]) -> Form {
     notes: notes_of(entry, :whole_move),
     cast,
   })
-}
-
-// Whether a line that consists of this name would be read as that name.
-pub fn can_be_called(name: Str) -> Bool {
-  not name.has(',')
-    and split_count(name).1 is none
-    and name.lower_ascii() is not "stand" | "others stand"
-}
-
-// Splits `double x2` into its name and its digits.
-fn split_count(text: Str) -> (Str, Str?) {
-  (name, some(last)) = text.cut_last(' ') else return (text, none)
-  digits = last.strip_prefix("x") else last.strip_prefix("X") else return (text, none)
-  if digits.is_empty() or not digits.bytes.all(c => c.is_digit()) { return (text, none) }
-  (name, digits)
 }
 
 pub fn read_count(entry: Entry, digits: Str) -> Count {
