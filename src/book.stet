@@ -75,7 +75,7 @@ pub fn Book.first_unused(self, side: Side) -> Definition? {
 pub fn read(source: Str) -> Book {
   var definitions: Definitions = Map(), tunes = Map<Text, Tune>(), sides = Map<Text, Side>()
   var dances = Map<Text, Entry>()
-  for entry in outline.read(source) {
+  for entry in outline.read(source, may_be_empty) {
     match kind_of(entry) {
       "step" | "figure" => add_definition(edit definitions, entry)
       "tune" => add_new(edit tunes, entry, name_of(entry), read_tune(entry))
@@ -92,6 +92,9 @@ pub fn read(source: Str) -> Book {
     sides: if sides.is_empty() { [Side {}] } else { sides.values() },
   }
 }
+
+// Each of a side's lines is optional, but its name isn't.
+fn may_be_empty(heading: Entry) -> Bool { kind_of(heading) == "side" and heading.text.has(' ') }
 
 fn kind_of(heading: Entry) -> Text { heading.text.cut(' ').0.lower_ascii() }
 
@@ -149,12 +152,9 @@ fn read_phrase(entry: Entry) -> Phrase {
 }
 
 fn read_dance(heading: Entry, tunes: Map<Text, Tune>) -> Dance {
-  first = heading.children[0]
-  if first.key() != "tune" or heading.children.size == 1 {
-    fail first.mistake(
-      "a dance has 'tune: NAME', and then a line for each phrase, such as 'A: foot up'"
-    )
-  }
+  expected = "a dance has 'tune: NAME', and then a line for each phrase, such as 'A: foot up'"
+  first = heading.children.first() else fail heading.mistake(expected)
+  if first.key() != "tune" or heading.children.size == 1 { fail first.mistake(expected) }
 
   tune_name = value_of(first)
   tune =

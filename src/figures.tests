@@ -1,4 +1,6 @@
-fn form_of(body: Str) -> Form { read_part(outline.read(body)[0], everyone).form }
+fn entry_of(source: Str) -> Entry { outline.read(source, _ => false)[0] }
+
+fn form_of(body: Str) -> Form { read_part(entry_of(body), everyone).form }
 
 fn mistake_in(body: Str) -> Text {
   _ = form_of(body) catch e { return "{e.line}: {e.message}" }
@@ -6,14 +8,14 @@ fn mistake_in(body: Str) -> Text {
 }
 
 test "a step may take several lines, each with its note" {
-  step = read_step("slow", outline.read("step slow:\n  Left hold \"down\"\n  jump \"up\"")[0])
+  step = read_step("slow", entry_of("step slow:\n  Left hold \"down\"\n  jump \"up\""))
   expect step == Step {
     name: :defined("slow"),
     footfalls: [:left, :hold, :jump],
     notes: [Note("down", :line(0)), Note("up", :line(2))],
   }
 
-  expect read_step("odd", outline.read("step odd:\n  hop\n  skip")[0]) fails outline.Mistake {
+  expect read_step("odd", entry_of("step odd:\n  hop\n  skip")) fails outline.Mistake {
     line: 3,
     ..,
   }
@@ -21,7 +23,7 @@ test "a step may take several lines, each with its note" {
 
 test "a step that holds only a wide space is refused" {
   space = each("\u{2003}", "\u{3000}")
-  expect outline.read("step blank: {space}") fails outline.Mistake {
+  expect entry_of("step blank: {space}") fails outline.Mistake {
     line: 1,
     message: "nothing follows this colon, or is indented below it",
   }
@@ -65,7 +67,7 @@ test "a note is refused just when a [ comes after its last ]" (marks: List<Mark>
   message = "2: this note has a '[' with no ']' to close it"
   expect mistake_in("twice:\n a \"{note}\"") == if is_open { message } else { "none" }
 
-  step = outline.read("step a:\n hop \"{note}\"")[0]
+  step = entry_of("step a:\n hop \"{note}\"")
   if is_open {
     expect read_step("a", step) fails outline.Mistake { line: 2, .. }
   } else {

@@ -25,13 +25,14 @@ const max_nesting = 100
 
 type Line { number: Int, indent: Text, pieces: List<Text>, note: Text?, opens_block: Bool }
 
-pub fn read(source: Str) -> List<Entry> {
+// A block has to hold something, unless it's at the top level and `may_be_empty` says otherwise.
+pub fn read(source: Str, may_be_empty: fn(Entry) -> Bool) -> List<Entry> {
   var lines = Deque<Line>()
   for index, text in source.trim_prefix("\u{feff}").lines() {
     if read_line(index + 1, text) is some(line) { lines.push_back(line) }
   }
 
-  entries = read_block(edit lines, "", 0)
+  entries = read_block(edit lines, "", 0, may_be_empty)
   if lines.first() is some(stray) {
     fail Mistake(stray.number, "this line isn't lined up with those above it, or under a colon")
   }
@@ -91,17 +92,28 @@ fn split_note(number: Int, text: Str) -> (Text, Text?) {
   (code, note.replace("\t", " "))
 }
 
-fn read_block(edit lines: Deque<Line>, indent: Str, depth: Int) -> List<Entry> {
+fn read_block(
+  edit lines: Deque<Line>,
+  indent: Str,
+  depth: Int,
+  may_be_empty: fn(Entry) -> Bool,
+) -> List<Entry> {
   var entries = List<Entry>()
   while lines.first()?.indent == indent and lines.pop_front() is some(line) {
-    entries.push(read_entry(edit lines, line, 0, depth))
+    entries.push(read_entry(edit lines, line, 0, depth, may_be_empty))
   }
 
   entries
 }
 
 // Reads the entry that begins at one of a line's pieces, with all that's inside it.
-fn read_entry(edit lines: Deque<Line>, line: Line, piece: Size, depth: Int) -> Entry {
+fn read_entry(
+  edit lines: Deque<Line>,
+  line: Line,
+  piece: Size,
+  depth: Int,
+  may_be_empty: fn(Entry) -> Bool,
+) -> Entry {
   if depth == max_nesting {
     fail Mistake(line.number, "blocks are nested more than {max_nesting} deep")
   }
@@ -109,16 +121,15 @@ fn read_entry(edit lines: Deque<Line>, line: Line, piece: Size, depth: Int) -> E
   var entry = Entry { line: line.number, text: line.pieces[piece] }
   entry.has_colon = piece + 1 < line.pieces.size or line.opens_block
   if piece + 1 < line.pieces.size {
-    entry.children.push(read_entry(edit lines, line, piece + 1, depth + 1))
+    entry.children.push(read_entry(edit lines, line, piece + 1, depth + 1, may_be_empty))
   } else if line.opens_block {
     indent: Text = lines.first()?.indent else ""
     if indent == line.indent or not indent.starts_with(line.indent) {
-      // Only a side's block may be empty.
-      if depth == 0 and entry.text.lower_ascii().starts_with("side ") { return entry }
+      if depth == 0 and may_be_empty(entry) { return entry }
       fail entry.mistake("nothing follows this colon, or is indented below it")
     }
 
-    entry.children = read_block(edit lines, indent, depth + 1)
+    entry.children = read_block(edit lines, indent, depth + 1, may_be_empty)
   } else {
     entry.note = line.note
   }

@@ -5,12 +5,18 @@ fn shape(entries: [Entry]) -> Text {
 }
 
 fn shape_of(source: Str) -> Text {
-  shape(read(source)) catch e { "{e.line}: {e.message}" }
+  shape(read(source, _ => false)) catch e { "{e.line}: {e.message}" }
 }
 
 test "a block is the same on one line or indented" {
   source = each("a: b: c\nd", "a: b:\n  c\nd", "a:\r\n\tb:\r\n\r\n # why\r\n\t\tc\r\nd\r\n")
   expect shape_of(source) == "a(b(c())) d()"
+}
+
+test "a block may be empty only at the top level, and only if the caller allows it" {
+  expect shape(read("a:\nb: c", entry => entry.text == "a")) == "a() b(c())"
+  expect read("a:\nb:", entry => entry.text == "a") fails Mistake { line: 2, .. }
+  expect read(each("b: a:", "b:\n a:"), _ => true) fails Mistake { .. }
 }
 
 test "a note may hold anything but a quote" {
@@ -52,7 +58,7 @@ test "a file reads the same with any kinds of space" (seed: u64) {
     retyped.add("\n")
   }
 
-  expect read(retyped) == read(vale)
+  expect read(retyped, _ => false) == read(vale, _ => false)
 }
 
 test "each kind of line break ends its line or is refused, wherever it is" {
