@@ -6,37 +6,42 @@ import ./figures { Count }
 import ./moves { Note }
 import ./numbers { Numbers }
 import ./passages { Passage }
+import ./performance { Frame }
 import ./score { Cue }
 import ./wording { describe_facing, describe_place, footwork }
 
 // One line of a sheet. A cell that has nothing in it is left blank.
 data Row { time: Text = "", dance: Text = "", feet: Text = "", ending: Text = "" }
 
-fn Row.cells(take self) -> List<Text> {
-  Row { time, dance, feet, ending } = take self
-  [time, dance, feet, ending]
+// The cells of the rows so far.
+type Sheet { rows: List<List<Text>> = [] }
+
+fn Sheet.add(edit self, take row: Row) {
+  Row { time, dance, feet, ending } = take row
+  @rows.push([time, dance, feet, ending])
 }
 
 pub fn write(passages: [Passage], dancer: Dancer) -> Text {
-  var cells: List<List<Text>> = [["bar.beat", "dance", "feet", "ending"]]
+  var sheet = Sheet {}
+  sheet.add(Row { time: "bar.beat", dance: "dance", feet: "feet", ending: "ending" })
 
   // Headings go above their rows afterwards, so that a long one doesn't widen a column.
   var headings = Map<Int, Text>()
   for passage in passages {
     own_cues =
       passage.score.cues.filter(cue => passage.numbers_on(cue.start).holder(cue.number) == dancer)
-    headings[cells.size] = passage.heading(own_cues)
-    for row in take rows_of(passage, dancer) { cells.push(row.cells()) }
+    headings[sheet.rows.size] = passage.heading(own_cues)
+    sheet.add_passage(passage, dancer)
   }
 
-  aligned = unicode.format_table(cells, [])
-  var sheet = ""
+  aligned = unicode.format_table(sheet.rows, [])
+  var text = ""
   for index, line in aligned.lines() {
-    if headings.get(index) is some(heading) { sheet.add("\n{heading}\n") }
-    sheet.add("  {line}\n")
+    if headings.get(index) is some(heading) { text.add("\n{heading}\n") }
+    text.add("  {line}\n")
   }
 
-  sheet
+  text
 }
 
 // What a dancer's beat is part of. A gap is where she stands for want of a cue.
@@ -94,25 +99,22 @@ spec fn are_alike(passage: Passage, dancer: Dancer, first: Int, second: Int) -> 
       == passage.frames[second].numbers.held_by(dancer)
 }
 
-fn rows_of(passage: Passage, dancer: Dancer) -> List<Row> {
-  var rows = List<Row>()
-  add_new_number(edit rows, dancer, passage.numbers_before, passage.numbers_on(0))
+fn Sheet.add_passage(edit self, passage: Passage, dancer: Dancer) {
+  @add_new_number(dancer, passage.numbers_before, passage.numbers_on(0))
   for run in runs_of(passage, dancer) {
     match run.activity {
-      :wait => rows.push(wait_row(passage, dancer, run))
-      :move(cue) => rows.append(move_rows(passage, dancer, run, passage.score.cues[cue]))
-      :gap => rows.append(gap_rows(passage, dancer, run))
+      :wait => @add(wait_row(passage, dancer, run))
+      :move(cue) => @add_move(passage, dancer, run, passage.score.cues[cue])
+      :gap => @add_gap(passage, dancer, run)
     }
 
-    add_new_number(edit rows, dancer, passage.numbers_on(run.start), passage.numbers_on(run.end))
+    @add_new_number(dancer, passage.numbers_on(run.start), passage.numbers_on(run.end))
   }
-
-  rows
 }
 
-fn add_new_number(edit rows: List<Row>, dancer: Dancer, before: Numbers, after: Numbers) {
+fn Sheet.add_new_number(edit self, dancer: Dancer, before: Numbers, after: Numbers) {
   number = after.held_by(dancer)
-  if number != before.held_by(dancer) { rows.push(Row { dance: "now dancing as {number}" }) }
+  if number != before.held_by(dancer) { @add(Row { dance: "now dancing as {number}" }) }
 }
 
 fn wait_row(passage: Passage, dancer: Dancer, run: Run) -> Row {
@@ -121,7 +123,7 @@ fn wait_row(passage: Passage, dancer: Dancer, run: Run) -> Row {
     time: passage.time_of(run.start).short(),
     dance: "stand for {length}{cut_off_mark(passage, dancer, run)}",
     feet: ".",
-    ending: describe_ending(passage, dancer, run),
+    ending: describe_ending(passage.frames[run.end - 1], dancer),
   }
 }
 
@@ -133,55 +135,64 @@ fn describe_length(beats: Size, beats_per_bar: Count) -> Text {
   parts.join(" and ")
 }
 
-fn gap_rows(passage: Passage, dancer: Dancer, run: Run) -> List<Row> {
-  headed(["stand (see the problems)"], footfall_rows(passage, dancer, run, _ => none))
+fn Sheet.add_gap(edit self, passage: Passage, dancer: Dancer, run: Run) {
+  @add_headed(passage, dancer, ["stand (see the problems)"], spans_of(passage, run, _ => false))
 }
 
-// A move has a row for each bar that it's in, and more if its notes need them.
-fn move_rows(passage: Passage, dancer: Dancer, run: Run, cue: Cue) -> List<Row> {
+fn Sheet.add_move(edit self, passage: Passage, dancer: Dancer, run: Run, cue: Cue) {
   // The head is the move's name, and the notes that go just below it.
   var head: List<Text> = ["{describe_cue(cue)}{cut_off_mark(passage, dancer, run)}"]
   for note in cue.move.notes {
     if note.about is :whole_move | :line(0) { head.push(quoted(note)) }
   }
 
-  var rows =
-    footfall_rows(passage, dancer, run, beat => cue.move.line_note(beat - cue.start).map(quoted))
-  if cue.move.notes.all(note => note.about is :whole_move) { return headed(head, rows) }
+  if cue.move.notes.all(note => note.about is :whole_move) {
+    return @add_headed(passage, dancer, head, spans_of(passage, run, _ => false))
+  }
 
   // Here a note beside a later row is about that row, so the head can share only the first.
-  later = rows.split_off(1)
-  headed(head, rows) + later
+  notes = cue.move.line_notes()
+  spans = spans_of(passage, run, beat => notes[beat - cue.start] is not none)
+  @add_headed(passage, dancer, head, spans[..1])
+  for span in spans[1..] {
+    @add(footfall_row(passage, dancer, span, notes[span.start - cue.start].map(quoted) else ""))
+  }
 }
 
-// Writes the head down the dance column, from the first row, and adds rows if there are too few.
-fn headed(take head: List<Text>, take rows: List<Row>) -> List<Row> {
-  rows.grow_to(head.size, Row {})
-  for index, words in take head { rows[index].dance = words }
-  rows
-}
+// The beats of one row of a move or a gap.
+data Span { start: Size, end: Size, is_last: Bool }
 
-// A row begins at each bar, and at each beat that has a note. The last has the ending.
-fn footfall_rows(
-  passage: Passage,
-  dancer: Dancer,
-  run: Run,
-  note_on: fn(Size) -> Text?,
-) -> List<Row> {
-  var rows = List<Row>()
-  for beat in run.start..run.end {
-    time = passage.time_of(beat)
-    note = note_on(beat)
-    feet = footwork(passage.frames[beat].action(dancer))
-    if beat == run.start or time.beat == 1 or note is not none {
-      rows.push(Row { time: time.short(), dance: note else "", feet })
-    } else {
-      rows[rows.size - 1].feet.add(" {feet}")
+// A row begins at each bar, and at each beat that has a note.
+fn spans_of(passage: Passage, run: Run, has_note: fn(Size) -> Bool) -> List<Span> {
+  var spans = List<Span>(), start = run.start
+  for beat in run.start + 1..run.end {
+    if passage.time_of(beat).beat == 1 or has_note(beat) {
+      spans.push(Span { start, end: beat, is_last: false })
+      start = beat
     }
   }
 
-  rows[rows.size - 1].ending = describe_ending(passage, dancer, run)
-  rows
+  spans.push(Span { start, end: run.end, is_last: true })
+  spans
+}
+
+// The head goes down the dance column, beside the spans while there are any, and then by itself.
+fn Sheet.add_headed(edit self, passage: Passage, dancer: Dancer, head: [Text], spans: [Span]) {
+  for index, span in spans {
+    @add(footfall_row(passage, dancer, span, head.get(index) else ""))
+  }
+
+  for index in spans.size..head.size { @add(Row { dance: head[index] }) }
+}
+
+fn footfall_row(passage: Passage, dancer: Dancer, span: Span, take dance: Text) -> Row {
+  var feet = footwork(passage.frames[span.start].action(dancer))
+  for frame in passage.frames[span.start + 1..span.end] {
+    feet.add(" {footwork(frame.action(dancer))}")
+  }
+
+  ending = if span.is_last { describe_ending(passage.frames[span.end - 1], dancer) } else { "" }
+  Row { time: passage.time_of(span.start).short(), dance, feet, ending }
 }
 
 fn quoted(note: Note) -> Text { "  \"{note.text}\"" }
@@ -203,8 +214,7 @@ fn describe_cue(cue: Cue) -> Text {
   words
 }
 
-fn describe_ending(passage: Passage, dancer: Dancer, run: Run) -> Text {
-  frame = passage.frames[run.end - 1]
+fn describe_ending(frame: Frame, dancer: Dancer) -> Text {
   (number, pose) = (frame.numbers.held_by(dancer), frame.action(dancer).after)
   var words = "{describe_place(number, pose.at)}, facing {describe_facing(number, pose)}"
   if pose.free is some(foot) { words.add(", {foot.name} free") }

@@ -95,12 +95,15 @@ pub fn Step.danced(
 
 pub fn Move.beats(self) -> Size { @footfalls.size }
 
-// Returns the note of the step's line that begins on this beat of the move, counting from 0.
-pub fn Move.line_note(self, beat: Size) -> read Note? {
-  start = beat % (@beats() / @count)
-  index = @notes.partition_point(note => note.about is :line(earlier) and earlier < start)
-  note = try @notes.get(index)
-  if note.about == :line(start) { note } else { none }
+// Returns, for each beat of the move, the note of the step's line that begins on it.
+pub fn Move.line_notes(self) -> List<read Note?> {
+  var by_beat: List<read Note?> = List.filled(@beats(), none)
+  for note in @notes {
+    :line(start) = note.about else continue
+    for beat in start..@beats() by @beats() / @count { by_beat[beat] = note }
+  }
+
+  by_beat
 }
 
 // Dancers go straight within a beat, so a faster circle would cut past whoever is in its way.
