@@ -3,7 +3,7 @@ import unicode { name_key }
 import ./dancers { Number, everyone, odds, partner }
 import ./directions
 import ./feet { Footfall }
-import ./moves { Manner, Note, Step, Subject, max_beats }
+import ./moves { Manner, Note, Notes, Step, Subject, max_beats }
 import ./names { Keyword, Name, split_count }
 import ./outline { Entry }
 
@@ -14,7 +14,7 @@ pub data Call {
   name: Name,
   count: Count,
   manner: Manner,
-  notes: List<Note>,
+  notes: Notes,
   cast: List<Number>,  // those whose parts of it are kept by the blocks around the line
 }
 
@@ -42,7 +42,7 @@ pub fn Part.names(self) -> List<Text> {
 }
 
 pub fn read_step(name: Str, heading: Entry) -> Step {
-  var footfalls = List<Footfall>(), notes = List<Note>()
+  var footfalls = List<Footfall>(), notes: Notes = []
   for entry in heading.children {
     if not entry.children.is_empty() { fail entry.mistake("a step holds only footfalls") }
 
@@ -166,11 +166,11 @@ pub fn read_count(entry: Entry, digits: Str) -> Count {
   fail entry.mistake("expected a number from 1 to {max_beats}, but found '{digits}'")
 }
 
-fn notes_of(entry: Entry, about: Subject) -> List<Note> {
+fn notes_of(entry: Entry, about: Subject) -> Notes {
   typed = entry.note else return []
   note = Note(typed, about) catch _ {
     fail entry.mistake("this note has a '[' with no ']' to close it")
   }
 
-  [note]
+  [Frozen.of(note)]
 }

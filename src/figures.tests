@@ -12,7 +12,7 @@ test "a step may take several lines, each with its note" {
   expect step == Step {
     name: :defined("slow"),
     footfalls: [:left, :hold, :jump],
-    notes: [Note("down", :line(0)), Note("up", :line(2))],
+    notes: [Frozen.of(Note("down", :line(0))), Frozen.of(Note("up", :line(2)))],
   }
 
   expect read_step("odd", entry_of("step odd:\n  hop\n  skip")) fails outline.Mistake {

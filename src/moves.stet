@@ -49,6 +49,9 @@ pub data Note { text: Text, in_mirror: Text, about: Subject = :whole_move }
 
 fn Note.mirrored(self) -> Note { Note { text: @in_mirror, in_mirror: @text, about: @about } }
 
+// A move is copied for each dancer and each repeat, so the copies share its notes' words.
+pub type Notes = List<Frozen<Note>>
+
 // How a step is danced. The dancer faces first, and then travels and turns evenly over its beats.
 pub data Manner {
   aim: Aim? = none,  // which way to face
@@ -58,7 +61,7 @@ pub data Manner {
 }
 
 // A step of no beats could be repeated without limit, since the limits on a figure count beats.
-pub data Step { name: Name, footfalls: List<Footfall>, notes: List<Note> = [] }
+pub data Step { name: Name, footfalls: List<Footfall>, notes: Notes = [] }
   where not footfalls.is_empty()
 
 // The one ready-made step, which `others stand` also uses.
@@ -70,7 +73,7 @@ pub data Move {
   footfalls: List<Footfall>,  // one for each beat of the whole move
   lead: Hand,
   manner: Manner = Manner {},
-  notes: List<Note> = [],  // the step's, line by line, and then that of the line that uses it
+  notes: Notes = [],  // the step's, line by line, and then that of the line that uses it
 }
 
 pub fn Step.danced(
@@ -78,7 +81,7 @@ pub fn Step.danced(
   count: Size,
   lead: Hand,
   manner: Manner = Manner {},
-  notes: [Note] = [],
+  notes: Notes = [],
 ) -> Move {
   claim result.footfalls.size == @footfalls.size * count and result.manner == manner
   claim every footfall in result.footfalls { @footfalls.has(footfall) }
@@ -136,7 +139,7 @@ pub fn Move.mirrored(self) -> Move {
     footfalls: @footfalls.map(footfall => footfall.mirrored()),
     lead: @lead.other(),
     manner: @manner.mirrored(),
-    notes: @notes.map(note => note.mirrored()),
+    notes: @notes.map(note => Frozen.of(note.mirrored())),
   }
 }
 
