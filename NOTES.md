@@ -36,9 +36,6 @@
   isn't asked for, or a figure that's unused or that the side replaces.
 - The dancers that a line is for go by the blocks around it in its own figure or phrase. So
   `tops: hey` is accepted even if one of the hey's lines names a figure for the bottoms alone.
-- Blocks nest at most 100 deep, and figures inside figures some 500 deep. A figure can give at most
-  1,200,000 beats of instructions, counting every dancer's. A dance can give 6,000,000, and so can
-  all of a side's figures together, where a figure counts again each time that it's named.
 
 ### Dancing
 - If two moves overlap, the one that begins first (or else is written first) is danced whole, and

@@ -1,25 +1,13 @@
 # morris
 
-Write down a Cotswold side's dances as they're danced locally. `morris` follows all six dancers
-through the music, tracking place, facing and free foot, and prints diagrams, a crib sheet for each
-dancer and any problems.
-
-Build it with `stet release -o out/morris`, and try it on the sample file:
-
-    out/morris check dances/vale.morris
-    out/morris crib dances/vale.morris --dance Practice --dancer Bea
-    out/morris diagram dances/vale.morris --dance "Vale Corners" --side "Upper Vale"
-    out/morris diagram dances/vale.morris --dance Practice --every beat --from 9 --to 10
-    out/morris beats dances/vale.morris --dance Practice --side "Nether Vale" --to 2
-
-A command covers every dance, as every side dances it, unless you name one. After each dance it
-lists that dance's problems: a figure that overruns its phrase, a dancer with no instruction or with
-several, two dancers on one spot, a step onto a foot that isn't free, or a `renumber` that finds a
-place empty. The exit code is 0 for no problems, 1 for some, 2 if the file or the command can't be
-understood, and 3 if the output was lost, or 141 if that's because a pipe was closed. An option
-that takes a value is refused if it's given twice, even with the same value.
+`morris` is a command for the teacher of a Cotswold morris side. You write your dances in a text
+file, as your side dances them. It follows all six dancers through the music, and keeps track of each
+one's place, facing and free foot. It then prints a crib sheet for each dancer, draws the set, and
+tells you the bar and beat of anything that doesn't work.
 
 ## A first dance
+In this folder, build the command with `stet release -o out/morris`. Then save these lines as
+`first.morris`:
 
     step double: step step step hop "hands down and up"
     step backstep: step hop
@@ -43,13 +31,65 @@ that takes a value is refused if it's given twice, even with the same value.
         crossing
         mirrored: crossing
 
-`check` finds that the corners run into each other:
+The file defines two steps, two figures, a tune and a dance. Check it with this command:
+
+    out/morris check first.morris
+
+It finds that the corners run into each other:
 
     First Try: 2 problems
       bar 5, beat 4 (B): No. 1 and No. 6 are on one spot (line 9)
       bar 7, beat 4 (B): No. 2 and No. 5 are on one spot (line 9)
 
-Adding `, passing right` to line 9 mends both.
+To mend both, have the corners pass by the right shoulder. Change line 9 to this:
+
+      first corners: double x2, facing opposite, to opposite, passing right
+
+Now ask for the first dancer's crib sheet:
+
+    out/morris crib first.morris --dancer 1
+
+Each row gives the bar and beat, what to dance, the footfalls, and how the move leaves her:
+
+    First Try: crib sheet for No. 1
+    ===============================
+      bar.beat  dance                                                   feet         ending
+
+    A: foot up
+      1.1       double x2, forward 2                                    L R L hop
+      2.1         "hands down and up"                                   R L R hop    up 2 from home, facing up, left free
+      3.1       backstep x4, to home                                    L hop R hop
+      4.1                                                               L hop R hop  home, facing up, left free
+
+    B: crossing, crossing (mirrored)
+      5.1       double x2, facing opposite, to opposite, passing right  L R L hop
+      6.1         "hands down and up"                                   R L R hop    place 6, facing down and out, left free
+      7.1       stand for 2 bars                                        .            place 6, facing down and out
+
+    First Try: no problems
+
+Leave out `--dancer 1` to get all six sheets.
+
+## The commands
+`check` lists the problems, `crib` prints the crib sheets, `diagram` draws the set as the dance goes
+on, and `beats` lists each dancer's place, facing and free foot on each beat. You can try them on the
+sample file, which has three dances and two sides:
+
+    out/morris check dances/vale.morris
+    out/morris crib dances/vale.morris --dance Practice --dancer Bea
+    out/morris diagram dances/vale.morris --dance "Vale Corners" --side "Upper Vale"
+    out/morris diagram dances/vale.morris --dance Practice --every beat --from 9 --to 10
+    out/morris beats dances/vale.morris --dance Practice --side "Nether Vale" --to 2
+
+A command covers every dance, as every side dances it, unless you name one. An option that takes a
+value is refused if it's given twice, even with the same value.
+
+After each dance, every command lists that dance's problems. A problem is a figure that overruns its
+phrase, a dancer with no instruction or with several, two dancers on one spot, a step onto a foot that
+isn't free, or a `renumber` that finds a place empty.
+
+The exit code is 0 if there are no problems, and 1 if there are some. It's 2 if the file or the command
+can't be understood. It's 3 if the output was lost, or 141 if that's because a pipe was closed.
 
 ## The language
 
@@ -117,8 +157,7 @@ nearest of eight facings, and `passing` swerves by those.
 
 A circle can go at most an eighth of the way round in a beat, counting the whole line's beats as the
 side steps it. So a whole circle needs eight beats, and a half four, and a faster one is refused.
-Turns aren't limited. Dancers still go straight within a beat, so they cut inside the true circle: by
-about a sixth of a pace for a corner who goes round the set at the limit, and more on a wider circle.
+Turns aren't limited.
 
 Each line of `round partner` takes its own halfway point, as it begins. So if the partner stands, two
 quarter circles don't end where one half circle does.
@@ -228,9 +267,30 @@ To catch misspellings, a side's own step or figure is refused if it replaces no 
 dance, shared figure or figure of that side names it. Shared ones may go unused, and a shared figure
 that a side replaces isn't checked for that side.
 
-A dance can last 100,000 beats, and the floor reaches 10,000 paces from the set.
+## Limits
+- Dancers go straight within a beat, so a circle at the speed limit cuts inside the true one, and can
+  hide a meeting. A corner who goes round the set cuts inside by about a sixth of a pace, and a wider
+  circle by more. Give the circle more beats to check it more closely.
+- A swerve is too narrow to pass a dancer who stands right in the way. Write a move to the side instead.
+- `out` doesn't undo an `in` that crossed the centre line, since both go by the side of the set that
+  the dancer is on as the move begins.
+- A mirror leaves a note's abbreviations, numbers and roles as they are, such as "L hand", "No. 3" and
+  "first corners".
+- A quote just before `#` ends a note, and the rest is a comment. So `"follow "#2" round"` is printed
+  as "follow ".
+- Every side dances every dance, so one side can't have a dance of its own. Keep such a dance in a file
+  of its own.
+- A step whose name spells `stand` with a ligature, as in `ﬆand`, is danced as standing.
+- A dance or a figure can last 100,000 beats, and the floor reaches 10,000 paces from the set. Blocks
+  nest at most 100 deep, and figures inside figures some 500 deep.
+- A figure can give at most 1,200,000 beats of instructions, counting every dancer's. A dance can give
+  6,000,000, and so can all of a side's figures together, where a figure counts again each time that
+  it's named. Notes don't count, so a long one that's repeated many thousands of times can take
+  gigabytes of memory.
 
 ## What's proved, and what's tested
+A rule that's proved has been shown by the compiler to hold for every dance. A rule that's only tested
+has been tried on examples, many of them made at random, so a rare mistake could remain.
 
 ### Proved
 The proofs cover how moves are combined, danced and checked. They're about runs that finish, so they
@@ -276,18 +336,19 @@ facing from a direction, and knowing which foot a footfall frees.
   dance and side is only tested.
 
 ### Only tested
-- Reading the file, looking up roles, steps and a side's own ways, putting a figure's blocks
-  together, and choosing by name.
-- Refusing a figure in which a line's dancers have no part, or a side's step or figure that nothing
-  uses, and accepting every circle that's slow enough.
-- Which uses of `renumber` are refused, and with what line. It's proved that `together`, roles and
-  `partners mirror` are never handed one.
-- Where a direction takes a dancer. Generated moves, and runs of them, are compared with plain
-  geometry, and which way `passing` swerves is tried on examples. Dancers on generated spots face a
-  place and go as far as it is, and have to end on it.
-- The wording of a mirrored note, its square brackets, and the labels of phrases.
-- Which row a note is on. Steps of several lines are generated, and their rows are read back.
-- That the crib sheets, diagrams and tables show the dance that was checked.
+- Tests check that the file is read as it's written, that roles, steps and a side's own ways are looked
+  up rightly, that a figure's blocks are put together rightly, and that a name picks the right dance,
+  side or dancer.
+- They check that a figure is refused if a line's dancers have no part in it, that a side's step or
+  figure is refused if nothing uses it, and that every circle that's slow enough is accepted.
+- They check which uses of `renumber` are refused, and with what line. It's proved that `together`,
+  roles and `partners mirror` are never handed one.
+- They check where a direction takes a dancer. Generated moves, and runs of them, are compared with
+  plain geometry, and which way `passing` swerves is tried on examples. Dancers on generated spots face
+  a place and go as far as it is, and have to end on it.
+- They check the wording of a mirrored note, its square brackets, and the labels of phrases.
+- They check which row a note is on. Steps of several lines are generated, and their rows are read back.
+- They check that the crib sheets, diagrams and tables show the dance that was checked.
 
 Generated dances have up to four phrases of different metres, which may renumber, and a side with
 either lead foot and its own steps, figure and names. The tests read their messages and pages back.
@@ -298,6 +359,11 @@ and has to come out the same. A script runs the longest dance through each comma
 note on every beat.
 
 ### Checked as it runs
-The limits on a dance's length, a figure's size and nesting, the size of all the figures together,
-and the floor's reach. Notes don't count toward a size, so a long one that's repeated many thousands of
-times can take gigabytes of memory.
+The limits on a dance's length, a figure's size and nesting, the size of all the figures together and
+the floor's reach are checked on every run, and a file that goes past one is refused.
+
+## For programmers
+The gate is `stet prove --thorough`, and then `stet test --thorough --scripts`. A module's own tests are
+beside it in src/, and src/rules/ has a file of tests for each rule that a teacher would name, such as
+waits or renumbering. NOTES.md has the rules that must always hold, and the fine points that this page
+leaves out.
