@@ -18,7 +18,9 @@ type Sheet { rows: List<List<Text>> = [] }
 
 fn Sheet.add(edit self, take row: Row) {
   Row { time, dance, feet, ending } = take row
-  @rows.push([time, dance, feet, ending])
+
+  // Most rows of a long move have no ending, and they're quicker to line up without that cell.
+  @rows.push(if ending.is_empty() { [time, dance, feet] } else { [time, dance, feet, ending] })
 }
 
 pub fn write(passages: [Passage], dancer: Dancer) -> Text {
